@@ -1,0 +1,58 @@
+// What's known when the gates are set, and what a plan does in each of the forecasts.
+import ./cost { Cost, cost_of }
+import ./dam { bank_limit }
+import ./ledger { Ledger, Plan, Weather, continues }
+import ./schedule { Watch, hour_count, hours_per_watch }
+
+pub const forecast_count = 20
+
+pub type Forecasts = List<Weather> where it.size == forecast_count
+
+// A briefing has what has happened so far, and the latest forecasts of the rest.
+pub data Briefing { ledger: Ledger, forecasts: Forecasts } where ledger.hours.size < hour_count
+
+pub fn Briefing.now(self) -> Int { @ledger.hours.size }
+pub fn Briefing.watch(self) -> Watch { @now() / hours_per_watch }
+
+// One way that the drill could end. `floods` is about the hours that are still to come.
+pub data Future { ledger: Ledger, floods: Bool }
+
+// There's a future for each forecast. `cost` is their average.
+pub data Projection { futures: List<Future>, risk: Int, cost: Cost }
+
+pub fn Briefing.project(self, plan: Plan) -> Projection {
+  // Every forecast is run through the plan to the end, starting from what has really happened.
+  claim result.futures.size == forecast_count
+  claim every i, future in result.futures {
+    future.ledger.hours.size == hour_count
+      and continues(future.ledger, @ledger, plan, @forecasts[i])
+  }
+
+  // The risk is the exact count of the forecasts that flood the town, and just those are marked.
+  claim result.risk == result.futures.count(future => tops_the_banks(future.ledger, @now()))
+  claim every future in result.futures { future.floods == tops_the_banks(future.ledger, @now()) }
+
+  futures = @forecasts.map(forecast => @future(plan, forecast))
+  Projection { risk: futures.count(future => future.floods), cost: average_cost(futures), futures }
+}
+
+spec fn tops_the_banks(ledger: Ledger, from: Int) -> Bool {
+  any at in from..ledger.hours.size {
+    hour = ledger.hours[at]
+    hour.released + hour.spilled + hour.side > bank_limit
+  }
+}
+
+fn Briefing.future(self, plan: Plan, forecast: Weather) -> Future {
+  ledger = @ledger.run_until(hour_count, plan, forecast)
+  Future { floods: ledger.hours[@now()..].any(hour => hour.floodwater() > 0), ledger }
+}
+
+// Every price is a multiple of twenty dollars, so these divisions are exact.
+fn average_cost(futures: [Future]) -> Cost {
+  costs = futures.map(future => cost_of(future.ledger))
+  Cost {
+    flood: costs.sum(each => each.flood) / forecast_count,
+    water: costs.sum(each => each.water) / forecast_count,
+  }
+}

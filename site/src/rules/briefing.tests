@@ -1,0 +1,35 @@
+import ./ledger { steady_plan }
+import ./samples { burst, forecasts_with }
+
+fn at_start(take forecasts: Forecasts) -> Briefing { Briefing { ledger: Ledger(), forecasts } }
+
+test "a forecast counts once, however long it floods the town" {
+  // Of 20,000 ML, 6,000 fit. The other seven hours are each 800 ML over the banks.
+  projection = at_start(forecasts_with(7, burst(70, 80, inflow: 2_000))).project(steady_plan(0))
+  expect projection.risk == 7
+  expect projection.cost == Cost { flood: (2_000_000 + 5_600 * 200) * 7 / 20, water: 0 }
+}
+
+test "making room removes the risk, and gives water away where no storm comes" {
+  // Two gates pass 36,000 ML in five days. The seven storms put 20,000 back.
+  projection = at_start(forecasts_with(7, burst(70, 80, inflow: 2_000))).project(steady_plan(2))
+  expect projection.risk == 0
+  expect projection.cost == Cost { flood: 0, water: (7 * 16_000 + 13 * 36_000) * 100 / 20 }
+}
+
+test "a release can flood the town by meeting the side river, even in the last hour" {
+  known = at_start(forecasts_with(3, burst(119, 120, side: 450)))
+  expect known.project(steady_plan(5)).risk == 0
+  expect known.project(steady_plan(6)).risk == 3
+}
+
+test "a flood that's over is still paid for, but is no longer a risk" {
+  weather = burst(5, 6, side: 1_300)
+  known = Briefing {
+    ledger: Ledger().run_until(6, steady_plan(0), weather),
+    forecasts: forecasts_with(20, weather),
+  }
+
+  projection = known.project(steady_plan(0))
+  expect (projection.risk, projection.cost.flood) == (0, 2_020_000)
+}
