@@ -1,0 +1,107 @@
+// A storm's hidden truth, and the forecasts that are issued as it comes.
+//
+// The forecasts aren't the truth with noise added, or their middle would give it away. The
+// forecasters' best guess takes a random step in each watch, and the truth is wherever that walk
+// ends. So it's about as likely to be at the edge of the fan as at any other place in it.
+import random { Rng }
+import ./briefing { Forecasts, forecast_count }
+import ./dam { Hour, Rivers }
+import ./ledger { Weather }
+import ./runoff { Traits, most_extreme, weather_of, whole_flow }
+import ./schedule { hour_count, hours_per_watch, watch_count }
+
+// These cut a bell curve into twenty equally likely parts.
+const leanings: List<F64> = [
+  -1.96, -1.44, -1.15, -0.93, -0.76, -0.60, -0.45, -0.32, -0.19, -0.06,
+  0.06, 0.19, 0.32, 0.45, 0.60, 0.76, 0.93, 1.15, 1.44, 1.96,
+]
+
+// How one trait comes to be known. Each forecast keeps its own leaning from watch to watch.
+type Walk { guesses: List<F64>, leanings: List<F64>, truth: F64 }
+
+pub type Storm {
+  size: Walk,
+  lateness: Walk,
+  length: Walk,
+  second_burst: Walk,
+  side_share: Walk,
+  side_lead: Walk,
+}
+
+// The same number always gives the same storm.
+pub fn Storm.new(number: Int) -> Storm {
+  var rng = random.new(number)
+  Storm {
+    size: Walk(edit rng),
+    lateness: Walk(edit rng),
+    length: Walk(edit rng),
+    second_burst: Walk(edit rng),
+    side_share: Walk(edit rng),
+    side_lead: Walk(edit rng),
+  }
+}
+
+pub fn Storm.truth(self) -> Weather { weather_of(@traits(walk => walk.truth)) }
+
+// The forecasts that are issued once these hours have been seen.
+pub fn Storm.forecasts(self, seen: [Hour]) -> Forecasts {
+  require seen.size < hour_count
+
+  watch = seen.size / hours_per_watch
+  List.filled_by(forecast_count, i => {
+    traits = @traits(walk => walk.guesses[watch] + doubt(watch) * walk.leanings[i])
+    joined_to_gauges(weather_of(traits), seen)
+  })
+}
+
+fn Storm.traits(self, value: fn(Walk) -> F64) -> Traits {
+  Traits {
+    size: value(@size),
+    lateness: value(@lateness),
+    length: value(@length),
+    second_burst: value(@second_burst),
+    side_share: value(@side_share),
+    side_lead: value(@side_lead),
+  }
+}
+
+// The share of Monday's uncertainty that's left in a watch. Some stays to the end.
+fn doubt(watch: Int) -> F64 { max(1.0 - F64(watch) / 14.5, 0.06) }
+
+fn Walk.new(edit rng: Rng) -> Walk {
+  var guess = 0.3 * rng.normal(), guesses = List<F64>()
+  for watch in 0..watch_count {
+    guess = leaving_room(guess, doubt(watch))
+    guesses.push(guess)
+
+    // Each step's variance is the variance that the forecasts lose.
+    (before, after) = (doubt(watch), doubt(watch + 1))
+    guess += (before * before - after * after).sqrt() * rng.normal()
+  }
+
+  Walk {
+    guesses,
+    leanings: rng.sample(leanings, forecast_count),
+    truth: leaving_room(guess + doubt(watch_count) * rng.normal(), 0.0),
+  }
+}
+
+// Holds a guess far enough from the extremes that its whole fan fits between them.
+fn leaving_room(guess: F64, spread: F64) -> F64 {
+  limit = most_extreme - 2.0 * spread
+  guess.clamp(-limit, limit)
+}
+
+// Replaces a forecast's past with what was measured, and lets its latest error fade from there.
+fn joined_to_gauges(forecast: Weather, seen: [Hour]) -> Weather {
+  latest = seen.last() else return forecast
+  expected = forecast[seen.size - 1]
+  List.filled_by(hour_count, at => {
+    if seen.get(at) is some(hour) { return Rivers { inflow: hour.inflow, side: hour.side } }
+    weight = (F64(seen.size - 1 - at) / 8.0).exp()
+    Rivers {
+      inflow: whole_flow(F64(forecast[at].inflow) + weight * F64(latest.inflow - expected.inflow)),
+      side: whole_flow(F64(forecast[at].side) + weight * F64(latest.side - expected.side)),
+    }
+  })
+}

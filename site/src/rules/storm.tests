@@ -1,0 +1,55 @@
+import ./ledger { Ledger, steady_plan }
+
+fn issued_at(storm: Storm, hour: Int) -> Forecasts {
+  storm.forecasts(Ledger().run_until(hour, steady_plan(0), storm.truth()).hours)
+}
+
+fn volume(weather: Weather) -> Int { weather.sum(rivers => rivers.inflow) }
+
+fn width(forecasts: Forecasts) -> Int {
+  volumes = forecasts.map(volume).sorted()
+  volumes[19] - volumes[0]
+}
+
+test "the fan is narrower on each of the first four days" (number: u16) {
+  storm = Storm(number)
+  widths = [0, 24, 48, 72].map(hour => width(issued_at(storm, hour)))
+  for day in 1..4 { expect widths[day] < widths[day - 1] }
+}
+
+test "an ordinary storm is three days away, and over by the end" {
+  weather = weather_of(Traits {})
+  expect weather[48] == Rivers { inflow: 100, side: 60 }
+  expect weather[75].inflow > 2_000 and weather[119].inflow < 150
+
+  // That's 12,000 ML in dry weather, and 54,000 from the storm.
+  expect (volume(weather) - 66_000).abs() < 200
+}
+
+test "every forecast agrees with the hours that have been seen" {
+  storm = Storm(7)
+  for forecast in issued_at(storm, 78) { expect forecast[..78] == storm.truth()[..78] }
+}
+
+test "the truth falls in each third of the fan about as often" {
+  for hour in [0, 48] {
+    var thirds = [0, 0, 0]
+    for number in 0..300 {
+      storm = Storm(number)
+      real = volume(storm.truth())
+      thirds[issued_at(storm, hour).count(forecast => volume(forecast) < real) / 7] += 1
+    }
+
+    expect thirds.all(count => 75 <= count <= 125)
+  }
+}
+
+test "the forecasts give away nothing of the truth, or of later guesses" {
+  storm = Storm(7)
+  seen = Ledger().run_until(24, steady_plan(0), storm.truth()).hours
+  var other = Storm(7)
+  other.size.truth += 2.0
+  for watch in 5..watch_count { other.size.guesses[watch] += 2.0 }
+  expect other.truth() != storm.truth()
+  expect other.forecasts(seen) == storm.forecasts(seen)
+}
