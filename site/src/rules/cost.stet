@@ -2,9 +2,9 @@
 import ./dam { Stored }
 import ./ledger { Ledger, starting_amount }
 
-pub const evacuation_cost = 2_000_000
-pub const damage_per_megaliter = 200
-pub const price_per_megaliter = 100
+pub const evacuation_cost = 1_000_000
+pub const damage_per_megaliter = 400
+pub const price_per_megaliter = 200
 
 pub data Cost { flood: Int, water: Int }
 

@@ -3,10 +3,10 @@
 
 pub const capacity = 120_000
 pub const gate_count = 6
-pub const flow_per_gate = 150
+pub const flow_per_gate = 200
 
 // This is the most that the river can carry through the town.
-pub const bank_limit = 1_200
+pub const bank_limit = 1_400
 
 pub type Stored = Int where 0 <= it <= capacity
 pub type Flow = Int where it >= 0

@@ -1,13 +1,13 @@
 test "open gates draw the reservoir down" {
   hour = run_hour(100_000, 4, Rivers { inflow: 250, side: 70 })
-  expect hour == Hour { inflow: 250, side: 70, released: 600, spilled: 0, stored: 99_650 }
-  expect hour.at_town() == 670
+  expect hour == Hour { inflow: 250, side: 70, released: 800, spilled: 0, stored: 99_450 }
+  expect hour.at_town() == 870
 }
 
 test "what doesn't fit goes over the spillway, and reaches the town" {
   hour = run_hour(119_900, 2, Rivers { inflow: 1_500, side: 300 })
-  expect (hour.released, hour.spilled, hour.stored) == (300, 1_100, 120_000)
-  expect (hour.at_town(), hour.floodwater()) == (1_700, 500)
+  expect (hour.released, hour.spilled, hour.stored) == (400, 1_000, 120_000)
+  expect (hour.at_town(), hour.floodwater()) == (1_700, 300)
 }
 
 test "the gates can't release water that isn't there" {
@@ -16,6 +16,6 @@ test "the gates can't release water that isn't there" {
 }
 
 test "a river that's level with its banks doesn't flood" {
-  expect run_hour(50_000, 6, Rivers { inflow: 0, side: 300 }).floodwater() == 0
-  expect run_hour(50_000, 6, Rivers { inflow: 0, side: 301 }).floodwater() == 1
+  expect run_hour(50_000, 6, Rivers { inflow: 0, side: 200 }).floodwater() == 0
+  expect run_hour(50_000, 6, Rivers { inflow: 0, side: 201 }).floodwater() == 1
 }

@@ -8,7 +8,7 @@ const dry_side = 60.0
 const hours_between_bursts = 17.0
 
 // No trait is further from the ordinary than this, where the smallest storm brings no rain at all.
-pub const most_extreme = 2.7
+pub const most_extreme = 2.5
 
 // Each trait is in standard deviations from an ordinary storm's.
 pub data Traits {
@@ -25,10 +25,10 @@ type Surge { volume: F64, peak_hour: F64, rise: F64, second_share: F64 }
 
 pub fn weather_of(traits: Traits) -> Weather {
   main = Surge {
-    volume: 54_000.0 + 20_000.0 * traits.size,
+    volume: 50_000.0 + 20_000.0 * traits.size,
     peak_hour: 75.0 + 4.5 * traits.lateness,
-    rise: 14.0 * (0.12 * traits.length).exp(),
-    second_share: (0.16 + 0.14 * traits.second_burst).clamp(0.0, 0.5),
+    rise: 11.0 * (0.12 * traits.length).exp(),
+    second_share: (0.12 + 0.14 * traits.second_burst).clamp(0.0, 0.5),
   }
 
   // The side valley is small and steep, so its river usually peaks first.

@@ -16,8 +16,14 @@ const leanings: List<F64> = [
   0.06, 0.19, 0.32, 0.45, 0.60, 0.76, 0.93, 1.15, 1.44, 1.96,
 ]
 
+// The watches by which a storm's timing and its amounts are all but known. The timing settles as
+// the rain begins, since a forecast that was still wrong about it would miscount the rain that's
+// left.
+const timing_settles = 12.5
+const amounts_settle = 15.5
+
 // How one trait comes to be known. Each forecast keeps its own leaning from watch to watch.
-type Walk { guesses: List<F64>, leanings: List<F64>, truth: F64 }
+type Walk { settles_at: F64, guesses: List<F64>, leanings: List<F64>, truth: F64 }
 
 pub type Storm {
   size: Walk,
@@ -32,12 +38,12 @@ pub type Storm {
 pub fn Storm.new(number: Int) -> Storm {
   var rng = random.new(number)
   Storm {
-    size: Walk(edit rng),
-    lateness: Walk(edit rng),
-    length: Walk(edit rng),
-    second_burst: Walk(edit rng),
-    side_share: Walk(edit rng),
-    side_lead: Walk(edit rng),
+    size: Walk(amounts_settle, edit rng),
+    lateness: Walk(timing_settles, edit rng),
+    length: Walk(timing_settles, edit rng),
+    second_burst: Walk(amounts_settle, edit rng),
+    side_share: Walk(amounts_settle, edit rng),
+    side_lead: Walk(timing_settles, edit rng),
   }
 }
 
@@ -49,7 +55,7 @@ pub fn Storm.forecasts(self, seen: [Hour]) -> Forecasts {
 
   watch = seen.size / hours_per_watch
   List.filled_by(forecast_count, i => {
-    traits = @traits(walk => walk.guesses[watch] + doubt(watch) * walk.leanings[i])
+    traits = @traits(walk => walk.guesses[watch] + doubt(watch, walk.settles_at) * walk.leanings[i])
     joined_to_gauges(weather_of(traits), seen)
   })
 }
@@ -66,23 +72,24 @@ fn Storm.traits(self, value: fn(Walk) -> F64) -> Traits {
 }
 
 // The share of Monday's uncertainty that's left in a watch. Some stays to the end.
-fn doubt(watch: Int) -> F64 { max(1.0 - F64(watch) / 14.5, 0.06) }
+fn doubt(watch: Int, settles_at: F64) -> F64 { max(1.0 - (F64(watch) / settles_at).pow(1.6), 0.06) }
 
-fn Walk.new(edit rng: Rng) -> Walk {
+fn Walk.new(settles_at: F64, edit rng: Rng) -> Walk {
   var guess = 0.3 * rng.normal(), guesses = List<F64>()
   for watch in 0..watch_count {
-    guess = leaving_room(guess, doubt(watch))
+    (before, after) = (doubt(watch, settles_at), doubt(watch + 1, settles_at))
+    guess = leaving_room(guess, before)
     guesses.push(guess)
 
     // Each step's variance is the variance that the forecasts lose.
-    (before, after) = (doubt(watch), doubt(watch + 1))
     guess += (before * before - after * after).sqrt() * rng.normal()
   }
 
   Walk {
+    settles_at,
     guesses,
     leanings: rng.sample(leanings, forecast_count),
-    truth: leaving_room(guess + doubt(watch_count) * rng.normal(), 0.0),
+    truth: leaving_room(guess + doubt(watch_count, settles_at) * rng.normal(), 0.0),
   }
 }
 
@@ -98,7 +105,7 @@ fn joined_to_gauges(forecast: Weather, seen: [Hour]) -> Weather {
   expected = forecast[seen.size - 1]
   List.filled_by(hour_count, at => {
     if seen.get(at) is some(hour) { return Rivers { inflow: hour.inflow, side: hour.side } }
-    weight = (F64(seen.size - 1 - at) / 8.0).exp()
+    weight = (F64(seen.size - 1 - at) / 2.5).exp()
     Rivers {
       inflow: whole_flow(F64(forecast[at].inflow) + weight * F64(latest.inflow - expected.inflow)),
       side: whole_flow(F64(forecast[at].side) + weight * F64(latest.side - expected.side)),

@@ -11,10 +11,18 @@ fn width(forecasts: Forecasts) -> Int {
   volumes[19] - volumes[0]
 }
 
-test "the fan is narrower on each of the first four days" (number: u16) {
+fn narrows_each_day(number: Int) -> Bool {
   storm = Storm(number)
   widths = [0, 24, 48, 72].map(hour => width(issued_at(storm, hour)))
-  for day in 1..4 { expect widths[day] < widths[day - 1] }
+  widths[0] > widths[1] > widths[2] > widths[3]
+}
+
+test "the fan is narrower on each of the first four days" (number: u16) {
+  expect narrows_each_day(number)
+}
+
+test "the fan narrows even when the rain comes early" {
+  expect [7, 622, 3671, 7335].all(narrows_each_day)
 }
 
 test "an ordinary storm is three days away, and over by the end" {
@@ -22,8 +30,8 @@ test "an ordinary storm is three days away, and over by the end" {
   expect weather[48] == Rivers { inflow: 100, side: 60 }
   expect weather[75].inflow > 2_000 and weather[119].inflow < 150
 
-  // That's 12,000 ML in dry weather, and 54,000 from the storm.
-  expect (volume(weather) - 66_000).abs() < 200
+  // That's 12,000 ML in dry weather, and 50,000 from the storm.
+  expect (volume(weather) - 62_000).abs() < 200
 }
 
 test "every forecast agrees with the hours that have been seen" {

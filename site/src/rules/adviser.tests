@@ -1,0 +1,41 @@
+import ./briefing { Forecasts }
+import ./ledger { Ledger, steady_plan }
+import ./samples { burst, forecasts_with }
+import ./storm { Storm }
+
+fn at_start(take forecasts: Forecasts) -> Briefing { Briefing { ledger: Ledger(), forecasts } }
+
+test "with no rain in any forecast, the gates stay shut" {
+  expect advise(at_start(forecasts_with(0, burst(0, 0)))).best.plan == steady_plan(0)
+}
+
+test "a certain storm is met with no flood and no water lost" {
+  best = advise(at_start(forecasts_with(20, burst(72, 84, inflow: 3_000)))).best
+  expect (best.risk, best.cost.total()) == (0, 0)
+}
+
+test "the gates make way for the side river" {
+  best = advise(at_start(forecasts_with(20, burst(12, 24, inflow: 1_800, side: 1_000)))).best
+  expect best.risk == 0
+  expect best.plan[0] >= 5 and best.plan[2] <= 2 and best.plan[3] <= 2
+}
+
+test "one wet forecast isn't worth the summer's water, but ten are" {
+  storm = burst(72, 84, inflow: 3_000)
+  expect advise(at_start(forecasts_with(1, storm))).best.risk == 1
+  expect advise(at_start(forecasts_with(10, storm))).best.risk == 0
+}
+
+test "the advice is no worse than any steady plan, up to the last watch" {
+  for number in 1..=3 {
+    storm = Storm(number)
+    for hour in [0, 48, 72, 114] {
+      ledger = Ledger().run_until(hour, steady_plan(2), storm.truth())
+      known = Briefing { forecasts: storm.forecasts(ledger.hours), ledger }
+      advised = advise(known).best.cost.total()
+      for gates in 0..=6 {
+        expect advised <= known.project(steady_plan(gates)).cost.total()
+      }
+    }
+  }
+}

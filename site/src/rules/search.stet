@@ -1,0 +1,102 @@
+// Looks for cheap plans. It only proposes: whatever it finds is priced again by `project`.
+//
+// Water that's going to be released is best released early, as far as the side river leaves room
+// for it. So a good plan comes down to how much to release in all, and how many of the wettest
+// forecasts to give up on. That leaves hundreds of plans to try, out of 7 to the power of 20.
+import ./briefing { Briefing, forecast_count }
+import ./cost { Cost }
+import ./dam { Gates, bank_limit, flow_per_gate, gate_count, run_hour }
+import ./ledger { Plan, Weather, steady_plan }
+import ./schedule { hour_count, hours_per_watch, watch_count }
+
+// Budgets are first tried this far apart, and then one at a time around the best.
+const stride = 6
+
+// `budget` counts one for each gate that's open for a watch. No watch opens more than its `room`.
+type Outline { budget: Int, room: Plan }
+
+// Returns a plan for each number of gates that could be opened in this watch.
+pub fn proposals(known: Briefing) -> List<Plan> {
+  claim result.size == gate_count + 1
+  claim every gates, plan in result { plan[known.watch()] == gates }
+
+  outlines = [0, 1, 2, 4, 7, 12, forecast_count].map(given_up => rough_outline(known, given_up))
+  List.filled_by(gate_count + 1, gates => best_starting_with(gates, known, outlines))
+}
+
+fn rough_outline(known: Briefing, given_up: Int) -> Outline {
+  wettest_first = known.forecasts.sorted_by(forecast => -forecast.sum(it => it.inflow + it.side))
+  room = room_beside(wettest_first[given_up..])
+  budget_count = room[known.watch()..].sum().ceil_div(stride) + 1
+  outlines = List.filled_by(budget_count, i => Outline { budget: i * stride, room })
+  cheapest(outlines, room[known.watch()], known)
+}
+
+// The most gates that can be open in each watch without flooding the town in any of these.
+fn room_beside(forecasts: [Weather]) -> Plan {
+  var room = steady_plan(gate_count)
+  for forecast in forecasts {
+    for at, rivers in forecast {
+      edit gates = room[at / hours_per_watch]
+      gates = min(gates, max(bank_limit - rivers.side, 0) / flow_per_gate)
+    }
+  }
+
+  room
+}
+
+fn best_starting_with(gates: Gates, known: Briefing, rough: [Outline]) -> Plan {
+  var nearby = List<Outline>()
+  for outline in rough {
+    for budget in max(outline.budget - stride, 0)..=outline.budget + stride {
+      nearby.push(Outline { ..outline, budget })
+    }
+  }
+
+  outline = cheapest(nearby, gates, known)
+
+  // The gentlest pace comes first, so it wins a tie.
+  paced = List.filled_by(gate_count + 1, pace => outline.plan(known, gates, pace))
+  paced.min_by(plan => total_cost(known, plan)) else panic("there are paces")
+}
+
+fn cheapest(outlines: [Outline], gates: Gates, known: Briefing) -> Outline {
+  // Many outlines give the same plan, so each plan's cost is remembered.
+  var costs = Map<Plan, Int>()
+  for outline in outlines {
+    plan = outline.plan(known, gates, gate_count)
+    if not costs.has(plan) { costs[plan] = total_cost(known, plan) }
+  }
+
+  outlines.min_by(it => costs[it.plan(known, gates, gate_count)]) else panic("there are outlines")
+}
+
+// Opens `gates` now, and spends the rest of the budget as soon as it can, at most `pace` at a time.
+fn Outline.plan(self, known: Briefing, gates: Gates, pace: Gates) -> Plan {
+  var plan = steady_plan(0), left = max(@budget - gates, 0)
+  for watch in known.watch() + 1..watch_count {
+    plan[watch] = min(left, min(pace, @room[watch]))
+    left -= plan[watch]
+  }
+
+  plan[known.watch()] = gates
+  plan
+}
+
+// The cost over all the forecasts. This runs hundreds of times a watch, so it keeps no ledger.
+fn total_cost(known: Briefing, plan: Plan) -> Int {
+  flooded_so_far = known.ledger.floodwater()
+  var cost = 0
+  for forecast in known.forecasts {
+    var stored = known.ledger.stored, floodwater = flooded_so_far
+    for at in known.now()..hour_count {
+      hour = run_hour(stored, plan[at / hours_per_watch], forecast[at])
+      stored = hour.stored
+      floodwater += hour.floodwater()
+    }
+
+    cost += Cost(floodwater, stored).total()
+  }
+
+  cost
+}
