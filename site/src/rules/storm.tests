@@ -52,12 +52,21 @@ test "the truth falls in each third of the fan about as often" {
   }
 }
 
+fn divert(edit walk: Walk, from: Int) {
+  for watch in from..watch_count { walk.guesses[watch] += 1.0 }
+  walk.truth += 1.0
+}
+
 test "the forecasts give away nothing of the truth, or of later guesses" {
   storm = Storm(7)
   seen = Ledger().run_until(24, steady_plan(0), storm.truth()).hours
   var other = Storm(7)
-  other.size.truth += 2.0
-  for watch in 5..watch_count { other.size.guesses[watch] += 2.0 }
+  divert(edit other.size, 5)
+  divert(edit other.lateness, 5)
+  divert(edit other.length, 5)
+  divert(edit other.second_burst, 5)
+  divert(edit other.side_share, 5)
+  divert(edit other.side_lead, 5)
   expect other.truth() != storm.truth()
   expect other.forecasts(seen) == storm.forecasts(seen)
 }

@@ -1,0 +1,58 @@
+// One run through one storm. The storm is private to this file, so the rest of the page learns of
+// it only from the hours that have passed and the forecasts that have been issued.
+import ./adviser { Advice, advise }
+import ./briefing { Briefing }
+import ./ledger { Ledger, Plan, continues }
+import ./schedule { hours_per_watch, watch_count }
+import ./storm { Storm }
+
+pub type StormNumber = Int where 1 <= it <= 9_999, "Storms are numbered from 1 to 9999."
+
+// There's a briefing for each watch that has begun, and a plan for each that has been committed.
+pub type Drill {
+  storm: Storm,
+  pub readonly number: StormNumber,
+  pub readonly ledger: Ledger,
+  pub readonly briefings: List<Briefing>,
+  pub readonly plans: List<Plan>,
+}
+  claim @plans.size <= watch_count and @ledger.hours.size == @plans.size * hours_per_watch
+  // No forecast is issued early, and no briefing has an hour that hadn't yet passed.
+  claim @briefings.size == min(@plans.size + 1, watch_count)
+  claim every watch, known in @briefings { known.now() == watch * hours_per_watch }
+
+pub fn Drill.new(number: StormNumber) -> Drill {
+  storm = Storm(number)
+  Drill { briefings: [brief(storm, Ledger())], storm, number, ledger: Ledger(), plans: [] }
+}
+
+fn brief(storm: Storm, ledger: Ledger) -> Briefing {
+  Briefing { ledger, forecasts: storm.forecasts(ledger.hours) }
+}
+
+pub fn Drill.is_over(self) -> Bool { @plans.size == watch_count }
+
+// Once the drill is over, this stays at the last watch's.
+pub fn Drill.latest_briefing(self) -> read Briefing { @briefings[@briefings.size - 1] }
+
+pub fn Drill.advice(self) -> Advice { advise(@latest_briefing()) }
+
+// Swapping the hidden storm for any other, with all of its later forecasts, can't change the
+// advice.
+pub proof fn advice_ignores_the_storm(drill: Drill, other: Storm) {
+  claim Drill { ..drill, storm: other }.advice() == drill.advice()
+}
+
+// Runs the next watch of this plan in the real storm. It does nothing once the drill is over.
+pub fn Drill.commit(edit self, plan: Plan) {
+  claim if old @is_over() { identical(self, old self) } else { @plans == old @plans + [plan] }
+  claim continues(@ledger, old @ledger, plan, @storm.truth())
+
+  // What was known at an earlier watch is never rewritten.
+  claim every watch, known in old @briefings { @briefings[watch] == known }
+
+  if @is_over() { return }
+  @ledger = @ledger.run_until(@ledger.hours.size + hours_per_watch, plan, @storm.truth())
+  @plans.push(plan)
+  if @plans.size < watch_count { @briefings.push(brief(@storm, @ledger)) }
+}

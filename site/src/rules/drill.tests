@@ -1,0 +1,27 @@
+import ./ledger { steady_plan }
+
+test "a commit runs one watch, whatever the plan says about later ones" {
+  var drill = Drill(28), plan = steady_plan(6)
+  plan[0] = 2
+  drill.commit(plan)
+  expect (drill.ledger.hours.size, drill.ledger.stored) == (6, 114_000 + 600 - 2_400)
+  expect drill.latest_briefing().ledger == drill.ledger
+  expect drill.briefings[1].forecasts != drill.briefings[0].forecasts
+}
+
+test "the drill ends after twenty watches, in which the true storm came" {
+  var drill = Drill(28)
+  for _ in 0..25 { drill.commit(steady_plan(3)) }
+  expect drill.is_over() and drill.plans.size == 20
+  expect drill.ledger.hours.map(it => it.inflow) == Storm(28).truth().map(it => it.inflow)
+}
+
+test "the gates have no effect on the forecasts" {
+  var shut = Drill(28), open = Drill(28)
+  for _ in 0..13 {
+    shut.commit(steady_plan(0))
+    open.commit(steady_plan(6))
+  }
+
+  expect shut.latest_briefing().forecasts == open.latest_briefing().forecasts
+}
