@@ -1,0 +1,12 @@
+// Steps and questions that the page tests share.
+import test_tabs { BrowserTab, css }
+
+pub fn commit(tab: BrowserTab, times: Int) {
+  for _ in 0..times { tab.click("Commit 6 hours") }
+}
+
+// Reads a line back from a chart, with a value for each hour.
+pub fn drawn(tab: BrowserTab, selector: Str) -> List<Int> {
+  points = (tab.attribute(css(selector), "d") else "").split(' ').list()
+  points.filter_map(point => -(try (try point.cut(',').1).to_int()))
+}

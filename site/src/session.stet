@@ -1,0 +1,11 @@
+// The drill that's on the screen, and the plan that the operator is drawing for it.
+import ./rules/drill { Drill }
+import ./rules/ledger { steady_plan }
+
+pub var drill = Drill(28)
+pub var plan = steady_plan(0)
+
+pub live known = @drill.latest_briefing()
+pub live projection = @known.project(@plan)
+
+pub fn commit() { @drill.commit(@plan) }

@@ -1,0 +1,96 @@
+// The stack of charts that follows the water from the hills to the town, on one axis of time.
+import ../rules/briefing { Projection }
+import ../rules/dam { bank_limit, capacity }
+import ../rules/ledger { Ledger, starting_amount }
+import ../rules/schedule { hour_count }
+import ../words
+import ./gauge { Gauge, Scale, path }
+
+// The projection starts at the hour `now`. In the review, `measured` goes on beyond that.
+pub view Charts(now: Int, measured: Ledger, projection: Projection) {
+  var pointed_at: Int? = none
+
+  <div
+    class="charts"
+    on.pointermove={
+      @pointed_at = (event.x / event.width * F64(hour_count)).round().to_int_clamped(1, hour_count)
+    }
+    on.pointerleave={@pointed_at = none}
+  >
+    <div class="days">
+      for hour in 0..hour_count by 24 { <span>{words.day(hour)}</span> }
+    </div>
+    for each in Gauge.all {
+      <Chart
+        gauge={each}
+        now={now}
+        measured={measured}
+        projection={projection}
+        pointed_at={@pointed_at}
+      />
+    }
+  </div>
+}
+
+view Chart(gauge: Gauge, now: Int, measured: Ledger, projection: Projection, pointed_at: Int?) {
+  live line = gauge.readings(measured)
+  live fan = projection.futures.map(future => gauge.readings(future.ledger))
+  live scale = gauge.scale(@line, @fan)
+
+  <figure class="chart chart-{gauge.name}">
+    <figcaption>
+      <b>{gauge.title}</b>
+      <span class="readout">{caption(gauge, now, @fan, pointed_at)}</span>
+    </figcaption>
+    <div class="plot">
+      <div class="past" style.width="{percent_across(now)}%"></div>
+      <Rulings gauge={gauge} scale={@scale}/>
+      <svg
+        viewBox="0 {-@scale.high} {hour_count} {@scale.high - @scale.low}"
+        preserveAspectRatio="none"
+        aria-hidden="true"
+      >
+        for i, readings in @fan key i {
+          <path class="future" class.floods={projection.futures[i].floods} d={path(readings)}/>
+        }
+        if not @line.is_empty() { <path class="measured" d={path(@line)}/> }
+      </svg>
+      if pointed_at is some(time) {
+        <div class="cursor" style.left="{percent_across(time)}%"></div>
+      }
+    </div>
+  </figure>
+}
+
+view Rulings(gauge: Gauge, scale: Scale) {
+  for i in 0..(scale.high - scale.low).ceil_div(scale.step) {
+    reading = scale.low + i * scale.step
+    <div class="tick" style.bottom="{scale.percent_up(reading)}%">
+      <span>{gauge.figure(reading)}</span>
+    </div>
+  }
+  if gauge == :town {
+    <div class="mark banks" style.bottom="{scale.percent_up(bank_limit)}%">
+      <span>"The town floods above {bank_limit.with_commas()}"</span>
+    </div>
+  } else if gauge == :reservoir {
+    <div class="mark crest" style.bottom="{scale.percent_up(capacity)}%">
+      <span>"Spills when full"</span>
+    </div>
+    <div class="mark summer" style.bottom="{scale.percent_up(starting_amount)}%">
+      <span>"Summer needs {words.percent_full(starting_amount)}"</span>
+    </div>
+  }
+}
+
+fn percent_across(time: Int) -> F64 { F64(time) * 100.0 / F64(hour_count) }
+
+// Gives the readings under the pointer, or else sums up what's still to come.
+fn caption(gauge: Gauge, now: Int, fan: [List<Int>], pointed_at: Int?) -> Text {
+  if pointed_at is some(time) {
+    return "{words.moment(time)}: {gauge.span(fan.map(readings => readings[time]))}"
+  }
+
+  lead = if gauge == :reservoir { "Ends" } else { "Peak ahead" }
+  "{lead}: {gauge.span(fan.map(readings => gauge.headline(readings[now + 1..])))}"
+}

@@ -1,0 +1,39 @@
+import test_tabs { css, open_tab }
+import ../driving { commit, drawn }
+import ../rules/drill { Drill }
+
+with test_tabs
+
+test "each chart draws all twenty forecasts through the shut dam" {
+  tab = open_tab("/")
+  expect tab.count(css(".future")) == 80 and tab.count(css(".measured")) == 0
+  for i, forecast in Drill(28).latest_briefing().forecasts {
+    var stored: List<Int> = [114_000], town = List<Int>()
+    for at, rivers in forecast {
+      town.push(rivers.side + max(stored[at] + rivers.inflow - 120_000, 0))
+      stored.push(min(stored[at] + rivers.inflow, 120_000))
+    }
+
+    line = ".future:nth-of-type({i + 1})"
+    expect drawn(tab, ".chart-inflow {line}")[1..] == forecast.map(it => Int(it.inflow))
+    expect drawn(tab, ".chart-side {line}")[1..] == forecast.map(it => Int(it.side))
+    expect drawn(tab, ".chart-reservoir {line}") == stored
+    expect drawn(tab, ".chart-town {line}")[1..] == town
+    expect tab.count(css("{line}.floods")) == if town.any(flow => flow > 1_400) { 4 } else { 0 }
+  }
+}
+
+test "the measured line stops at the present" {
+  tab = open_tab("/")
+  commit(tab, 1)
+  expect tab.texts(css(".clock")) == ["Mon 06:00"]
+  expect drawn(tab, ".chart-reservoir .measured") == List.filled_by(7, hour => 114_000 + 100 * hour)
+}
+
+test "pointing at an hour reads the gauges there" {
+  tab = open_tab("/")
+  width = tab.bounding_box(css(".charts")).width
+  tab.point_at(css(".charts"), width / 5.0, 60.0)
+  expect tab.texts(css(".chart .readout"))
+    == ["Tue 00:00: 100 ML/h", "Tue 00:00: 60 ML/h", "Tue 00:00: 97% full", "Tue 00:00: 60 ML/h"]
+}
