@@ -1,6 +1,7 @@
 import icons { Icon }
 import ./session
 import ./views/charts { Charts }
+import ./views/planner { Planner }
 import ./words
 
 view Page() {
@@ -15,7 +16,13 @@ view Page() {
         now={session.known.now()}
         measured={session.known.ledger}
         projection={session.projection}
-      />
+      >
+        <Planner
+          plan={session.plan}
+          current={session.known.watch()}
+          on.set={session.set_gates(value.watch, value.gates)}
+        />
+      </Charts>
     </main>
   </div>
 }

@@ -10,3 +10,6 @@ pub fn drawn(tab: BrowserTab, selector: Str) -> List<Int> {
   points = (tab.attribute(css(selector), "d") else "").split(' ').list()
   points.filter_map(point => -(try (try point.cut(',').1).to_int()))
 }
+
+// The plan as a digit for each watch.
+pub fn planned(tab: BrowserTab) -> Text { tab.texts(css(".watch")).join("") }

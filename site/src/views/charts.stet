@@ -6,8 +6,9 @@ import ../rules/schedule { hour_count }
 import ../words
 import ./gauge { Gauge, Scale, path }
 
-// The projection starts at the hour `now`. In the review, `measured` goes on beyond that.
-pub view Charts(now: Int, measured: Ledger, projection: Projection) {
+// The projection starts at the hour `now`. In the review, `measured` goes on beyond that. The
+// children are the gate plan, which goes between the weather and what comes of it.
+pub view Charts(now: Int, measured: Ledger, projection: Projection, children: view()) {
   var pointed_at: Int? = none
 
   <div
@@ -21,6 +22,7 @@ pub view Charts(now: Int, measured: Ledger, projection: Projection) {
       for hour in 0..hour_count by 24 { <span>{words.day(hour)}</span> }
     </div>
     for each in Gauge.all {
+      if each == :reservoir { children() }
       <Chart
         gauge={each}
         now={now}

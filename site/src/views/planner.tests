@@ -1,0 +1,59 @@
+import test_tabs { BrowserTab, css, open_blank_tab, open_tab }
+import ../driving { commit, drawn, planned }
+
+with test_tabs
+
+// The middle of one cell of the plan.
+fn cell(tab: BrowserTab, watch: Int, gates: Int) -> (F64, F64) {
+  box = tab.bounding_box(css(".watches"))
+  (box.width * (F64(watch) + 0.5) / 20.0, box.height * (6.5 - F64(gates)) / 7.0)
+}
+
+fn point(tab: BrowserTab, watch: Int, gates: Int) {
+  (x, y) = cell(tab, watch, gates)
+  tab.point_at(css(".watches"), x, y)
+}
+
+test "a stroke sets every watch that it crosses, until it's let go" {
+  tab = open_tab("/")
+  point(tab, 1, 2)
+  tab.pointer_down()
+  point(tab, 5, 2)
+  point(tab, 5, 6)
+  tab.pointer_up()
+  point(tab, 9, 3)
+  expect planned(tab) == "02222600000000000000"
+}
+
+test "a stroke can't change a watch that has been committed" {
+  tab = open_tab("/")
+  commit(tab, 2)
+  point(tab, 3, 4)
+  tab.pointer_down()
+  point(tab, 0, 4)
+  tab.pointer_up()
+  expect planned(tab) == "00440000000000000000"
+}
+
+test "a touch that's interrupted isn't joined to the next" {
+  tab = open_blank_tab()
+  tab.add_touch_screen()
+  tab.visit("/")
+  for watch in [2, 6] {
+    (x, y) = cell(tab, watch, 3)
+    tab.finger_down(css(".watches"), x, y)
+    tab.cancel_touch()
+  }
+
+  expect planned(tab) == "00300030000000000000"
+}
+
+test "the keys set a watch, and the projections follow" {
+  tab = open_tab("/")
+  for key in ["end", "up", "down"] { tab.press_in("Gates from Mon 06:00", key) }
+  tab.press_in("Gates from Mon 12:00", "down")
+  expect planned(tab) == "05000000000000000000"
+  expect drawn(tab, ".chart-town .future:first-of-type")[6..=13]
+    == [60, 1_060, 1_060, 1_060, 1_060, 1_060, 1_060, 60]
+  expect drawn(tab, ".chart-reservoir .future:first-of-type")[12] == 114_000 + 1_200 - 6_000
+}
