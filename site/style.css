@@ -29,8 +29,24 @@ body { font-variant-numeric: tabular-nums; }
 .masthead h1 svg { color: var(--water); }
 .clock { font-size: 1.1rem; font-weight: 700; }
 
+.desk { display: grid; flex: 1; grid-template-columns: 25rem minmax(0, 1fr); gap: 0.75rem; }
+.sidebar { display: flex; flex-direction: column; gap: 0.75rem; }
+
+@media (max-width: 60rem) {
+  .app { padding-inline: 0.5rem; }
+  .desk { display: flex; flex-direction: column; }
+  .sidebar { display: contents; }
+}
+
 .panel { display: flex; flex-direction: column; gap: 0.6rem; min-width: 0; padding: 0.8rem 1rem; border: 1px solid var(--rule); border-radius: 0.75rem; background: var(--panel); }
-.panel h2 { font-size: 0.95rem; }
+.panel h2 { margin: 0; font-size: 0.95rem; }
+.panel > header { display: flex; align-items: center; justify-content: space-between; gap: 0.75rem; }
+
+.figures { display: flex; justify-content: space-between; gap: 1rem; }
+.figures dt { color: var(--faint); font-size: 0.78rem; }
+.figures dd { font-size: 1.15rem; font-weight: 700; }
+.flood { color: var(--flood); }
+.summer { color: var(--summer); }
 
 figcaption { display: flex; flex-wrap: wrap; justify-content: space-between; gap: 0 1rem; margin-bottom: 0.2rem; font-size: 0.82rem; }
 figcaption b { color: var(--foreground); }

@@ -1,7 +1,7 @@
 import icons { Icon }
+import widgets/tooltips
 import ./session
-import ./views/charts { Charts }
-import ./views/planner { Planner }
+import ./views/desk { Desk }
 import ./words
 
 view Page() {
@@ -9,20 +9,8 @@ view Page() {
     <header class="masthead">
       <h1><Icon name={icons.dam}/>"Reservoir Before the Storm"</h1>
       <p class="clock">{words.moment(session.drill.ledger.hours.size)}</p>
-      <button class="primary" on.click={session.commit()}>"Commit 6 hours"</button>
     </header>
-    <main class="panel">
-      <Charts
-        now={session.known.now()}
-        measured={session.known.ledger}
-        projection={session.projection}
-      >
-        <Planner
-          plan={session.plan}
-          current={session.known.watch()}
-          on.set={session.set_gates(value.watch, value.gates)}
-        />
-      </Charts>
-    </main>
+    <Desk/>
+    <tooltips.Tooltips/>
   </div>
 }

@@ -12,3 +12,18 @@ expect moment(78) == "Thu 06:00" and moment(120) == "Sat 00:00"
 pub fn percent_full(stored: Int) -> Text { "{stored * 100 / capacity}%" }
 
 expect percent_full(119_999) == "99%" and percent_full(120_000) == "100%"
+
+pub fn gates(count: Int) -> Text { count.with_noun("gate", "gates") }
+
+pub fn dollars(amount: Int) -> Text {
+  require amount >= 0
+
+  if amount < 1_000 { return "${amount}" }
+  thousands = (amount + 500) / 1_000
+  if thousands < 1_000 { return "${thousands}k" }
+  hundredths = (amount + 5_000) / 10_000
+  "${hundredths / 100}.{(hundredths % 100).zero_pad(2)}M"
+}
+
+expect [0, 800, 240_499, 999_500, 12_045_000].map(dollars)
+  == ["$0", "$800", "$240k", "$1.00M", "$12.05M"]

@@ -37,8 +37,12 @@ pub type Storm {
 // The same number always gives the same storm.
 pub fn Storm.new(number: Int) -> Storm {
   var rng = random.new(number)
+
+  // The forecasts are numbered from the driest to the wettest.
+  var size = Walk(amounts_settle, edit rng)
+  size.leanings.sort()
   Storm {
-    size: Walk(amounts_settle, edit rng),
+    size,
     lateness: Walk(timing_settles, edit rng),
     length: Walk(timing_settles, edit rng),
     second_burst: Walk(amounts_settle, edit rng),

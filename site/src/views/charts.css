@@ -13,6 +13,8 @@ path { fill: none; stroke-linejoin: round; vector-effect: non-scaling-stroke; }
 
 .future { stroke: var(--water); stroke-width: 1.2; opacity: 0.6; transition: d 0.45s ease-out, stroke 0.3s, opacity 0.15s; }
 .future.floods { stroke: var(--flood); }
+svg:has(.spotlit) .future { opacity: 0.14; }
+svg:has(.spotlit) .spotlit { stroke-width: 2.6; opacity: 1; }
 .measured { stroke: white; stroke-width: 2.6; stroke-linecap: round; }
 
 .past { position: absolute; inset: 0 auto 0 0; border-right: 1px solid #fff8; background: #ffffff0b; transition: width 0.45s ease-out; }

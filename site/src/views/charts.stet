@@ -8,7 +8,13 @@ import ./gauge { Gauge, Scale, path }
 
 // The projection starts at the hour `now`. In the review, `measured` goes on beyond that. The
 // children are the gate plan, which goes between the weather and what comes of it.
-pub view Charts(now: Int, measured: Ledger, projection: Projection, children: view()) {
+pub view Charts(
+  now: Int,
+  measured: Ledger,
+  projection: Projection,
+  spotlight: Int?,
+  children: view(),
+) {
   var pointed_at: Int? = none
 
   <div
@@ -28,13 +34,21 @@ pub view Charts(now: Int, measured: Ledger, projection: Projection, children: vi
         now={now}
         measured={measured}
         projection={projection}
+        spotlight={spotlight}
         pointed_at={@pointed_at}
       />
     }
   </div>
 }
 
-view Chart(gauge: Gauge, now: Int, measured: Ledger, projection: Projection, pointed_at: Int?) {
+view Chart(
+  gauge: Gauge,
+  now: Int,
+  measured: Ledger,
+  projection: Projection,
+  spotlight: Int?,
+  pointed_at: Int?,
+) {
   live line = gauge.readings(measured)
   live fan = projection.futures.map(future => gauge.readings(future.ledger))
   live scale = gauge.scale(@line, @fan)
@@ -52,8 +66,14 @@ view Chart(gauge: Gauge, now: Int, measured: Ledger, projection: Projection, poi
         preserveAspectRatio="none"
         aria-hidden="true"
       >
-        for i, readings in @fan key i {
-          <path class="future" class.floods={projection.futures[i].floods} d={path(readings)}/>
+        // The driest forecast goes on top, so that lines aren't red until they part.
+        for i, readings in reverse @fan key i {
+          <path
+            class="future"
+            class.floods={projection.futures[i].floods}
+            class.spotlit={spotlight == i}
+            d={path(readings)}
+          />
         }
         if not @line.is_empty() { <path class="measured" d={path(@line)}/> }
       </svg>

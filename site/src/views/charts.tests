@@ -14,7 +14,7 @@ test "each chart draws all twenty forecasts through the shut dam" {
       stored.push(min(stored[at] + rivers.inflow, 120_000))
     }
 
-    line = ".future:nth-of-type({i + 1})"
+    line = ".future:nth-of-type({20 - i})"
     expect drawn(tab, ".chart-inflow {line}")[1..] == forecast.map(it => Int(it.inflow))
     expect drawn(tab, ".chart-side {line}")[1..] == forecast.map(it => Int(it.side))
     expect drawn(tab, ".chart-reservoir {line}") == stored

@@ -1,0 +1,8 @@
+.gates, .actions { display: flex; gap: 0.3rem; }
+.gates button, .actions button { flex: 1; min-width: 0; padding-inline: 0; }
+.gates [aria-pressed="true"] { border-color: var(--gate); background: var(--gate); color: var(--background); font-weight: 700; }
+
+/* On a narrow screen the controls stay in reach while the charts scroll behind them. */
+@media (max-width: 60rem) {
+  .controls { position: sticky; z-index: 2; bottom: 0; order: 2; box-shadow: 0 -0.5rem 1.5rem #000a; }
+}

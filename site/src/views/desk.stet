@@ -1,0 +1,64 @@
+// The screen on which a drill is run.
+import ../rules/dam { flow_per_gate, gate_count }
+import ../rules/schedule { hours_per_watch }
+import ../session
+import ../words
+import ./account { Account }
+import ./charts { Charts }
+import ./planner { Planner }
+import ./risk { Risk }
+
+pub view Desk() {
+  var spotlight: Int? = none
+  live now = session.known.now()
+
+  <main class="desk">
+    <div class="sidebar">
+      <section class="panel" aria-label="Risk">
+        <Risk now={@now} projection={session.projection} spotlight={edit @spotlight}/>
+      </section>
+      <Controls/>
+    </div>
+    <section class="panel" aria-label="Forecasts">
+      <Charts
+        now={@now}
+        measured={session.known.ledger}
+        projection={session.projection}
+        spotlight={@spotlight}
+      >
+        <Planner
+          plan={session.plan}
+          current={session.known.watch()}
+          on.set={session.set_gates(value.watch, value.gates)}
+        />
+      </Charts>
+      <Account ledger={session.known.ledger}/>
+    </section>
+  </main>
+}
+
+view Controls() {
+  live watch = session.known.watch()
+  live open = session.plan[@watch]
+
+  <section class="panel controls" aria-label="Gates">
+    <header>
+      <h2>"Gates open until {words.moment(session.known.now() + hours_per_watch)}"</h2>
+      <span class="faint">"{(@open * flow_per_gate).with_commas()} ML/h"</span>
+    </header>
+    <div class="gates">
+      for gates in 0..=gate_count {
+        <button
+          aria-label="Open {words.gates(gates)}"
+          aria-pressed={gates == @open}
+          on.click={session.set_gates(@watch, gates)}
+        >
+          "{gates}"
+        </button>
+      }
+    </div>
+    <div class="actions">
+      <button class="primary" on.click={session.commit()}>"Commit {hours_per_watch} hours"</button>
+    </div>
+  </section>
+}

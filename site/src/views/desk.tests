@@ -1,0 +1,64 @@
+import test_tabs { BrowserTab, css, open_tab }
+import ../driving { commit, drawn, planned }
+import ../words
+
+with test_tabs
+
+// Works the risk and the costs out from the lines on the charts, and compares what's stated.
+fn check_figures(tab: BrowserTab, now: Int) -> Int {
+  var floods = 0, damage = 0, lost = 0
+  for n in 1..=20 {
+    town = drawn(tab, ".chart-town .future:nth-of-type({n})")
+    if town[now + 1..].any(flow => flow > 1_400) { floods += 1 }
+    over = town[1..].sum(flow => max(flow - 1_400, 0))
+    if over > 0 { damage += 1_000_000 + 400 * over }
+    lost += 200 * max(114_000 - drawn(tab, ".chart-reservoir .future:nth-of-type({n})")[120], 0)
+  }
+
+  expect tab.texts(css(".risk strong")) == ["{floods} of 20"]
+  expect tab.count(css(".peak.floods")) == floods
+  expect tab.texts(css(".expected dd")) == [words.dollars(damage / 20), words.dollars(lost / 20)]
+  floods
+}
+
+test "the risk and the costs are those of the lines that are drawn" {
+  tab = open_tab("/")
+  with_gates_shut = check_figures(tab, 0)
+  for hour in 0..42 by 6 { tab.press_in("Gates from {words.moment(hour)}", "end") }
+  expect 0 < check_figures(tab, 0) < with_gates_shut
+  commit(tab, 11)
+  expect check_figures(tab, 66) > 0
+
+  // The town floods, and then the river drops.
+  commit(tab, 8)
+  expect check_figures(tab, 114) == 0
+}
+
+test "a commit releases what the buttons say, and the account adds up" {
+  tab = open_tab("/")
+  tab.click("Open 4 gates")
+  expect tab.is_visible("800 ML/h") and tab.is_visible("Gates open until Mon 06:00")
+  commit(tab, 2)
+  expect planned(tab) == "40000000000000000000"
+  expect tab.attribute("Open 0 gates", "aria-pressed") == "true"
+  expect tab.texts(css(".account b")) == ["114,000", "1,200", "4,800", "0", "110,400"]
+}
+
+test "the account adds up while the dam spills" {
+  tab = open_tab("/")
+  tab.click("Open 1 gate")
+  commit(tab, 14)
+  inflow = drawn(tab, ".chart-inflow .measured")[1..].sum()
+  expect tab.texts(css(".account b"))
+    == ["114,000", inflow.with_commas(), "1,200", (inflow - 7_200).with_commas(), "120,000"]
+}
+
+test "a forecast's bar tells its story, and picks it out on every chart" {
+  tab = open_tab("/")
+  expect tab.count(css(".spotlit")) == 0
+  tab.focus(css(".peak:last-child"))
+  expect tab.count(css(".spotlit")) == 4
+  peak = drawn(tab, ".chart-town .spotlit").max() else 0
+  expect tab.name_of(css(".peak:last-child"))
+    == "Forecast 20: the river floods the town at {peak.with_commas()} ML/h, and the reservoir ends 100% full."
+}

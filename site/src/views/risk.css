@@ -1,0 +1,10 @@
+.risk { display: flex; align-items: center; gap: 0.8rem; font-size: 0.88rem; line-height: 1.25; }
+.risk strong { min-width: 3.8em; color: var(--flood); font-size: 2rem; letter-spacing: -0.02em; white-space: nowrap; }
+.clear strong { color: var(--water); }
+
+.peaks { position: relative; display: flex; height: 2.9rem; }
+.peaks::after { position: absolute; inset: 50% 0 auto; border-top: 1px dashed #fffa; content: ""; pointer-events: none; }
+.peak { display: flex; flex: 1; align-items: end; min-width: 0; height: 100%; padding: 0 1.5px; cursor: help; }
+.peak i { flex: 1; min-height: 2px; border-radius: 2px 2px 0 0; background: var(--water); transition: height 0.3s, background 0.3s; }
+.floods i { background: var(--flood); }
+.peak:hover i { filter: brightness(1.3); }
