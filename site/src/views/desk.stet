@@ -4,6 +4,7 @@ import ../rules/schedule { hours_per_watch }
 import ../session
 import ../words
 import ./account { Account }
+import ./advice { AdvicePanel }
 import ./charts { Charts }
 import ./planner { Planner }
 import ./risk { Risk }
@@ -18,6 +19,7 @@ pub view Desk() {
         <Risk now={@now} projection={session.projection} spotlight={edit @spotlight}/>
       </section>
       <Controls/>
+      <AdvicePanel/>
     </div>
     <section class="panel" aria-label="Forecasts">
       <Charts
