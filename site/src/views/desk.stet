@@ -8,6 +8,7 @@ import ./advice { AdvicePanel }
 import ./charts { Charts }
 import ./planner { Planner }
 import ./risk { Risk }
+import ./valley { Valley }
 
 pub view Desk() {
   var spotlight: Int? = none
@@ -15,6 +16,7 @@ pub view Desk() {
 
   <main class="desk">
     <div class="sidebar">
+      <Valley ledger={session.known.ledger} gates={session.plan[session.known.watch()]}/>
       <section class="panel" aria-label="Risk">
         <Risk now={@now} projection={session.projection} spotlight={edit @spotlight}/>
       </section>
