@@ -14,6 +14,12 @@
   --panel: #101d2d;
   --raised: #1a2b40;
   --rule: #ffffff14;
+  --secondary: var(--raised);
+  --muted: var(--raised);
+  --accent: #243a55;
+  --border: #26374b;
+  --card: var(--panel);
+  --popover: #14243a;
   --faint: #93a7bf;
   --day-lines: linear-gradient(to right, var(--rule) 1px, transparent 1px) 0 0 / 20% 100%;
   --font-size: 15px;
@@ -25,7 +31,7 @@ body { font-variant-numeric: tabular-nums; }
 .app { display: flex; flex-direction: column; gap: 0.75rem; max-width: 110rem; min-height: 100dvh; margin: auto; padding: 0.75rem 1rem; }
 
 .masthead { display: flex; flex-wrap: wrap; align-items: center; gap: 0.25rem 1.25rem; }
-.masthead h1 { display: flex; align-items: center; gap: 0.5rem; font-size: 1.1rem; }
+.masthead h1 { margin: 0; display: flex; align-items: center; gap: 0.5rem; font-size: 1.1rem; }
 .masthead h1 svg { color: var(--water); }
 .clock { font-size: 1.1rem; font-weight: 700; }
 

@@ -1,4 +1,5 @@
 import icons { Icon }
+import widgets/toasts
 import widgets/tooltips
 import ./session
 import ./views/desk { Desk }
@@ -11,6 +12,7 @@ view Page() {
       <p class="clock">{words.moment(session.drill.ledger.hours.size)}</p>
     </header>
     <Desk/>
+    <toasts.ToastList/>
     <tooltips.Tooltips/>
   </div>
 }

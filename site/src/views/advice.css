@@ -1,3 +1,3 @@
-.advice { flex: 1; order: 1; font-size: 0.88rem; }
+.advice { order: 1; font-size: 0.88rem; }
 label { margin: 0; font-weight: 600; }
 button { align-self: start; }

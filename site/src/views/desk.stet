@@ -1,10 +1,12 @@
 // The screen on which a drill is run.
+import icons { Icon }
 import ../rules/dam { flow_per_gate, gate_count }
 import ../rules/schedule { hours_per_watch }
 import ../session
 import ../words
 import ./account { Account }
 import ./advice { AdvicePanel }
+import ./bulletin { Bulletin }
 import ./charts { Charts }
 import ./planner { Planner }
 import ./risk { Risk }
@@ -22,6 +24,7 @@ pub view Desk() {
       </section>
       <Controls/>
       <AdvicePanel/>
+      <Bulletin briefings={session.drill.briefings}/>
     </div>
     <section class="panel" aria-label="Forecasts">
       <Charts
@@ -63,6 +66,16 @@ view Controls() {
     </div>
     <div class="actions">
       <button class="primary" on.click={session.commit()}>"Commit {hours_per_watch} hours"</button>
+      <button
+        data-tip="Commits your plan watch by watch, until the risk rises"
+        on.click={session.run_or_pause()}
+      >
+        if session.is_running {
+          <Icon name={icons.pause}/>"Pause"
+        } else {
+          <Icon name={icons.play}/>"Let it run"
+        }
+      </button>
     </div>
   </section>
 }

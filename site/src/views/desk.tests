@@ -1,4 +1,4 @@
-import test_tabs { BrowserTab, css, open_tab }
+import test_tabs { BrowserTab, becomes_true, css, open_tab, wait }
 import ../driving { commit, drawn, planned }
 import ../words
 
@@ -61,4 +61,35 @@ test "a forecast's bar tells its story, and picks it out on every chart" {
   peak = drawn(tab, ".chart-town .spotlit").max() else 0
   expect tab.name_of(css(".peak:last-child"))
     == "Forecast 20: the river floods the town at {peak.with_commas()} ML/h, and the reservoir ends 100% full."
+}
+
+test "the clock commits the plan as it runs, and stops when it's paused" {
+  tab = open_tab("/")
+  tab.click("Open 2 gates")
+  tab.click("Let it run")
+  wait(1600ms)
+  tab.click("Pause")
+  wait(1m)
+  expect tab.texts(css(".clock")) == ["Mon 06:00"]
+  expect tab.texts(css(".account b"))[2] == "2,400"
+}
+
+test "the clock stops by itself when the risk rises" {
+  tab = open_tab("/")
+  tab.click("Let it run")
+  expect becomes_true(30s, () => tab.is_visible("Let it run"))
+  risk = tab.texts(css(".risk strong"))[0].replace(" of 20", "")
+  expect tab.has_text(css(".toast"), "to {risk}.")
+  stopped_at = tab.texts(css(".clock"))
+  wait(1m)
+  expect tab.texts(css(".clock")) == stopped_at
+}
+
+test "a commit by hand doesn't rush the running clock" {
+  tab = open_tab("/")
+  tab.click("Let it run")
+  wait(1400ms)
+  commit(tab, 1)
+  wait(1400ms)
+  expect tab.texts(css(".clock")) == ["Mon 06:00"]
 }
