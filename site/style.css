@@ -3,13 +3,12 @@
 @palette { color: #4fb8f0 }
 
 /* Each color means one thing, wherever it appears. */
-:root {
+:root.dark {
   --water: #5cc3f7;
   --flood: #ff7566;
   --summer: #f5c451;
   --gate: #5fe0bd;
 
-  color-scheme: dark;
   --background: #08111c;
   --panel: #101d2d;
   --raised: #1a2b40;

@@ -39,3 +39,21 @@ test "the advice is no worse than any steady plan, up to the last watch" {
     }
   }
 }
+
+test "a small opening is followed by as much as it takes to catch up" {
+  advice = advise(at_start(forecasts_with(20, burst(6, 12, inflow: 2_400))))
+  expect advice.choices[1].plan[..3] == [1, 6, 0]
+  expect advice.choices.map(choice => choice.risk) == [20, 0, 0, 0, 0, 0, 0]
+}
+
+test "no single gate would improve the advice to someone who has left it late" {
+  storm = Storm(28)
+  ledger = Ledger().run_until(48, steady_plan(0), storm.truth())
+  known = Briefing { forecasts: storm.forecasts(ledger.hours), ledger }
+  choice = advise(known).choices[0]
+  for watch in 9..20 {
+    var plan = copy choice.plan
+    plan[watch] = min(plan[watch] + 1, 6)
+    expect known.project(plan).cost.total() >= choice.cost.total()
+  }
+}

@@ -20,16 +20,18 @@ pub fn proposals(known: Briefing) -> List<Plan> {
   claim result.size == gate_count + 1
   claim every gates, plan in result { plan[known.watch()] == gates }
 
-  outlines = [0, 1, 2, 4, 7, 12, forecast_count].map(given_up => rough_outline(known, given_up))
+  wettest_first = known.forecasts.sorted_by(forecast => -forecast.sum(it => it.inflow + it.side))
+  rooms =
+    [0, 1, 2, 4, 7, 12, forecast_count].map(given_up => room_beside(wettest_first[given_up..]))
+  outlines = rooms.map(room => rough_outline(known, room))
   List.filled_by(gate_count + 1, gates => best_starting_with(gates, known, outlines))
 }
 
-fn rough_outline(known: Briefing, given_up: Int) -> Outline {
-  wettest_first = known.forecasts.sorted_by(forecast => -forecast.sum(it => it.inflow + it.side))
-  room = room_beside(wettest_first[given_up..])
-  budget_count = room[known.watch()..].sum().ceil_div(stride) + 1
-  outlines = List.filled_by(budget_count, i => Outline { budget: i * stride, room })
-  cheapest(outlines, room[known.watch()], known)
+fn rough_outline(known: Briefing, room: Plan) -> Outline {
+  opening = room[known.watch()]
+  budget_count = room[known.watch() + 1..].sum().ceil_div(stride) + 1
+  outlines = List.filled_by(budget_count, i => Outline { budget: opening + i * stride, room })
+  cheapest(outlines, opening, known)
 }
 
 // The most gates that can be open in each watch without flooding the town in any of these.
@@ -46,6 +48,8 @@ fn room_beside(forecasts: [Weather]) -> Plan {
 }
 
 fn best_starting_with(gates: Gates, known: Briefing, rough: [Outline]) -> Plan {
+  claim result[known.watch()] == gates
+
   var nearby = List<Outline>()
   for outline in rough {
     for budget in max(outline.budget - stride, 0)..=outline.budget + stride {
@@ -57,7 +61,28 @@ fn best_starting_with(gates: Gates, known: Briefing, rough: [Outline]) -> Plan {
 
   // The gentlest pace comes first, so it wins a tie.
   paced = List.filled_by(gate_count + 1, pace => outline.plan(known, gates, pace))
-  paced.min_by(plan => total_cost(known, plan)) else panic("there are paces")
+  polished(known, paced.min_by(plan => total_cost(known, plan)) else panic("there are paces"))
+}
+
+// Opens or shuts one more gate in a later watch, for as long as that helps. This matters once some
+// flooding can't be avoided, when the best plan may not follow any outline.
+fn polished(known: Briefing, start: Plan) -> Plan {
+  claim result[known.watch()] == start[known.watch()]
+
+  var best = copy start, least = total_cost(known, start)
+  loop {
+    before = least
+    for watch in known.watch() + 1..watch_count {
+      for step in [1, -1] {
+        var changed = copy best
+        changed[watch] = Gates.of(best[watch] + step) else continue
+        cost = total_cost(known, changed)
+        if cost < least { (best, least) = (changed, cost) }
+      }
+    }
+
+    if least == before { return best }
+  }
 }
 
 fn cheapest(outlines: [Outline], gates: Gates, known: Briefing) -> Outline {
@@ -73,6 +98,8 @@ fn cheapest(outlines: [Outline], gates: Gates, known: Briefing) -> Outline {
 
 // Opens `gates` now, and spends the rest of the budget as soon as it can, at most `pace` at a time.
 fn Outline.plan(self, known: Briefing, gates: Gates, pace: Gates) -> Plan {
+  claim result[known.watch()] == gates
+
   var plan = steady_plan(0), left = max(@budget - gates, 0)
   for watch in known.watch() + 1..watch_count {
     plan[watch] = min(left, min(pace, @room[watch]))
