@@ -55,7 +55,7 @@ body { font-variant-numeric: tabular-nums; }
 
 figcaption { display: flex; flex-wrap: wrap; justify-content: space-between; gap: 0 1rem; margin-bottom: 0.2rem; font-size: 0.82rem; }
 figcaption b { color: var(--foreground); }
-figcaption span, .faint { color: var(--faint); }
+figcaption > span, .faint { color: var(--faint); }
 
 @media (prefers-reduced-motion: reduce) {
   .app * { animation: none !important; transition: none !important; }

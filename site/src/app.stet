@@ -2,6 +2,7 @@ import icons { Icon }
 import widgets/toasts
 import widgets/tooltips
 import ./session
+import ./views/debrief { Debrief }
 import ./views/desk { Desk }
 import ./words
 
@@ -11,7 +12,7 @@ view Page() {
       <h1><Icon name={icons.dam}/>"Reservoir Before the Storm"</h1>
       <p class="clock">{words.moment(session.drill.ledger.hours.size)}</p>
     </header>
-    <Desk/>
+    if session.drill.is_over() { <Debrief/> } else { <Desk/> }
     <toasts.ToastList/>
     <tooltips.Tooltips/>
   </div>

@@ -1,8 +1,14 @@
 // Steps and questions that the page tests share.
-import test_tabs { BrowserTab, css }
+import test_tabs { BrowserTab, becomes_true, css }
 
 pub fn commit(tab: BrowserTab, times: Int) {
   for _ in 0..times { tab.click("Commit 6 hours") }
+}
+
+// Commits the rest of the plan, and waits for the review.
+pub fn finish(tab: BrowserTab) {
+  while tab.is_visible("Commit 6 hours") { commit(tab, 1) }
+  expect becomes_true(30s, () => tab.count(css(".verdict")) == 1)
 }
 
 // Reads a line back from a chart, with a value for each hour.

@@ -1,0 +1,83 @@
+// The screen that follows a drill.
+import ../rules/cost { given_away }
+import ../rules/drill { Drill }
+import ../rules/judgment { Judgment, judge }
+import ../rules/ledger { Ledger }
+import ../rules/review { Review }
+import ../rules/schedule { watch_count }
+import ../session
+import ../words
+import ./account { Account }
+import ./cost_bars { Bar, CostBars }
+import ./valley { Valley }
+
+pub view Debrief() {
+  var judged = 0
+  var finished: Review? = none
+
+  // The adviser also runs the storm for itself, as blind as the operator was. All of this takes a
+  // second or two, so it's done a watch at a time.
+  task write_review {
+    var judgments = List<Judgment>(), advised = Drill(session.drill.number)
+    for watch in 0..watch_count {
+      await sleep(1ms)
+      judgments.push(judge(session.drill.briefings[watch], session.drill.plans[watch]))
+      advised.commit(advised.advice().best.plan)
+      @judged = judgments.size
+    }
+
+    @finished = Review(judgments, session.drill.ledger, advised.ledger)
+  }
+
+  <main class="debrief">
+    if @finished is some(finished) {
+      <Summary review={finished} ledger={session.drill.ledger}/>
+    } else {
+      <label class="waiting">
+        "The storm has passed. Weighing your decisions…"
+        <progress max={watch_count} value={@judged}></progress>
+      </label>
+    }
+  </main>
+}
+
+view Summary(review: Review, ledger: Ledger) {
+  live bars: List<Bar> = [
+    Bar { label: "You", cost: review.bill, is_yours: true },
+    Bar { label: "The adviser", cost: review.advised },
+    Bar { label: "Gates left shut", cost: review.untouched },
+    Bar { label: "With hindsight", cost: review.hindsight },
+  ]
+
+  <div class="desk summary">
+    <Valley ledger={ledger} gates={0}/>
+    <section class="panel" aria-label="Verdict">
+      <div class="halves">
+        <div class="verdict">
+          <h2 tabindex="-1" autofocus>{review.verdict().headline}</h2>
+          <p>{outcome(ledger)}</p>
+          <p>
+            "By the forecasts that you had, {review.sound_count()} of your {watch_count} decisions held up."
+            if review.regret() > 0 {
+              " The rest added {words.dollars(review.regret())} to the expected cost."
+            }
+          </p>
+        </div>
+        <CostBars title="What this storm cost" bars={@bars}/>
+      </div>
+      <Account ledger={ledger}/>
+    </section>
+  </div>
+}
+
+fn outcome(ledger: Ledger) -> Text {
+  (floodwater, lost) = (ledger.floodwater(), given_away(ledger.stored))
+  town: Text = if floodwater > 0 {
+    "{floodwater.with_commas()} ML flooded the town"
+  } else {
+    "The town stayed dry"
+  }
+
+  summer: Text = if lost > 0 { "{lost.with_commas()} ML of" } else { "no" }
+  "{town}, and {summer} summer water was given away."
+}

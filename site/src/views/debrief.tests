@@ -1,0 +1,55 @@
+import test_tabs { css, open_tab }
+import ../driving { commit, finish }
+import ../rules/dam { Hour }
+import ../rules/drill { Drill }
+import ../rules/ledger { steady_plan }
+
+with test_tabs
+
+fn true_hours() -> List<Hour> {
+  var drill = Drill(28)
+  for _ in 0..20 { drill.commit(steady_plan(0)) }
+  drill.ledger.hours
+}
+
+test "leaving the gates shut is billed for all that goes over the banks" {
+  set_time_limit(120s)
+  var stored = 114_000, over = 0
+  for hour in true_hours() {
+    over += max(max(stored + hour.inflow - 120_000, 0) + hour.side - 1_400, 0)
+    stored = min(stored + hour.inflow, 120_000)
+  }
+
+  tab = open_tab("/")
+  finish(tab)
+  expect tab.texts(css(".verdict h2")) == ["Costly calls, and it showed"]
+  expect tab.is_visible(
+    "{over.with_commas()} ML flooded the town, and no summer water was given away."
+  )
+  bill = words.dollars(1_000_000 + 400 * over)
+  expect tab.texts(css(".summary .total")) == [bill, "$0", bill, "$0"]
+}
+
+test "a needless release at the end is billed as summer water" {
+  set_time_limit(120s)
+  tab = open_tab("/")
+  tab.click("Ask the adviser")
+  for watch in 0..20 {
+    tab.click(if watch < 18 { "Use its plan" } else { "Open 6 gates" })
+    commit(tab, 1)
+  }
+
+  finish(tab)
+  lost = 114_000 - (tab.texts(css(".account b"))[4].replace(",", "").to_int() else 0)
+  expect tab.is_visible(
+    "The town stayed dry, and {lost.with_commas()} ML of summer water was given away."
+  )
+  expect tab.texts(css(".summary .total"))[0] == words.dollars(200 * lost)
+  expect tab.has_text(css(".summary .yours .track"), "$0 of flooding")
+
+  // The first of the two releases only took the water above the summer's needs.
+  expect tab.has_text(
+    css(".verdict"),
+    "19 of your 20 decisions held up. The rest added {words.dollars(200 * lost)} ",
+  )
+}
