@@ -50,8 +50,9 @@ body { font-variant-numeric: tabular-nums; }
 .figures { display: flex; justify-content: space-between; gap: 1rem; }
 .figures dt { color: var(--faint); font-size: 0.78rem; }
 .figures dd { font-size: 1.15rem; font-weight: 700; }
-.flood { color: var(--flood); }
-.summer { color: var(--summer); }
+.grade-sound { color: var(--gate); }
+.flood, .grade-held { color: var(--flood); }
+.summer, .grade-released { color: var(--summer); }
 
 figcaption { display: flex; flex-wrap: wrap; justify-content: space-between; gap: 0 1rem; margin-bottom: 0.2rem; font-size: 0.82rem; }
 figcaption b { color: var(--foreground); }

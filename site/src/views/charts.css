@@ -29,4 +29,4 @@ svg:has(.spotlit) .spotlit { stroke-width: 2.6; opacity: 1; }
 .banks { top: 0; background: #ff6f610f; color: var(--flood); }
 .crest { color: var(--faint); }
 .summer { color: var(--summer); }
-.summer span { top: 0.25rem; bottom: auto; left: 21%; }
+.summer span { top: 0.25rem; bottom: auto; left: 41%; }

@@ -4,11 +4,12 @@ import ../rules/drill { Drill }
 import ../rules/judgment { Judgment, judge }
 import ../rules/ledger { Ledger }
 import ../rules/review { Review }
-import ../rules/schedule { watch_count }
+import ../rules/schedule { Watch, watch_count }
 import ../session
 import ../words
 import ./account { Account }
 import ./cost_bars { Bar, CostBars }
+import ./replay { Replay }
 import ./valley { Valley }
 
 pub view Debrief() {
@@ -32,6 +33,7 @@ pub view Debrief() {
   <main class="debrief">
     if @finished is some(finished) {
       <Summary review={finished} ledger={session.drill.ledger}/>
+      <Decisions review={finished}/>
     } else {
       <label class="waiting">
         "The storm has passed. Weighing your decisions…"
@@ -68,6 +70,12 @@ view Summary(review: Review, ledger: Ledger) {
       <Account ledger={ledger}/>
     </section>
   </div>
+}
+
+view Decisions(review: Review) {
+  var watch: Watch = review.worst_watch()
+
+  <Replay judgments={review.judgments} watch={edit @watch}/>
 }
 
 fn outcome(ledger: Ledger) -> Text {

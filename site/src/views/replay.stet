@@ -1,0 +1,133 @@
+// Goes back to one decision, and shows it beside the forecasts that the operator had then.
+import widgets/tabs
+import ../rules/cost { Cost }
+import ../rules/judgment { Grade, Judgment }
+import ../rules/schedule { Watch, hours_per_watch, watch_count }
+import ../session
+import ../words
+import ./charts { Charts }
+import ./cost_bars { Bar, CostBars }
+import ./planner { Planner }
+import ./risk { Risk }
+
+const watches: List<Watch> = List.filled_by(watch_count, watch => watch)
+
+pub view Replay(judgments: List<Judgment>, edit watch: Watch) {
+  var spotlight: Int? = none
+  live now = @watch * hours_per_watch
+  live plan = session.drill.plans[@watch]
+  live projection = session.drill.briefings[@watch].project(@plan)
+
+  <header class="heading">
+    <h2>"Your decisions, judged by what you knew"</h2>
+    <p>
+      for grade in Grade.all {
+        <span class="grade-{grade.name}">"{symbol(grade)} {grade.label}"</span>
+      }
+    </p>
+  </header>
+  <tabs.Tabs
+    id="decisions"
+    class="decisions"
+    aria-label="Your decisions"
+    items={watches}
+    selected={@watch}
+    on.select={@watch = value}
+  >
+    view label(each) { <Stamp watch={each} judgment={judgments[each]}/> }
+  </tabs.Tabs>
+  <tabs.Panel id="decisions" class="desk replay">
+    <div class="sidebar">
+      <Ruling now={@now} judgment={judgments[@watch]}/>
+      <section class="panel then" aria-label="Risk">
+        <h2>"What your plan showed then"</h2>
+        <Risk now={@now} projection={@projection} spotlight={edit @spotlight}/>
+      </section>
+    </div>
+    <section class="panel" aria-label="Forecasts">
+      <header>
+        <h2>"The forecasts that you had on {words.moment(@now)}"</h2>
+        <small class="faint">
+          "The white line is what really happened. It isn't held against you."
+        </small>
+      </header>
+      <Charts
+        now={@now}
+        measured={session.drill.ledger}
+        projection={@projection}
+        spotlight={@spotlight}
+      >
+        <Planner plan={@plan} current={@watch} is_locked={true}/>
+      </Charts>
+    </section>
+  </tabs.Panel>
+}
+
+table symbol(grade: Grade) -> Str {
+  :sound    => "✓"
+  :held     => "▲"
+  :released => "▼"
+}
+
+view Stamp(watch: Watch, judgment: Judgment) {
+  <span class="stamp grade-{judgment.grade().name}">
+    <small>{words.moment(watch * hours_per_watch)}</small>
+    <b aria-hidden="true">{symbol(judgment.grade())}</b>
+    <span class="sr-only">", {judgment.grade().label}"</span>
+  </span>
+}
+
+view Ruling(now: Int, judgment: Judgment) {
+  live bars = judgment.advice.choices.map(choice => {
+    is_yours = choice.gates == judgment.taken.gates
+    Bar {
+      label: words.gates(choice.gates),
+      cost: if is_yours { judgment.taken.cost } else { choice.cost },
+      is_yours,
+    }
+  })
+
+  <section class="panel ruling" aria-label="Judgment">
+    <header>
+      <h2>"{words.moment(now)}: you opened {words.gates(judgment.taken.gates)}"</h2>
+      <b class="grade grade-{judgment.grade().name}">{judgment.grade().label}</b>
+    </header>
+    <p>{reasoning(judgment)}</p>
+    <CostBars title="Expected cost" bars={@bars}/>
+    <small class="faint">
+      "Each bar is an average over that watch's forecasts, if the best plan that could be found came next."
+    </small>
+  </section>
+}
+
+fn reasoning(judgment: Judgment) -> Text {
+  (taken, best) = (judgment.taken, judgment.advice.best)
+  if taken.gates == best.gates { return "That's just what the adviser would have done." }
+  instead = "The adviser would have opened {words.gates(best.gates)}"
+  if judgment.regret() == 0 {
+    return "{instead}, but by these forecasts yours was as good."
+  }
+
+  extra = words.dollars(judgment.regret())
+  if judgment.grade() == :sound {
+    return "{instead}, but yours was within {extra}, which is too close to call."
+  }
+
+  "{instead}. By these forecasts, your choice meant {trade(taken.cost, best.cost)}, on average."
+}
+
+fn trade(taken: Cost, best: Cost) -> Text {
+  differences = [
+    (taken.flood - best.flood, "flood damage"),
+    (taken.water - best.water, "lost water"),
+  ]
+  var parts = List<Text>()
+  for (amount, harm) in differences {
+    direction = if amount > 0 { "more" } else { "less" }
+    if amount != 0 {
+      parts.push("{words.dollars(amount.abs())} {direction} {harm}")
+    }
+  }
+
+  parts.join(" and ")
+}
