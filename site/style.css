@@ -32,6 +32,8 @@ body { font-variant-numeric: tabular-nums; }
 .masthead { display: flex; flex-wrap: wrap; align-items: center; gap: 0.25rem 1.25rem; }
 .masthead h1 { margin: 0; display: flex; align-items: center; gap: 0.5rem; font-size: 1.1rem; }
 .masthead h1 svg { color: var(--water); }
+.masthead nav { display: flex; gap: 0.25rem; margin-left: auto; }
+.storm-name { color: var(--faint); }
 .clock { font-size: 1.1rem; font-weight: 700; }
 
 .desk { display: grid; flex: 1; grid-template-columns: 25rem minmax(0, 1fr); gap: 0.75rem; }

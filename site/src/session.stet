@@ -2,21 +2,42 @@
 import widgets/toasts
 import ./rules/dam { Gates }
 import ./rules/schedule { Watch }
-import ./rules/drill { Drill }
+import ./rules/drill { Drill, StormNumber }
+import ./rules/cost { cost_of }
+import ./saving { Progress }
 import ./rules/ledger { Plan, steady_plan }
 
 const time_per_watch = 1500ms
 
-pub var drill = Drill(28)
-pub var plan = steady_plan(0)
+pub var drill = restored(saving.progress)
+pub var plan = saving.progress.plan
 pub var is_running = false
 
 pub live known = @drill.latest_briefing()
 pub live projection = @known.project(@plan)
 
+fn restored(progress: Progress) -> Drill {
+  var replayed = Drill(progress.number)
+  for committed in progress.committed { replayed.commit(committed) }
+  replayed
+}
+
+fn save() {
+  saving.keep(Progress { number: @drill.number, committed: @drill.plans, plan: @plan })
+}
+
+pub fn start(number: StormNumber) {
+  pause()
+  @drill = Drill(number)
+  @plan = steady_plan(0)
+  save()
+}
+
 // A watch that has been committed stays as it was.
 pub fn set_gates(watch: Watch, gates: Gates) {
-  if watch >= @drill.plans.size and @plan[watch] != gates { @plan[watch] = gates }
+  if watch < @drill.plans.size or @plan[watch] == gates { return }
+  @plan[watch] = gates
+  save()
 }
 
 pub fn adopt(advised: Plan) {
@@ -24,8 +45,13 @@ pub fn adopt(advised: Plan) {
 }
 
 pub fn commit() {
+  if @drill.is_over() { return }
   @drill.commit(@plan)
-  if @drill.is_over() { pause() }
+  save()
+  if @drill.is_over() {
+    pause()
+    saving.log(@drill.number, cost_of(@drill.ledger).total())
+  }
 }
 
 pub fn run_or_pause() { @is_running = not @is_running and not @drill.is_over() }

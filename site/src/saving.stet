@@ -1,0 +1,37 @@
+// What outlasts a reload. Each tab has its own drill, and they all share the logbook.
+import json { Json }
+import storage
+import ./rules/drill { StormNumber }
+import ./rules/ledger { Plan, steady_plan }
+
+pub const first_storm = 28
+
+// A drill is saved as its decisions, and restored by making them again. So no saved text can bring
+// back a ledger that doesn't balance.
+pub data Progress { number: StormNumber, committed: List<Plan> = [], plan: Plan = steady_plan(0) }
+pub Progress is Json
+
+// The first attempt is the one that counts, since after it the storm is no longer a secret.
+pub data Entry { number: StormNumber, first_cost: Size, least_cost: Size }
+pub Entry is Json
+
+live tab_progress = storage.slot("drill", Progress { number: first_storm }, area: :session)
+live logbook = storage.slot("logbook", List<Entry>())
+
+pub live progress = @tab_progress.value
+pub live entries = @logbook.value
+
+pub fn keep(latest: Progress) { @tab_progress.set(latest) }
+
+pub fn log(number: StormNumber, cost: Size) {
+  @logbook.change(all => {
+    for edit entry in all {
+      if entry.number == number {
+        entry.least_cost = min(entry.least_cost, cost)
+        return
+      }
+    }
+
+    all.push(Entry { number, first_cost: cost, least_cost: cost })
+  })
+}

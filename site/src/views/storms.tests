@@ -1,0 +1,83 @@
+import test_tabs { css, open_tab, wait }
+import ../driving { commit, finish, planned }
+
+with test_tabs
+
+test "a new storm starts afresh, and canceling keeps the old one" {
+  tab = open_tab("/")
+  tab.click("Open 3 gates")
+  commit(tab, 1)
+  tab.click("Let it run")
+  tab.click("Choose a storm")
+  expect tab.is_visible("This ends the drill that you're partway through.")
+  wait(10s)
+  tab.click("Cancel")
+  expect tab.texts(css(".clock")) == ["Mon 06:00"]
+
+  tab.click("Choose a storm")
+  tab.click(css(".storm:nth-child(2)"))
+  expect tab.texts(css(".storm-name, .clock")) == ["Storm Bram", "Mon 00:00"]
+  expect planned(tab) == "0".repeat(20)
+}
+
+test "a storm's number has to be in range" {
+  tab = open_tab("/")
+  tab.click("Choose a storm")
+  for wrong in ["", "0", "10000", "rain"] {
+    tab.type(css("dialog input"), wrong)
+    expect tab.is_disabled("Start")
+  }
+
+  tab.type(css("dialog input"), "9999")
+  tab.click("Start")
+  expect tab.texts(css(".storm-name")) == ["Storm 9999"]
+}
+
+test "a reload brings back the drill and its plan, and another tab has its own" {
+  tab = open_tab("/")
+  tab.click("Choose a storm")
+  tab.click("Surprise me")
+  tab.click("Open 5 gates")
+  commit(tab, 2)
+  tab.click("Open 2 gates")
+  before = tab.screen()
+  commit(open_tab("/"), 1)
+  tab.reload()
+  expect tab.screen() == before and planned(tab).starts_with("502")
+}
+
+test "a damaged save gives a fresh drill" {
+  tab = open_tab("/")
+  commit(tab, 1)
+  tab.store(:session, "drill", `{"number":22,"committed":[[9]]}`)
+  tab.reload()
+  expect tab.texts(css(".storm-name, .clock")) == ["Storm Agnes", "Mon 00:00"]
+}
+
+test "the logbook keeps a storm's first cost and its least" {
+  set_time_limit(120s)
+  tab = open_tab("/")
+  var bills = List<Text>()
+  for opening in ["Open 0 gates", "Open 6 gates"] {
+    tab.click(opening)
+    finish(tab)
+    bills.push(tab.texts(css(".summary .total"))[0])
+    tab.click("Choose a storm")
+    tab.click(css(".storm:first-child"))
+  }
+
+  other = open_tab("/")
+  other.click("Choose a storm")
+  expect other.texts(css(".storm small"))[..2]
+    == ["First run {bills[0]}, best {bills[1]}", "Not run yet"]
+}
+
+test "a new storm can be started while the review is still being written" {
+  tab = open_tab("/")
+  commit(tab, 20)
+  tab.click("Choose a storm")
+  expect tab.count(css("progress")) == 1
+  tab.click("Surprise me")
+  wait(10s)
+  expect tab.is_visible("Gates open until Mon 06:00") and tab.count(css(".verdict")) == 0
+}
