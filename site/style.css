@@ -34,6 +34,7 @@ body { font-variant-numeric: tabular-nums; }
 .masthead h1 svg { color: var(--water); }
 .masthead nav { display: flex; gap: 0.25rem; margin-left: auto; }
 .storm-name { color: var(--faint); }
+.mission { color: var(--gate); font-size: 0.9rem; }
 .clock { font-size: 1.1rem; font-weight: 700; }
 
 .desk { display: grid; flex: 1; grid-template-columns: 25rem minmax(0, 1fr); gap: 0.75rem; }
