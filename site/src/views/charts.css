@@ -29,4 +29,25 @@ svg:has(.spotlit) .spotlit { stroke-width: 2.6; opacity: 1; }
 .banks { top: 0; background: #ff6f610f; color: var(--flood); }
 .crest { color: var(--faint); }
 .summer { color: var(--summer); }
-.summer span { top: 0.25rem; bottom: auto; left: 41%; }
+.mark span.summer { right: 0; left: auto; }
+
+.legend { position: absolute; top: 0.2rem; left: 0.4rem; margin: 0; padding: 0; font-size: 0.7rem; line-height: 1.35; list-style: none; }
+.legend li { margin: 0; }
+.legend li::before { content: "— "; }
+.dry { color: var(--water); }
+
+/* The worst forecasts fade out at the top of the town's chart. */
+.chart-town svg { mask-image: linear-gradient(#0003, black 14%); }
+
+@media (min-width: 60rem) and (max-height: 54rem) {
+  .charts { gap: 0.25rem; }
+  .chart { min-height: 5.25rem; }
+  .chart-side { min-height: 3.5rem; }
+}
+
+/* A readout gets its own line, so that the plan doesn't jump under a finger when one grows. */
+@media (max-width: 40rem) {
+  .readout { width: 100%; overflow: hidden; white-space: nowrap; }
+  .chart { min-height: 9rem; }
+  .chart-side { min-height: 6rem; }
+}

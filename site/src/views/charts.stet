@@ -56,10 +56,11 @@ view Chart(
   <figure class="chart chart-{gauge.name}">
     <figcaption>
       <b>{gauge.title}</b>
-      <span class="readout">{caption(gauge, now, @fan, pointed_at)}</span>
+      <span class="readout">{caption(gauge, now, @line, @fan, pointed_at)}</span>
     </figcaption>
     <div class="plot">
       <div class="past" style.width="{percent_across(now)}%"></div>
+      if gauge == :inflow { <Legend/> }
       <Rulings gauge={gauge} scale={@scale}/>
       <svg
         viewBox="0 {-@scale.high} {hour_count} {@scale.high - @scale.low}"
@@ -84,6 +85,14 @@ view Chart(
   </figure>
 }
 
+view Legend() {
+  <ul class="legend">
+    <li class="flood">"Forecast with a flood"</li>
+    <li class="dry">"Forecast without one"</li>
+    <li>"What really happened"</li>
+  </ul>
+}
+
 view Rulings(gauge: Gauge, scale: Scale) {
   for i in 0..(scale.high - scale.low).ceil_div(scale.step) {
     reading = scale.low + i * scale.step
@@ -98,19 +107,20 @@ view Rulings(gauge: Gauge, scale: Scale) {
   } else if gauge == :reservoir {
     <div class="mark crest" style.bottom="{scale.percent_up(capacity)}%">
       <span>"Spills when full"</span>
+      <span class="summer">"- - Summer needs {words.percent_full(starting_amount)}"</span>
     </div>
-    <div class="mark summer" style.bottom="{scale.percent_up(starting_amount)}%">
-      <span>"Summer needs {words.percent_full(starting_amount)}"</span>
-    </div>
+    <div class="mark summer" style.bottom="{scale.percent_up(starting_amount)}%"></div>
   }
 }
 
 fn percent_across(time: Int) -> F64 { F64(time) * 100.0 / F64(hour_count) }
 
 // Gives the readings under the pointer, or else sums up what's still to come.
-fn caption(gauge: Gauge, now: Int, fan: [List<Int>], pointed_at: Int?) -> Text {
+fn caption(gauge: Gauge, now: Int, line: [Int], fan: [List<Int>], pointed_at: Int?) -> Text {
   if pointed_at is some(time) {
-    return "{words.moment(time)}: {gauge.span(fan.map(readings => readings[time]))}"
+    forecast = "{words.moment(time)}: {gauge.span(fan.map(readings => readings[time]))}"
+    if now < time < line.size { return "{forecast}, really {gauge.figure(line[time])}" }
+    return forecast
   }
 
   lead = if gauge == :reservoir { "Ends" } else { "Peak ahead" }

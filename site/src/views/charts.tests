@@ -23,6 +23,16 @@ test "each chart draws all twenty forecasts through the shut dam" {
   }
 }
 
+test "the captions give the range of what's still to come" {
+  tab = open_tab("/")
+  commit(tab, 14)
+  peaks = List
+    .filled_by(20, i => drawn(tab, ".chart-town .future:nth-of-type({i + 1})")[85..].max() else 0)
+    .sorted()
+  expect tab.texts(css(".readout"))[2..]
+    == ["Ends: 100% full", "Peak ahead: {peaks[0].with_commas()} to {peaks[19].with_commas()} ML/h"]
+}
+
 test "the measured line stops at the present" {
   tab = open_tab("/")
   commit(tab, 1)

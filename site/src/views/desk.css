@@ -6,3 +6,8 @@
 @media (max-width: 60rem) {
   .controls { position: sticky; z-index: 2; bottom: 0; order: 2; box-shadow: 0 -0.5rem 1.5rem #000a; }
 }
+
+/* On a short screen the charts fit the window, even where the sidebar has to scroll. */
+@media (min-width: 60rem) and (max-height: 50rem) {
+  .forecasts { position: sticky; top: 0.5rem; align-self: start; min-height: calc(100dvh - 4rem); }
+}

@@ -1,5 +1,6 @@
 // The screen on which a drill is run.
 import icons { Icon }
+import ../rules/briefing { forecast_count }
 import ../rules/dam { flow_per_gate, gate_count }
 import ../rules/schedule { hours_per_watch }
 import ../session
@@ -26,7 +27,7 @@ pub view Desk() {
       <AdvicePanel/>
       <Bulletin briefings={session.drill.briefings}/>
     </div>
-    <section class="panel" aria-label="Forecasts">
+    <section class="panel forecasts" aria-label="Forecasts">
       <Charts
         now={@now}
         measured={session.known.ledger}
@@ -51,7 +52,10 @@ view Controls() {
   <section class="panel controls" aria-label="Gates">
     <header>
       <h2>"Gates open until {words.moment(session.known.now() + hours_per_watch)}"</h2>
-      <span class="faint">"{(@open * flow_per_gate).with_commas()} ML/h"</span>
+      <span class="faint wide-only">"{(@open * flow_per_gate).with_commas()} ML/h"</span>
+      <b class="narrow-only" class.flood={session.projection.risk > 0}>
+        "Risk {session.projection.risk} of {forecast_count}"
+      </b>
     </header>
     <div class="gates">
       for gates in 0..=gate_count {

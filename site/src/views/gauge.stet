@@ -64,7 +64,7 @@ pub fn Gauge.scale(self, measured: [Int], fan: [List<Int>]) -> Scale {
 }
 
 fn flow_scale(readings: [Int], usual: Int, step: Int) -> Scale {
-  high = max(usual, (readings.max() else 0).ceil_div(step) * step)
+  high = max(usual, (readings.max() else 0).ceil_div(500) * 500)
   Scale { low: 0, high, step: step * high.ceil_div(4 * step) }
 }
 

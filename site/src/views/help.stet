@@ -1,9 +1,9 @@
+import widgets/dialog
+import widgets/shortcuts { KeyCaps }
 import ../rules/cost { damage_per_megaliter, evacuation_cost, price_per_megaliter }
 import ../rules/dam { bank_limit }
 import ../rules/ledger { starting_amount }
 import ../words
-import widgets/dialog
-import widgets/shortcuts { KeyCaps }
 
 pub view Help(on.close) {
   <dialog.Dialog class="help" aria-label="How it works" on.close={on.close()}>

@@ -21,3 +21,7 @@
   .watches { height: 9.5rem; }
   .watch { padding: 1px; }
 }
+
+@media (min-width: 60rem) and (max-height: 54rem) {
+  .watches { height: 5.75rem; }
+}

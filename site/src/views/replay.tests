@@ -36,6 +36,9 @@ test "each decision is shown with the plan, forecasts and advice of its own time
   expect tab.count(css(".watch[aria-readonly=true]")) == 20
 
   tab.click(css("[role=tab]:first-child"))
+  tab.point_at(css(".charts"), tab.bounding_box(css(".charts")).width * 0.65, 60.0)
+  real = drawn(tab, ".chart-inflow .measured")[78]
+  expect tab.texts(css(".readout"))[0].ends_with("really {real.with_commas()}")
   expect tab.texts(css(".ruling .grade")) == ["Sound"]
   expect tab.has_text(css(".ruling p"), "yours was as good")
 }

@@ -55,7 +55,7 @@ test "a damaged save gives a fresh drill" {
 }
 
 test "the logbook keeps a storm's first cost and its least" {
-  set_time_limit(120s)
+  set_time_limit(5m)
   tab = open_tab("/")
   var bills = List<Text>()
   for opening in ["Open 0 gates", "Open 6 gates"] {

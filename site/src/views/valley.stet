@@ -49,7 +49,7 @@ pub view Valley(ledger: Ledger, gates: Gates) {
       y={river_level(@latest.at_town())}
     />
     <path class="concrete" d="M145 {crest}H160L197 196H145Z"/>
-    <path class="ground" d="M0 76Q16 90 26 138T84 194H400V216H0Z"/>
+    <path class="ground" d="M0 76Q16 90 26 138T84 194H404V220H0Z"/>
     if @latest.side > 90 { <Rain/> }
     <text x="12" y="209">{@fullness}</text>
     <text x="388" y="209" text-anchor="end" class.alarm={ledger.floodwater() > 0}>
@@ -82,7 +82,7 @@ view Sky(now: Int, rain: F64) {
     <stop class="horizon" offset="1"/>
   </linearGradient>
   <rect fill="url(#sky)" width="400" height="110"/>
-  <circle class="sun" cx="338" cy="46" r="9"/>
+  <circle class="sun" cx="338" cy="46" r="9" opacity={1.0 - rain}/>
   <g
     class="clouds"
     style.translate="{min(now - 66, 0) * 4 + max(now - 90, 0) * 12}px 0"
