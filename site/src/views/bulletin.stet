@@ -1,5 +1,6 @@
 // Puts the latest forecasts into words, and says how they've changed.
 import ../rules/briefing { Briefing, forecast_count }
+import ../rules/schedule { watch_count }
 import ../words
 
 // A shift in the average of less than this many megaliters isn't news.
@@ -18,7 +19,26 @@ pub view Bulletin(briefings: List<Briefing>) {
         "{trend(briefings[briefings.size - 2], @latest)} The first range was {range(briefings[0])}."
       }
     </p>
+    <Funnel briefings={briefings}/>
   </section>
+}
+
+// A column of dots for each set of forecasts so far, which shows them closing in on the storm.
+view Funnel(briefings: List<Briefing>) {
+  live columns = briefings.map(totals)
+  live top = (@columns.flat_map(column => column).max() else 0) + 5_000
+
+  <svg
+    class="funnel"
+    viewBox="-0.5 {-@top} {watch_count} {@top}"
+    preserveAspectRatio="none"
+    aria-hidden="true"
+  >
+    for watch, column in @columns key watch {
+      <path d={column.map(total => "M{watch},{-total}h0").join(" ")}/>
+    }
+  </svg>
+  <small class="faint">"A dot for each forecast's total, with a new column every six hours."</small>
 }
 
 fn totals(known: Briefing) -> List<Int> {
