@@ -8,6 +8,6 @@
 }
 
 /* On a short screen the charts fit the window, even where the sidebar has to scroll. */
-@media (min-width: 60rem) and (max-height: 50rem) {
+@media (min-width: 60rem) and (max-height: 58rem) {
   .forecasts { position: sticky; top: 0.5rem; align-self: start; min-height: calc(100dvh - 4rem); }
 }
