@@ -3,7 +3,7 @@ stet 56 sha384:658c0ceddce032c2ec93ad0d6c2df790ca35b82e3f3ce2910de0543e517042ed5
 // The sites that the page may load from or send to. It checks each address against this as it runs (stet doc NEEDS, Pages).
 limits site
   may connect to self
-  // Neither the adviser nor a view can work out the true storm for itself.
+  // The adviser and the views learn of a storm only through a drill, as its hours pass.
   only site/src/rules/drill may use site/src/rules/storm.stet
 
 ui site/

@@ -20,6 +20,8 @@ pub type Drill {
   // No forecast is issued early, and no briefing has an hour that hadn't yet passed.
   claim @briefings.size == min(@plans.size + 1, watch_count)
   claim every watch, known in @briefings { known.now() == watch * hours_per_watch }
+  // Every projection starts from what has really happened.
+  claim if @plans.size < watch_count { @briefings[@plans.size].ledger == @ledger }
 
 pub fn Drill.new(number: StormNumber) -> Drill {
   storm = Storm(number)
@@ -39,8 +41,8 @@ pub fn Drill.advice(self) -> Advice { advise(@latest_briefing()) }
 
 // Swapping the hidden storm for any other, with all of its later forecasts, can't change the
 // advice.
-pub proof fn advice_ignores_the_storm(drill: Drill, other: Storm) {
-  claim Drill { ..drill, storm: other }.advice() == drill.advice()
+pub proof fn advice_ignores_the_storm(drill: Drill, other: Storm, number: StormNumber) {
+  claim Drill { ..drill, storm: other, number }.advice() == drill.advice()
 }
 
 // Runs the next watch of this plan in the real storm. It does nothing once the drill is over.

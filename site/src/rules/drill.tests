@@ -1,3 +1,4 @@
+import ./dam { Gates }
 import ./ledger { steady_plan }
 
 test "a commit runs one watch, whatever the plan says about later ones" {
@@ -24,4 +25,15 @@ test "the gates have no effect on the forecasts" {
   }
 
   expect shut.latest_briefing().forecasts == open.latest_briefing().forecasts
+}
+
+test "any run has advice to give, even with the reservoir empty" (
+  number: StormNumber,
+  gates: Gates,
+) {
+  set_time_limit(120s)
+  var drill = Drill(number)
+  for _ in 0..17 { drill.commit(steady_plan(gates)) }
+  best = drill.advice().best
+  expect drill.latest_briefing().project(best.plan).risk == best.risk
 }
