@@ -19,3 +19,9 @@ pub fn drawn(tab: BrowserTab, selector: Str) -> List<Int> {
 
 // The plan as a digit for each watch.
 pub fn planned(tab: BrowserTab) -> Text { tab.texts(css(".watch")).join("") }
+
+// Reads the one percentage in an element's style, such as a bar's width.
+pub fn percent(tab: BrowserTab, selector: Str) -> Int? {
+  style = try tab.attribute(css(selector), "style")
+  (try (try style.cut(':').1).cut('%').0.trim().to_float()).round().to_int()
+}

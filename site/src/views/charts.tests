@@ -1,5 +1,5 @@
 import test_tabs { css, open_tab }
-import ../driving { commit, drawn }
+import ../driving { commit, drawn, percent }
 import ../rules/drill { Drill }
 
 with test_tabs
@@ -46,4 +46,13 @@ test "pointing at an hour reads the gauges there" {
   tab.point_at(css(".charts"), width / 5.0, 60.0)
   expect tab.texts(css(".chart .readout"))
     == ["Tue 00:00: 100 ML/h", "Tue 00:00: 60 ML/h", "Tue 00:00: 97% full", "Tue 00:00: 60 ML/h"]
+}
+
+test "the marks and the present are in their places on the scales" {
+  tab = open_tab("/")
+  commit(tab, 2)
+  expect tab.attribute(css(".chart-town svg"), "viewBox") == "0 -3000 120 3000"
+  expect tab.attribute(css(".chart-reservoir svg"), "viewBox") == "0 -132000 120 72000"
+  expect percent(tab, ".banks") == 47 and percent(tab, ".chart-town .past") == 10
+  expect percent(tab, ".crest") == 83 and percent(tab, ".mark.summer") == 75
 }

@@ -1,5 +1,5 @@
 import test_tabs { css, open_tab }
-import ../driving { commit, finish }
+import ../driving { commit, finish, percent }
 import ../rules/dam { Hour }
 import ../rules/drill { Drill }
 import ../rules/ledger { steady_plan }
@@ -52,4 +52,20 @@ test "a needless release at the end is billed as summer water" {
     css(".verdict"),
     "19 of your 20 decisions held up. The rest added {words.dollars(200 * lost)} ",
   )
+}
+
+test "in a storm that fizzles, the adviser loses water that hindsight keeps" {
+  set_time_limit(120s)
+  var advised = Drill(22)
+  while not advised.is_over() { advised.commit(advised.advice().best.plan) }
+
+  tab = open_tab("/")
+  tab.click("Choose a storm")
+  tab.click(css(".storm:nth-child(2)"))
+  finish(tab)
+  totals = tab.texts(css(".summary .total"))
+  expect totals[1] == words.dollars(200 * (114_000 - advised.ledger.stored))
+  expect totals[1] != "$0" and totals[3] == "$0"
+  expect percent(tab, ".summary .yours .flood") == 100
+    and percent(tab, ".summary .yours .summer") == 0
 }

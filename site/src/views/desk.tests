@@ -1,5 +1,5 @@
 import test_tabs { BrowserTab, becomes_true, css, open_tab, wait }
-import ../driving { commit, drawn, planned }
+import ../driving { commit, drawn, percent, planned }
 import ../words
 
 with test_tabs
@@ -32,6 +32,7 @@ test "the risk and the costs are those of the lines that are drawn" {
   // The town floods, and then the river drops.
   commit(tab, 8)
   expect check_figures(tab, 114) == 0
+  expect (percent(tab, ".peak:last-child i") else 100) < 50
 }
 
 test "a commit releases what the buttons say, and the account adds up" {

@@ -26,6 +26,7 @@ test "each decision is shown with the plan, forecasts and advice of its own time
   // The review opens at the worst decision.
   expect tab.texts(css(".ruling header > *")) == ["Wed 12:00: you opened 0 gates", "Held too much"]
 
+  expect tab.texts(css(".stamp b"))[0] == "✓" and tab.texts(css(".stamp b"))[8] == "▲"
   tab.click(css("[role=tab]:nth-child(9)"))
   expect on_show(tab) == wednesday
   expect tab.texts(css(".ruling header > *")) == ["Wed 00:00: you opened 1 gate", "Held too much"]
