@@ -2,6 +2,7 @@
 // it only from the hours that have passed and the forecasts that have been issued.
 import ./adviser { Advice, advise }
 import ./briefing { Briefing }
+import ./judgment { Judgment, judge }
 import ./ledger { Ledger, Plan, continues }
 import ./schedule { hours_per_watch, watch_count }
 import ./storm { Storm }
@@ -57,4 +58,11 @@ pub fn Drill.commit(edit self, plan: Plan) {
   @ledger = @ledger.run_until(@ledger.hours.size + hours_per_watch, plan, @storm.truth())
   @plans.push(plan)
   if @plans.size < watch_count { @briefings.push(brief(@storm, @ledger)) }
+}
+
+// Judges a watch that has been committed, by the briefing and the plan of its own time.
+pub fn Drill.judgment(self, watch: Int) -> Judgment {
+  require 0 <= watch < @plans.size
+
+  judge(@briefings[watch], @plans[watch])
 }

@@ -37,3 +37,11 @@ test "any run has advice to give, even with the reservoir empty" (
   best = drill.advice().best
   expect drill.latest_briefing().project(best.plan).risk == best.risk
 }
+
+test "a decision is judged the same at the end as when it was made" {
+  var drill = Drill(28)
+  for _ in 0..9 { drill.commit(steady_plan(2)) }
+  at_the_time = drill.judgment(8)
+  for _ in 0..11 { drill.commit(steady_plan(5)) }
+  expect drill.judgment(8) == at_the_time
+}

@@ -1,7 +1,7 @@
 // The screen that follows a drill.
 import ../rules/cost { given_away }
 import ../rules/drill { Drill }
-import ../rules/judgment { Judgment, judge }
+import ../rules/judgment { Judgment }
 import ../rules/ledger { Ledger }
 import ../rules/review { Review }
 import ../rules/schedule { Watch, watch_count }
@@ -22,7 +22,7 @@ pub view Debrief() {
     var judgments = List<Judgment>(), advised = Drill(session.drill.number)
     for watch in 0..watch_count {
       await sleep(1ms)
-      judgments.push(judge(session.drill.briefings[watch], session.drill.plans[watch]))
+      judgments.push(session.drill.judgment(watch))
       advised.commit(advised.advice().best.plan)
       @judged = judgments.size
     }
