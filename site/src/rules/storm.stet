@@ -24,6 +24,7 @@ const amounts_settle = 15.5
 
 // How one trait comes to be known. Each forecast keeps its own leaning from watch to watch.
 type Walk { settles_at: F64, guesses: List<F64>, leanings: List<F64>, truth: F64 }
+  claim @guesses.size == watch_count and @leanings.size == forecast_count
 
 pub type Storm {
   size: Walk,
@@ -57,11 +58,46 @@ pub fn Storm.truth(self) -> Weather { weather_of(@traits(walk => walk.truth)) }
 pub fn Storm.forecasts(self, seen: [Hour]) -> Forecasts {
   require seen.size < hour_count
 
+  // Every forecast agrees with what has been measured.
+  claim every forecast in result {
+    every at, hour in seen {
+      forecast[at] == Rivers { inflow: hour.inflow, side: hour.side }
+    }
+  }
+
   watch = seen.size / hours_per_watch
-  List.filled_by(forecast_count, i => {
-    traits = @traits(walk => walk.guesses[watch] + doubt(watch, walk.settles_at) * walk.leanings[i])
-    joined_to_gauges(weather_of(traits), seen)
-  })
+  List.filled_by(forecast_count, i => joined_to_gauges(weather_of(@foreseen(watch, i)), seen))
+}
+
+// The storm as one of this watch's forecasts has it.
+fn Storm.foreseen(self, watch: Int, forecast: Int) -> Traits {
+  @traits(walk => walk.guesses[watch] + doubt(watch, walk.settles_at) * walk.leanings[forecast])
+}
+
+// Says that the forecasters of two storms believe the same in this watch. It leaves out the truth,
+// and the guesses of every other watch.
+pub spec fn look_alike(a: Storm, b: Storm, watch: Int) -> Bool {
+  walks_meet(a.size, b.size, watch)
+    and walks_meet(a.lateness, b.lateness, watch)
+    and walks_meet(a.length, b.length, watch)
+    and walks_meet(a.second_burst, b.second_burst, watch)
+    and walks_meet(a.side_share, b.side_share, watch)
+    and walks_meet(a.side_lead, b.side_lead, watch)
+}
+
+spec fn walks_meet(a: Walk, b: Walk, watch: Int) -> Bool {
+  identical(a.settles_at, b.settles_at)
+    and identical(a.leanings, b.leanings)
+    and identical(a.guesses.get(watch), b.guesses.get(watch))
+}
+
+// Neither the truth nor a later guess can change the forecasts.
+pub proof fn forecasts_ignore_the_future(a: Storm, b: Storm, seen: [Hour]) {
+  require seen.size < hour_count and look_alike(a, b, seen.size / hours_per_watch)
+  claim a.forecasts(seen) == b.forecasts(seen)
+
+  watch = seen.size / hours_per_watch
+  prove every i in 0..forecast_count { identical(a.foreseen(watch, i), b.foreseen(watch, i)) }
 }
 
 fn Storm.traits(self, value: fn(Walk) -> F64) -> Traits {

@@ -57,16 +57,17 @@ fn divert(edit walk: Walk, from: Int) {
   walk.truth += 1.0
 }
 
-test "the forecasts give away nothing of the truth, or of later guesses" {
-  storm = Storm(7)
-  seen = Ledger().run_until(24, steady_plan(0), storm.truth()).hours
-  var other = Storm(7)
-  divert(edit other.size, 5)
-  divert(edit other.lateness, 5)
-  divert(edit other.length, 5)
-  divert(edit other.second_burst, 5)
-  divert(edit other.side_share, 5)
-  divert(edit other.side_lead, 5)
+test "no watch's forecasts give away the truth, or a later guess" {
+  (number, watch) = (each(7, 22, 28), each(0..watch_count))
+  storm = Storm(number)
+  seen = Ledger().run_until(watch * hours_per_watch, steady_plan(0), storm.truth()).hours
+  var other = Storm(number)
+  divert(edit other.size, watch + 1)
+  divert(edit other.lateness, watch + 1)
+  divert(edit other.length, watch + 1)
+  divert(edit other.second_burst, watch + 1)
+  divert(edit other.side_share, watch + 1)
+  divert(edit other.side_lead, watch + 1)
   expect other.truth() != storm.truth()
   expect other.forecasts(seen) == storm.forecasts(seen)
 }
