@@ -13,11 +13,11 @@ fn width(forecasts: Forecasts) -> Int {
 
 fn narrows_each_day(number: Int) -> Bool {
   storm = Storm(number)
-  widths = [0, 24, 48, 72].map(hour => width(issued_at(storm, hour)))
-  widths[0] > widths[1] > widths[2] > widths[3]
+  widths = [0, 24, 48, 72, 96].map(hour => width(issued_at(storm, hour)))
+  widths[0] > widths[1] > widths[2] > widths[3] > widths[4]
 }
 
-test "the fan is narrower on each of the first four days" (number: u16) {
+test "the fan is narrower on each day than on the day before" (number: u16) {
   expect narrows_each_day(number)
 }
 
@@ -40,16 +40,56 @@ test "every forecast agrees with the hours that have been seen" {
 }
 
 test "the truth falls in each third of the fan about as often" {
-  for hour in [0, 48] {
-    var thirds = [0, 0, 0]
-    for number in 0..300 {
-      storm = Storm(number)
-      real = volume(storm.truth())
-      thirds[issued_at(storm, hour).count(forecast => volume(forecast) < real) / 7] += 1
-    }
-
-    expect thirds.all(count => 75 <= count <= 125)
+  // In the last two watches the storm has passed, and many forecasts tie with the truth.
+  hour = each(0..18) * hours_per_watch
+  var thirds = [0, 0, 0]
+  for number in 0..300 {
+    storm = Storm(number)
+    real = volume(storm.truth())
+    thirds[issued_at(storm, hour).count(forecast => volume(forecast) < real) / 7] += 1
   }
+
+  expect thirds.all(count => 75 <= count <= 125)
+}
+
+fn walks(storm: Storm) -> List<Walk> {
+  [storm.size, storm.lateness, storm.length, storm.second_burst, storm.side_share, storm.side_lead]
+}
+
+// The proof takes the guesses as given. One that had peeked would be closer than its fan admits.
+test "in every watch, each guess is as far from the truth as its doubt says" {
+  storms = List.filled_by(2_000, number => walks(Storm(number + 1)))
+  for which in 0..6 {
+    for watch in 0..watch_count {
+      misses = storms.map(storm => {
+        walk = storm[which]
+        (walk.truth - walk.guesses[watch]) / doubt(watch, walk.settles_at)
+      })
+
+      // Early misses are a little under one, since the walk is kept away from the extremes.
+      expect 0.8 < (misses.sum(miss => miss * miss) / 2_000.0).sqrt() < 1.1
+      expect (misses.sum() / 2_000.0).abs() < 0.1
+    }
+  }
+}
+
+// The true storm's inflow and side river, and the inflow of all its forecasts together.
+fn fingerprint(number: Int) -> (Int, Int, Int) {
+  storm = Storm(number)
+  issued = List.filled_by(watch_count, watch => issued_at(storm, watch * hours_per_watch))
+  (volume(storm.truth()), storm.truth().sum(it => it.side), issued.sum(fan => fan.sum(volume)))
+}
+
+// A save and the logbook know a storm only by its number, so a number has to keep its storm. These
+// were recorded from the code.
+test fingerprint {
+  28    => (81_089, 18_843, 26_546_326)
+  22    => (40_026, 12_309, 20_534_646)
+  23    => (70_358, 18_382, 26_245_654)
+  36    => (57_724, 14_012, 25_682_588)
+  8     => (102_881, 23_591, 34_176_995)
+  35    => (31_101, 11_341, 16_696_312)
+  9_999 => (23_607, 8_702, 15_025_391)
 }
 
 fn divert(edit walk: Walk, from: Int) {
