@@ -5,5 +5,8 @@ limits site
   may connect to self
   // The adviser and the views learn of a storm only through a drill, as its hours pass.
   only site/src/rules/drill may use site/src/rules/storm.stet
+  // Running a second drill, or a copy of this one, would reveal its storm. The debrief does that
+  // for the adviser's own run, once the operator's is over.
+  only site/src/session, site/src/views/debrief may use site/src/rules/drill.Drill.commit
 
 ui site/

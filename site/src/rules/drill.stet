@@ -5,7 +5,7 @@ import ./briefing { Briefing }
 import ./judgment { Judgment, judge }
 import ./ledger { Ledger, Plan, continues }
 import ./schedule { hours_per_watch, watch_count }
-import ./storm { Storm }
+import ./storm { Storm, forecasts_ignore_the_future, look_alike }
 
 pub type StormNumber = Int where 1 <= it <= 9_999, "Storms are numbered from 1 to 9999."
 
@@ -23,8 +23,13 @@ pub type Drill {
   claim every watch, known in @briefings { known.now() == watch * hours_per_watch }
   // Every projection starts from what has really happened.
   claim if @plans.size < watch_count { @briefings[@plans.size].ledger == @ledger }
+  // Each briefing has the forecasts that were issued for its own hour.
+  claim every known in @briefings { known.forecasts == @storm.forecasts(known.ledger.hours) }
 
 pub fn Drill.new(number: StormNumber) -> Drill {
+  claim result.number == number and result.plans.is_empty()
+  claim identical(result.storm, Storm(number))
+
   storm = Storm(number)
   Drill { briefings: [brief(storm, Ledger())], storm, number, ledger: Ledger(), plans: [] }
 }
@@ -36,20 +41,38 @@ fn brief(storm: Storm, ledger: Ledger) -> Briefing {
 pub fn Drill.is_over(self) -> Bool { @plans.size == watch_count }
 
 // Once the drill is over, this stays at the last watch's.
-pub fn Drill.latest_briefing(self) -> read Briefing { @briefings[@briefings.size - 1] }
+pub fn Drill.latest_briefing(self) -> read Briefing {
+  claim result == @briefings[min(@plans.size, watch_count - 1)]
+
+  @briefings[@briefings.size - 1]
+}
 
 pub fn Drill.advice(self) -> Advice { advise(@latest_briefing()) }
 
-// Swapping the hidden storm for any other, with all of its later forecasts, can't change the
-// advice.
-pub proof fn advice_ignores_the_storm(drill: Drill, other: Storm, number: StormNumber) {
-  claim Drill { ..drill, storm: other, number }.advice() == drill.advice()
+// Two drills with the same latest briefing get the same advice, whatever their hidden storms, their
+// numbers and their later forecasts.
+pub proof fn advice_ignores_the_storm(a: Drill, b: Drill) {
+  require identical(a.latest_briefing(), b.latest_briefing())
+  claim if a.advice() returns first and b.advice() returns second { first == second }
+}
+
+// Nor can the truth reach the advice by way of the forecasts. Two drills with the same past, whose
+// forecasters now believe the same, get the same advice however their storms will turn out.
+pub proof fn advice_ignores_the_future(a: Drill, b: Drill) {
+  require not a.is_over() and a.ledger == b.ledger
+  require look_alike(a.storm, b.storm, a.plans.size)
+  claim if a.advice() returns first and b.advice() returns second { first == second }
+
+  forecasts_ignore_the_future(a.storm, b.storm, a.ledger.hours)
+  prove a.latest_briefing().forecasts == b.latest_briefing().forecasts
+  prove identical(a.latest_briefing(), b.latest_briefing())
 }
 
 // Runs the next watch of this plan in the real storm. It does nothing once the drill is over.
 pub fn Drill.commit(edit self, plan: Plan) {
   claim if old @is_over() { identical(self, old self) } else { @plans == old @plans + [plan] }
   claim continues(@ledger, old @ledger, plan, @storm.truth())
+  claim identical(@storm, old @storm) and @number == old @number
 
   // What was known at an earlier watch is never rewritten.
   claim every watch, known in old @briefings { @briefings[watch] == known }
@@ -63,6 +86,21 @@ pub fn Drill.commit(edit self, plan: Plan) {
 // Judges a watch that has been committed, by the briefing and the plan of its own time.
 pub fn Drill.judgment(self, watch: Int) -> Judgment {
   require 0 <= watch < @plans.size
+  claim result.planned.plan == @plans[watch]
 
   judge(@briefings[watch], @plans[watch])
+}
+
+// The same plan, drawn with the same past and the same beliefs, is judged the same in any two
+// drills. So neither later forecasts, later plans nor the way that the storm turned out can count.
+pub proof fn judgment_ignores_the_future(a: Drill, b: Drill, watch: Int) {
+  require 0 <= watch < min(a.plans.size, b.plans.size)
+  require a.plans[watch] == b.plans[watch]
+    and a.briefings[watch].ledger == b.briefings[watch].ledger
+  require look_alike(a.storm, b.storm, watch)
+  claim if a.judgment(watch) returns first and b.judgment(watch) returns second { first == second }
+
+  forecasts_ignore_the_future(a.storm, b.storm, a.briefings[watch].ledger.hours)
+  prove a.briefings[watch].forecasts == b.briefings[watch].forecasts
+  prove identical(a.briefings[watch], b.briefings[watch])
 }

@@ -45,3 +45,15 @@ test "a decision is judged the same at the end as when it was made" {
   for _ in 0..11 { drill.commit(steady_plan(5)) }
   expect drill.judgment(8) == at_the_time
 }
+
+test "every watch is judged by the briefing and the plan that the operator had" {
+  set_time_limit(120s)
+  var drill = Drill(8), at_the_time = List<Judgment>()
+  for watch in 0..20 {
+    plan: Plan = List.filled_by(20, at => (watch + 2 * at) % 7)
+    at_the_time.push(judge(drill.latest_briefing(), plan))
+    drill.commit(plan)
+  }
+
+  for watch, judgment in at_the_time { expect drill.judgment(watch) == judgment }
+}
