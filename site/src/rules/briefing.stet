@@ -1,5 +1,5 @@
 // What's known when the gates are set, and what a plan does in each of the forecasts.
-import ./cost { Cost, cost_of }
+import ./cost { Cost, cost_of, flood_bill, over_the_banks, water_bill }
 import ./dam { bank_limit }
 import ./ledger { Ledger, Plan, Weather, continues }
 import ./schedule { Watch, hour_count, hours_per_watch }
@@ -32,6 +32,9 @@ pub fn Briefing.project(self, plan: Plan) -> Projection {
   claim result.risk == result.futures.count(future => tops_the_banks(future.ledger, @now()))
   claim every future in result.futures { future.floods == tops_the_banks(future.ledger, @now()) }
 
+  // The cost is the exact average of the whole drill's, so it includes a flood that's over.
+  claim is_average(result.cost, result.futures)
+
   futures = @forecasts.map(forecast => @future(plan, forecast))
   Projection { risk: futures.count(future => future.floods), cost: average_cost(futures), futures }
 }
@@ -43,6 +46,11 @@ spec fn tops_the_banks(ledger: Ledger, from: Int) -> Bool {
   }
 }
 
+spec fn is_average(cost: Cost, futures: [Future]) -> Bool {
+  cost.flood * forecast_count == futures.sum(it => flood_bill(over_the_banks(it.ledger.hours)))
+    and cost.water * forecast_count == futures.sum(it => water_bill(it.ledger.stored))
+}
+
 fn Briefing.future(self, plan: Plan, forecast: Weather) -> Future {
   ledger = @ledger.run_until(hour_count, plan, forecast)
   Future { floods: ledger.hours[@now()..].any(hour => hour.floodwater() > 0), ledger }
@@ -50,9 +58,22 @@ fn Briefing.future(self, plan: Plan, forecast: Weather) -> Future {
 
 // Every price is a multiple of twenty dollars, so these divisions are exact.
 fn average_cost(futures: [Future]) -> Cost {
+  claim is_average(result, futures)
+
   costs = futures.map(future => cost_of(future.ledger))
+  prove costs.sum(each => each.flood)
+    == futures.sum(it => flood_bill(over_the_banks(it.ledger.hours)))
+  prove costs.sum(each => each.water) == futures.sum(it => water_bill(it.ledger.stored))
+  proof bills_divide_evenly(futures)
   Cost {
     flood: costs.sum(each => each.flood) / forecast_count,
     water: costs.sum(each => each.water) / forecast_count,
   }
+}
+
+proof fn bills_divide_evenly(futures: [Future]) {
+  claim futures.sum(it => flood_bill(over_the_banks(it.ledger.hours))) % forecast_count == 0
+  claim futures.sum(it => water_bill(it.ledger.stored)) % forecast_count == 0
+
+  if futures.size > 0 { bills_divide_evenly(futures[..futures.size - 1]) }
 }

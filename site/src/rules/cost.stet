@@ -1,5 +1,5 @@
 // Flooding and lost summer water are weighed against each other in dollars.
-import ./dam { Stored }
+import ./dam { Hour, Stored }
 import ./ledger { Ledger, starting_amount }
 
 pub const evacuation_cost = 1_000_000
@@ -15,6 +15,8 @@ pub fn given_away(stored: Stored) -> Int { max(starting_amount - stored, 0) }
 
 // The cost of a drill that ends with this much stored, after this much went over the town's banks.
 pub fn Cost.new(floodwater: Int, stored: Stored) -> Cost {
+  claim result.flood == flood_bill(floodwater) and result.water == water_bill(stored)
+
   // Neither harm is ever free, and neither is charged for unless it happened.
   claim result.flood >= 0 and (result.flood > 0) == (floodwater > 0)
   claim result.water >= 0 and (result.water > 0) == (stored < starting_amount)
@@ -25,4 +27,21 @@ pub fn Cost.new(floodwater: Int, stored: Stored) -> Cost {
   }
 }
 
-pub fn cost_of(ledger: Ledger) -> Cost { Cost(ledger.floodwater(), ledger.stored) }
+pub fn cost_of(ledger: Ledger) -> Cost {
+  claim result.flood == flood_bill(over_the_banks(ledger.hours))
+  claim result.water == water_bill(ledger.stored)
+
+  Cost(ledger.floodwater(), ledger.stored)
+}
+
+// These are the prices as README.md gives them. They share no constant or helper with the code, so
+// that one slip can't change both.
+pub spec fn over_the_banks(hours: [Hour]) -> Int {
+  hours.sum(hour => max(hour.released + hour.spilled + hour.side - 1_400, 0))
+}
+
+pub spec fn flood_bill(floodwater: Int) -> Int {
+  if floodwater > 0 { 1_000_000 + 400 * floodwater } else { 0 }
+}
+
+pub spec fn water_bill(stored: Int) -> Int { 200 * max(114_000 - stored, 0) }

@@ -46,6 +46,7 @@ pub fn Hour.at_town(self) -> Flow { @released + @spilled + @side }
 // The water that goes over the town's banks. A river that's exactly at the limit stays in them.
 pub fn Hour.floodwater(self) -> Flow {
   claim (result > 0) == (@released + @spilled + @side > bank_limit)
+  claim result == 0 or result == @released + @spilled + @side - bank_limit
 
   max(@at_town() - bank_limit, 0)
 }
