@@ -57,3 +57,33 @@ test "no single gate would improve the advice to someone who has left it late" {
     expect known.project(plan).cost.total() >= choice.cost.total()
   }
 }
+
+test "no water is given away to avoid an evacuation that has already happened" {
+  forecasts = forecasts_with(10, burst(72, 78, inflow: 2_500))
+  spared = Ledger().run_until(6, steady_plan(0), burst(5, 6, side: 1_400))
+  flooded = Ledger().run_until(6, steady_plan(0), burst(5, 6, side: 1_401))
+  expect advise(Briefing { ledger: spared, forecasts }).best.risk == 0
+  expect advise(Briefing { ledger: flooded, forecasts }).best.risk == 10
+}
+
+test "with three watches left, the advice is the cheapest of all 343 plans" {
+  (step, side) = (each(100, 150, 250), each(0, 500, 900))
+  known = Briefing {
+    ledger: Ledger().run_until(102, steady_plan(0), burst(5, 6, side: each(0, 1_500))),
+    forecasts: List.filled_by(20, i => burst(110, 118, inflow: i * step, side: side)),
+  }
+
+  costs = List.filled_by(343, n => {
+    var plan = steady_plan(0)
+    (plan[17], plan[18], plan[19]) = (n / 49, n / 7 % 7, n % 7)
+    known.project(plan).cost.total()
+  })
+
+  expect costs.min() == advise(known).best.cost.total()
+}
+
+test "of plans that cost the same, the advice is the gentlest that starts now" {
+  advice = advise(at_start(forecasts_with(20, burst(72, 84, inflow: 3_000))))
+  expect advice.choices.all(choice => choice.cost.total() == 0)
+  expect advice.best.plan == List.filled_by(20, watch => if watch < 12 { 2 } else { 0 })
+}

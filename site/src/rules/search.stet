@@ -4,9 +4,9 @@
 // for it. So a good plan comes down to how much to release in all, and how many of the wettest
 // forecasts to give up on. That leaves hundreds of plans to try, out of 7 to the power of 20.
 import ./briefing { Briefing, forecast_count }
-import ./cost { Cost }
+import ./cost { Cost, flood_bill, over_the_banks, water_bill }
 import ./dam { Gates, bank_limit, flow_per_gate, gate_count, run_hour }
-import ./ledger { Plan, Weather, steady_plan }
+import ./ledger { Plan, Weather, steady_plan, stored_before }
 import ./schedule { hour_count, hours_per_watch, watch_count }
 
 // Budgets are first tried this far apart, and then one at a time around the best.
@@ -112,11 +112,27 @@ fn Outline.plan(self, known: Briefing, gates: Gates, pace: Gates) -> Plan {
 
 // The cost over all the forecasts. This runs hundreds of times a watch, so it keeps no ledger.
 fn total_cost(known: Briefing, plan: Plan) -> Int {
+  // The search minimizes the very cost that the operator is shown.
+  claim if known.project(plan) returns shown {
+    result == forecast_count * (shown.cost.flood + shown.cost.water)
+  }
+
   flooded_so_far = known.ledger.floodwater()
   var cost = 0
-  for forecast in known.forecasts {
+  for i, forecast in known.forecasts {
+    invariant if known.project(plan) returns shown {
+      cost
+        == shown.futures[..i].sum(it => flood_bill(over_the_banks(it.ledger.hours)))
+          + shown.futures[..i].sum(it => water_bill(it.ledger.stored))
+    }
+
     var stored = known.ledger.stored, floodwater = flooded_so_far
     for at in known.now()..hour_count {
+      invariant if known.project(plan) returns shown {
+        hours = shown.futures[i].ledger.hours
+        stored == stored_before(hours, at) and floodwater == over_the_banks(hours[..at])
+      }
+
       hour = run_hour(stored, plan[at / hours_per_watch], forecast[at])
       stored = hour.stored
       floodwater += hour.floodwater()
