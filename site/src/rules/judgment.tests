@@ -1,3 +1,4 @@
+import ./drill { Drill }
 import ./ledger { Ledger, steady_plan }
 import ./samples { burst, forecasts_with }
 
@@ -24,4 +25,25 @@ test "waiting is sound while there's time to make up for it" {
 test "releasing into the side river's flood is marked down" {
   judgment = judge(certain_of(burst(0, 6, inflow: 1_000, side: 1_300)), steady_plan(1))
   expect (judgment.grade(), judgment.regret()) == (:released, 1_000_000 + 600 * 400)
+}
+
+// The rain fills the reservoir by this much, and one gate then takes 1,200 ML out of it.
+fn one_gate_after(rain: Int) -> (Grade, Int) {
+  judgment = judge(certain_of(burst(0, 1, inflow: rain)), steady_plan(1))
+  (judgment.grade(), judgment.regret())
+}
+
+test "a decision is sound up to $50,000, and not a megaliter beyond" {
+  expect one_gate_after(950) == (:sound, 50_000)
+  expect one_gate_after(949) == (:released, 50_200)
+}
+
+test "a plan that beats the adviser's is judged as it was drawn, with no regret" {
+  var drill = Drill(28)
+  for _ in 0..7 { drill.commit(steady_plan(0)) }
+  var plan = drill.advice().best.plan
+  (plan[11], plan[12]) = (plan[11] - 1, plan[12] + 1)
+  judgment = judge(drill.latest_briefing(), plan)
+  expect judgment.planned.cost.total() < judgment.advice.best.cost.total()
+  expect (judgment.taken, judgment.regret(), judgment.grade()) == (judgment.planned, 0, :sound)
 }
