@@ -43,6 +43,7 @@ Only tested:
 - The town floods above 1,400 ML/h, and not at it. A flood that's over stays in the cost, but not in the risk.
 - Flooding costs $1M once, and $400 for each ML over the banks. Each ML that's missing from the starting amount at the end costs $200.
 - A decision is its one committed watch, followed by the best plan that can be found. It's sound if that adds at most $50k to the average cost over its forecasts. The adviser doesn't reckon on forecasts improving, so an early wait is sound while there's still time to make up for it.
+- The verdict has two halves. The calls were sound if the decisions that were marked down added at most $500k in all. The drill ended well if its real cost was at most $500k, so one with any flood didn't.
 
 ## The code
 

@@ -1,9 +1,9 @@
 // Sums up a finished drill, and keeps the quality of its decisions apart from their luck.
 import ./adviser { advise }
 import ./briefing { Briefing, forecast_count }
-import ./cost { Cost, cost_of }
+import ./cost { Cost, cost_of, over_the_banks }
 import ./dam { Rivers }
-import ./judgment { Judgment }
+import ./judgment { Judgment, added_cost }
 import ./ledger { Ledger, Weather, steady_plan }
 import ./schedule { hour_count }
 
@@ -28,6 +28,15 @@ pub data Review {
 
 // Both ledgers are of the whole storm. One is the operator's, and the other the adviser's.
 pub fn Review.new(take judgments: List<Judgment>, operated: Ledger, by_advice: Ledger) -> Review {
+  claim result.judgments == old judgments
+  claim result.bill == cost_of(operated) and result.advised == cost_of(by_advice)
+  claim result.hindsight.total() <= min(result.bill.total(), result.advised.total())
+
+  // A drill that flooded the town never counts as ending well, however small the flood.
+  claim if any hour in operated.hours { hour.released + hour.spilled + hour.side > 1_400 } {
+    result.verdict() is :unlucky | :costly
+  }
+
   weather: Weather = operated.hours.map(hour => Rivers { inflow: hour.inflow, side: hour.side })
   foreseen = advise(Briefing { ledger: Ledger(), forecasts: List.filled(forecast_count, weather) })
   (bill, advised) = (cost_of(operated), cost_of(by_advice))
@@ -41,14 +50,32 @@ pub fn Review.new(take judgments: List<Judgment>, operated: Ledger, by_advice: L
   }
 }
 
-pub fn Review.sound_count(self) -> Int { @judgments.count(each => each.grade() == :sound) }
+pub fn Review.sound_count(self) -> Int {
+  claim result == @judgments.count(each => added_cost(each) <= 50_000)
+
+  @judgments.count(each => each.grade() == :sound)
+}
 
 // What the unsound decisions added to the average cost, by the forecasts of their time.
 pub fn Review.regret(self) -> Int {
+  claim result == added_by_poor_calls(@judgments)
+
   @judgments.sum(each => if each.grade() == :sound { 0 } else { each.regret() })
 }
 
+spec fn added_by_poor_calls(judgments: [Judgment]) -> Int {
+  judgments.sum(each => if added_cost(each) > 50_000 { added_cost(each) } else { 0 })
+}
+
 pub fn Review.verdict(self) -> Verdict {
+  // One half of the verdict goes by the decisions alone, and the other by the bill alone. The
+  // figures are README.md's, written out so that a change to `small_loss` can't move them too.
+  claim (result is :earned | :unlucky) == (added_by_poor_calls(@judgments) <= 500_000)
+  claim (result is :earned | :lucky) == (@bill.flood + @bill.water <= 500_000)
+
+  // Someone whose every decision was sound is never blamed, whatever the storm did.
+  claim if every each in @judgments { each.grade() == :sound } { result is :earned | :unlucky }
+
   verdict_for(@regret() <= small_loss, @bill.total() <= small_loss)
 }
 
@@ -61,6 +88,11 @@ table verdict_for(decided_well: Bool, ended_well: Bool) -> Verdict {
 
 // The watch of the worst decision, or the first if none cost anything.
 pub fn Review.worst_watch(self) -> Int {
+  claim if not @judgments.is_empty() {
+    0 <= result < @judgments.size
+      and (every each in @judgments { each.regret() <= @judgments[result].regret() })
+  }
+
   regrets = @judgments.map(each => each.regret())
   regrets.find(regrets.max() else 0) else 0
 }

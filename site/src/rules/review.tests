@@ -33,3 +33,47 @@ test "the same gamble is lucky or costly, as the storm falls" {
   expect (review.verdict(), review.sound_count(), review.worst_watch()) == (:costly, 1, 1)
   expect (review.untouched.total(), review.hindsight.total()) == (2_200_000, 0)
 }
+
+// Opens some gates for the first watch, in which this much rain falls.
+fn release(gates: Int, rain: Int) -> (Judgment, Ledger) {
+  weather = burst(0, 1, inflow: rain)
+  var plan = steady_plan(0)
+  plan[0] = gates
+  known = Briefing { ledger: Ledger(), forecasts: forecasts_with(20, weather) }
+  (judge(known, plan), Ledger().run_until(hour_count, plan, weather))
+}
+
+test "each half of the verdict allows $500,000, and not a megaliter more" {
+  // Three gates pass 3,600 ML, so these lose 2,500 and 2,501.
+  ((fair_call, fair_end), (poor_call, poor_end)) = (release(3, 1_100), release(3, 1_099))
+  expect Review([fair_call], fair_end, poor_end).verdict() == :earned
+  expect Review([fair_call], poor_end, fair_end).verdict() == :unlucky
+  expect Review([poor_call], fair_end, poor_end).verdict() == :lucky
+  expect Review([poor_call], poor_end, fair_end).verdict() == :costly
+}
+
+test "one megaliter over the banks spoils the ending" {
+  flooded = Ledger().run_until(hour_count, steady_plan(0), burst(119, 120, side: 1_401))
+  review = Review([release(0, 0).0], flooded, flooded)
+  expect (review.bill.total(), review.verdict()) == (1_000_400, :unlucky)
+}
+
+test "sound decisions never add up to blame, but poor ones do" {
+  ((sound, ledger), (poor, _)) = (release(1, 950), release(1, 949))
+  careful = Review(List.filled(20, sound), ledger, ledger)
+  expect (careful.sound_count(), careful.regret(), careful.verdict()) == (20, 0, :earned)
+  careless = Review(List.filled(10, sound) + List.filled(10, poor), ledger, ledger)
+  expect (careless.sound_count(), careless.regret(), careless.verdict()) == (10, 502_000, :lucky)
+
+  // Of equally bad decisions, the review opens at the first.
+  expect (careful.worst_watch(), careless.worst_watch()) == (0, 10)
+}
+
+test "each verdict has its own headline" {
+  expect [Verdict.earned, :unlucky, :lucky, :costly].map(verdict => verdict.headline) == [
+    "Sound calls, and they paid off",
+    "Sound calls, and hard luck",
+    "You got away with it",
+    "Costly calls, and it showed",
+  ]
+}
