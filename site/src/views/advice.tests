@@ -1,5 +1,8 @@
 import test_tabs { css, open_tab }
-import ../driving { commit, planned }
+import ../driving { beat_the_adviser, commit, planned }
+import ../rules/adviser { advise }
+import ../rules/drill { Drill }
+import ../rules/ledger { steady_plan }
 
 with test_tabs
 
@@ -27,4 +30,29 @@ test "the advice follows the forecasts, and not the plan that's being drawn" {
   expect tab.texts(css(".advice b")) == monday
   commit(tab, 8)
   expect tab.texts(css(".advice b")) == ["Open 6 gates now."] and monday != ["Open 6 gates now."]
+}
+
+test "in every watch, the advice on the screen is that of the latest briefing" {
+  set_time_limit(120s)
+  tab = open_tab("/")
+  tab.click("Ask the adviser")
+  var drill = Drill(28)
+  while not drill.is_over() {
+    best = advise(drill.latest_briefing()).best
+    saving = drill.latest_briefing().project(steady_plan(0)).cost.total() - best.cost.total()
+    quote = tab.texts(css(".advice p"))[0]
+    expect quote.starts_with(if best.gates == 0 { "Shut every gate" } else { "Open {best.gates} " })
+    expect quote.contains("in {best.risk} of 20, and costs {words.dollars(best.cost.total())} on")
+    expect quote.ends_with(
+      if saving == 0 { "the same." } else { " {words.dollars(saving)} less than yours." }
+    )
+    drill.commit(steady_plan(0))
+    commit(tab, 1)
+  }
+}
+
+test "the adviser says so when it's beaten" {
+  tab = open_tab("/")
+  beat_the_adviser(tab)
+  expect tab.has_text(css(".advice p"), "Yours beats it by $56k.")
 }

@@ -1,5 +1,9 @@
 import test_tabs { BrowserTab, css, open_tab }
-import ../driving { commit, drawn, finish, planned }
+import ../driving { beat_the_adviser, commit, drawn, finish, planned }
+import ../rules/briefing { Briefing }
+import ../rules/judgment { judge }
+import ../rules/ledger { Ledger, steady_plan }
+import ../rules/samples { burst, forecasts_with }
 
 with test_tabs
 
@@ -42,6 +46,60 @@ test "each decision is shown with the plan, forecasts and advice of its own time
   expect tab.texts(css(".readout"))[0].ends_with("really {real.with_commas()}")
   expect tab.texts(css(".ruling .grade")) == ["Sound"]
   expect tab.has_text(css(".ruling p"), "yours was as good")
+}
+
+test "all twenty decisions are replayed as they were seen, even after a reload" {
+  set_time_limit(5m)
+  tab = open_tab("/")
+  tab.click("Ask the adviser")
+  var seen = List<(Text, List<Text>, List<Int>)>(), quotes = List<Text>()
+  for watch in 0..20 {
+    tab.press("{1 + watch % 6}")
+    seen.push(on_show(tab))
+    quotes.push(tab.texts(css(".advice p"))[0])
+    commit(tab, 1)
+  }
+
+  tab.reload()
+  finish(tab)
+  for watch, quote in quotes {
+    tab.click(css("[role=tab]:nth-child({watch + 1})"))
+    expect on_show(tab) == seen[watch]
+    expect tab.texts(css(".ruling h2"))
+      == ["{words.moment(watch * 6)}: you opened {words.gates(1 + watch % 6)}"]
+
+    // The quote begins "Open 3 gates", or else "Shut every gate".
+    advised = quote.words().list()[1].to_int() else 0
+    expect quote.contains("costs {tab.texts(css(".ruling .total"))[advised]} on average")
+  }
+}
+
+test "the operator's bar is the cheaper of her own plan and the adviser's sequel" {
+  set_time_limit(120s)
+  tab = open_tab("/")
+  beat_the_adviser(tab)
+  finish(tab)
+
+  // On Monday she planned no release at all, but there was time to make up for any opening.
+  tab.click(css("[role=tab]:first-child"))
+  expect Set.of(tab.texts(css(".ruling .total"))).size == 1
+
+  tab.click(css("[role=tab]:nth-child(8)"))
+  [flood, water] = tab.texts(css(".expected dd")) else panic("there are two averages")
+  expect tab.texts(css(".ruling .yours .track"))
+    == ["{flood} of flooding and {water} of summer water"]
+}
+
+fn reasoning_after(rain: Int, gates: Int) -> Text {
+  known = Briefing { ledger: Ledger(), forecasts: forecasts_with(20, burst(0, 1, inflow: rain)) }
+  reasoning(judge(known, steady_plan(gates)))
+}
+
+test "a ruling says what the decision added, and in which direction" {
+  expect reasoning_after(0, 0) == "That's just what the adviser would have done."
+  expect reasoning_after(1_000, 1)
+    == "The adviser would have opened 0 gates, but yours was within $40k, which is too close to call."
+  expect reasoning_after(0, 1).ends_with("your choice meant $240k more lost water, on average.")
 }
 
 test "a trade is told in both flooding and water" {
