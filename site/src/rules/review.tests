@@ -69,6 +69,12 @@ test "sound decisions never add up to blame, but poor ones do" {
   expect (careful.worst_watch(), careless.worst_watch()) == (0, 10)
 }
 
+test "hindsight keeps the water that the operator and the adviser both gave away" {
+  review = Review([], release(2, 0).1, release(1, 0).1)
+  expect [review.bill, review.advised, review.hindsight].map(it => it.total())
+    == [480_000, 240_000, 0]
+}
+
 test "each verdict has its own headline" {
   expect [Verdict.earned, :unlucky, :lucky, :costly].map(verdict => verdict.headline) == [
     "Sound calls, and they paid off",

@@ -46,6 +46,8 @@ test "a needless release at the end is billed as summer water" {
   )
   expect tab.texts(css(".summary .total"))[0] == words.dollars(200 * lost)
   expect tab.has_text(css(".summary .yours .track"), "$0 of flooding")
+  expect tab.texts(css(".summary .total"))[2]
+    == words.dollars(1_000_000 + 400 * true_hours().sum(hour => hour.floodwater()))
 
   // The first of the two releases only took the water above the summer's needs.
   expect tab.has_text(

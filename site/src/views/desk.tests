@@ -35,6 +35,12 @@ test "the risk and the costs are those of the lines that are drawn" {
   expect (percent(tab, ".peak:last-child i") else 100) < 50
 }
 
+test "a phone repeats the risk beside the gates" {
+  tab = open_tab("/")
+  tab.resize(360, 740)
+  expect tab.texts(css(".controls .narrow-only")) == ["Risk {check_figures(tab, 0)} of 20"]
+}
+
 test "a commit releases what the buttons say, and the account adds up" {
   tab = open_tab("/")
   tab.click("Open 4 gates")
@@ -84,6 +90,16 @@ test "the clock stops by itself when the risk rises" {
   stopped_at = tab.texts(css(".clock"))
   wait(1m)
   expect tab.texts(css(".clock")) == stopped_at
+}
+
+test "the clock runs on while the risk holds or falls, and stops for a rise of one" {
+  // With its gates shut, this storm's risk goes 20, 20, 20, 19, 18, 18, 19.
+  tab = open_tab("/")
+  tab.click("Choose a storm")
+  tab.click(css(".storm:nth-child(2)"))
+  tab.click("Let it run")
+  expect becomes_true(30s, () => tab.is_visible("Let it run"))
+  expect tab.texts(css(".clock")) == ["Tue 12:00"] and tab.has_text(css(".toast"), "from 18 to 19.")
 }
 
 test "a commit by hand doesn't rush the running clock" {

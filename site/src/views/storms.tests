@@ -46,6 +46,17 @@ test "a reload brings back the drill and its plan, and another tab has its own" 
   expect tab.screen() == before and planned(tab).starts_with("502")
 }
 
+test "choosing a storm is saved at once, and so is a commit" {
+  tab = open_tab("/")
+  tab.click("Choose a storm")
+  tab.click(css(".storm:nth-child(2)"))
+  tab.reload()
+  expect tab.texts(css(".storm-name, .clock")) == ["Storm Bram", "Mon 00:00"]
+  commit(tab, 1)
+  tab.reload()
+  expect tab.texts(css(".storm-name, .clock")) == ["Storm Bram", "Mon 06:00"]
+}
+
 test "a damaged save gives a fresh drill" {
   tab = open_tab("/")
   commit(tab, 1)
@@ -70,6 +81,26 @@ test "the logbook keeps a storm's first cost and its least" {
   other.click("Choose a storm")
   expect other.texts(css(".storm small"))[..2]
     == ["First run {bills[0]}, best {bills[1]}", "Not run yet"]
+}
+
+test "the logbook counts lost water, and a worse run doesn't replace the best" {
+  set_time_limit(5m)
+  tab = open_tab("/")
+  var bills = List<Text>()
+  for closing in ["Open 4 gates", "Open 6 gates"] {
+    commit(tab, 18)
+    tab.click("Open 6 gates")
+    commit(tab, 1)
+    tab.click(closing)
+    finish(tab)
+    expect not tab.has_text(css(".summary .yours .track"), " $0 of summer water")
+    bills.push(tab.texts(css(".summary .total"))[0])
+    tab.click("Choose a storm")
+    tab.click(css(".storm:first-child"))
+  }
+
+  tab.click("Choose a storm")
+  expect bills[0] != bills[1] and tab.texts(css(".storm small"))[0] == "First run {bills[0]}"
 }
 
 test "a new storm can be started while the review is still being written" {
