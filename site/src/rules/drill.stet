@@ -64,8 +64,6 @@ pub proof fn advice_ignores_the_future(a: Drill, b: Drill) {
   claim if a.advice() returns first and b.advice() returns second { first == second }
 
   forecasts_ignore_the_future(a.storm, b.storm, a.ledger.hours)
-  prove a.latest_briefing().forecasts == b.latest_briefing().forecasts
-  prove identical(a.latest_briefing(), b.latest_briefing())
 }
 
 // Runs the next watch of this plan in the real storm. It does nothing once the drill is over.
@@ -101,6 +99,5 @@ pub proof fn judgment_ignores_the_future(a: Drill, b: Drill, watch: Int) {
   claim if a.judgment(watch) returns first and b.judgment(watch) returns second { first == second }
 
   forecasts_ignore_the_future(a.storm, b.storm, a.briefings[watch].ledger.hours)
-  prove a.briefings[watch].forecasts == b.briefings[watch].forecasts
   prove identical(a.briefings[watch], b.briefings[watch])
 }

@@ -95,9 +95,6 @@ spec fn walks_meet(a: Walk, b: Walk, watch: Int) -> Bool {
 pub proof fn forecasts_ignore_the_future(a: Storm, b: Storm, seen: [Hour]) {
   require seen.size < hour_count and look_alike(a, b, seen.size / hours_per_watch)
   claim a.forecasts(seen) == b.forecasts(seen)
-
-  watch = seen.size / hours_per_watch
-  prove every i in 0..forecast_count { identical(a.foreseen(watch, i), b.foreseen(watch, i)) }
 }
 
 fn Storm.traits(self, value: fn(Walk) -> F64) -> Traits {
