@@ -3,6 +3,7 @@ import ./briefing { Briefing }
 import ./cost { Cost }
 import ./dam { Gates, gate_count }
 import ./ledger { Plan }
+import ./schedule { hours_per_watch }
 import ./search
 
 // Opening this many gates now, as the start of this plan, and how that fares in the forecasts.
@@ -29,6 +30,10 @@ fn preference(choice: Choice) -> (Int, Int, Int, Int) {
 }
 
 pub fn weigh(known: Briefing, plan: Plan) -> Choice {
+  // Other claims lean on this function, so it says what it quotes.
+  claim result.plan == plan and result.gates == plan[known.ledger.hours.size / hours_per_watch]
+  claim result.risk == known.project(plan).risk and result.cost == known.project(plan).cost
+
   projection = known.project(plan)
   Choice { gates: plan[known.watch()], plan, risk: projection.risk, cost: projection.cost }
 }

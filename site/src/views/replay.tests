@@ -90,8 +90,13 @@ test "the operator's bar is the cheaper of her own plan and the adviser's sequel
     == ["{flood} of flooding and {water} of summer water"]
 }
 
+// The town has already flooded, so even the best choice has a cost.
 fn reasoning_after(rain: Int, gates: Int) -> Text {
-  known = Briefing { ledger: Ledger(), forecasts: forecasts_with(20, burst(0, 1, inflow: rain)) }
+  known = Briefing {
+    ledger: Ledger().run_until(6, steady_plan(0), burst(0, 1, side: 1_500)),
+    forecasts: forecasts_with(20, burst(6, 7, inflow: rain)),
+  }
+
   reasoning(judge(known, steady_plan(gates)))
 }
 
