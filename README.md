@@ -23,19 +23,26 @@ The proofs are about the code in site/src/rules, and about calls that return. Th
 
 **The stated risk is the exact count of forecasts that flood the town.** It's proved that each of the twenty is run through the plan, starting from what has really happened, and that the risk counts just those in which release, spill and side river together top the banks in an hour that's still to come.
 
-**Advice uses only the forecasts issued so far, and never the true storm.** It's proved that swapping a drill's hidden storm for any other leaves its advice the same, that a drill holds no set of forecasts for a watch that hasn't begun, and that a commit never rewrites earlier ones. The compiler lets only drill.stet use the storm's module. That the forecasts themselves give nothing away is only tested.
+**Advice uses only the forecasts issued so far, and never the true storm.** A storm has a hidden truth, and the forecasters' guess for each watch. It's proved that a watch's forecasts can't be changed by the truth or by any other watch's guess, apart from the hours that have been measured. So two drills with the same past, and the same guess and fan around it, get the same advice. It's also proved that a drill holds no forecasts for a watch that hasn't begun, and that a commit never rewrites earlier ones. The compiler lets only drill.stet use the storm's module, and only the session and the debrief run a drill forward. The proof stops at the guesses: that they're drawn without peeking at the truth is only tested.
 
-Also proved:
+**A decision is judged by what was known at the time.** It's proved that the same plan, with the same past and the same guess and fan, gets the same judgment in any two drills, whatever came later. That the review shows each judgment beside its own watch is only tested, for all twenty.
 
-- The risk and cost that the adviser quotes are those of its plan, and it picks the cheapest of the seven plans that it weighed.
-- A decision is graded sound if it opened the gates that were advised, or if its plan was as cheap as the adviser's.
+Also proved, with the figures that are given in the next section:
+
+- A drill's cost follows the prices, and a plan's cost is the exact average over its forecasts.
+- The adviser's search prices each plan just as the operator's projection does. The risk and cost that the adviser quotes are those of its plan, and it picks the cheapest of the seven plans that it weighed.
+- A decision is sound just when it adds at most $50k. So it's sound if it opened the gates that were advised, or if its plan was as cheap as the adviser's. One that "held too much" opened fewer gates than the adviser, and one that "released too much" opened more.
+- The verdict follows its rule, for the judgments and the ledger that it's given. A flood never counts as ending well, and a drill whose every decision was sound is never blamed.
 
 Only tested:
 
-- The forecasts narrow from day to day, and the truth falls in each third of the fan about as often.
-- The adviser's plans are good ones. Its search isn't exhaustive, so you can sometimes beat it, and it says so.
-- The prices, which decisions are marked down, the verdict, and the comparisons in the review.
+- The forecasts narrow from day to day. In every watch, the guesses miss the truth by about as much as the fan's width suggests. The true inflow falls in each third of the fan about as often, until the last two watches, when the storm has passed.
+- The six named storms, and the last numbered one, stay the same from one version to the next.
+- The adviser's plans are good ones. In some made-up endings of three watches, they're as cheap as the best of all plans. But its search isn't exhaustive, so you can sometimes beat it, and it says so.
+- The review's comparisons with the adviser's own run, with shut gates and with hindsight.
 - The controls, the clock, saving, and the charts and figures, which page tests read back.
+
+Checked as the page runs: a typed or saved storm number, and a saved plan, have to be in range. A save that isn't gives a fresh drill.
 
 ## What the brief left open
 
