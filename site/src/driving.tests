@@ -26,7 +26,8 @@ pub fn percent(tab: BrowserTab, selector: Str) -> Int? {
   (try (try style.cut(':').1).cut('%').0.trim().to_float()).round().to_int()
 }
 
-// From a fresh drill, this draws a plan on Tuesday evening that's $55,900 cheaper than the adviser's.
+// From a fresh drill, this draws a plan on Tuesday evening that's $55,900 cheaper than the
+// adviser's.
 pub fn beat_the_adviser(tab: BrowserTab) {
   commit(tab, 7)
   tab.click("Ask the adviser")
