@@ -47,3 +47,11 @@ test "a plan that beats the adviser's is judged as it was drawn, with no regret"
   expect judgment.planned.cost.total() < judgment.advice.best.cost.total()
   expect (judgment.taken, judgment.regret(), judgment.grade()) == (judgment.planned, 0, :sound)
 }
+
+test "a sound opening isn't marked down for want of the plan that should follow it" {
+  var drill = Drill(36)
+  for _ in 0..5 { drill.commit(steady_plan(2)) }
+  thought_out: Plan = [2, 2, 2, 2, 2, 5, 6, 6, 6, 6, 2, 1, 2, 3, 0, 0, 0, 0, 0, 0]
+  expect judge(drill.latest_briefing(), thought_out).grade() == :sound
+  expect judge(drill.latest_briefing(), steady_plan(5)).grade() == :sound
+}
