@@ -20,11 +20,25 @@ pub fn proposals(known: Briefing) -> List<Plan> {
   claim result.size == gate_count + 1
   claim every gates, plan in result { plan[known.watch()] == gates }
 
+  // Decisions are judged by comparing these plans, so no opening may look dear for want of a sequel
+  // that was found for another.
+  claim every gates, plan in result {
+    every other in result {
+      total_cost(known, plan) <= total_cost(known, opening_with(gates, known, other))
+    }
+  }
+
   wettest_first = known.forecasts.sorted_by(forecast => -forecast.sum(it => it.inflow + it.side))
   rooms =
     [0, 1, 2, 4, 7, 12, forecast_count].map(given_up => room_beside(wettest_first[given_up..]))
   outlines = rooms.map(room => rough_outline(known, room))
   List.filled_by(gate_count + 1, gates => best_starting_with(gates, known, outlines))
+}
+
+fn opening_with(gates: Gates, known: Briefing, sequel: Plan) -> Plan {
+  var plan = copy sequel
+  plan[known.watch()] = gates
+  plan
 }
 
 fn rough_outline(known: Briefing, room: Plan) -> Outline {

@@ -1,3 +1,5 @@
+import random
+import ./drill { Drill }
 import ./ledger { Ledger }
 import ./samples { burst, forecasts_with }
 
@@ -16,4 +18,43 @@ test "polishing shuts the gates that aren't needed, apart from this watch's" {
   known = Briefing { ledger: Ledger(), forecasts: forecasts_with(0, burst(0, 0)) }
   expect polished(known, steady_plan(1))
     == List.filled_by(20, watch => if watch == 0 { 1 } else { 0 })
+}
+
+// A slow rival to the search, which anneals the watches after this one. It returns the least
+// average cost that it saw.
+fn annealed(known: Briefing, start: Plan) -> Int {
+  (tries, first) = (2_000, known.watch() + 1)
+  var rng = random.new(1), plan = copy start, cost = total_cost(known, start)
+  var least = cost
+  for tried in 0..tries {
+    heat = 600_000.0 * (1.0 - F64(tried) / F64(tries)).pow(3.0)
+    var changed = copy plan
+    for _ in 0..=rng.below(2) {
+      watch = first + rng.below(watch_count - first)
+      changed[watch] = Gates.of(changed[watch] + 2 * rng.below(2) - 1) else continue
+    }
+
+    changed_cost = total_cost(known, changed)
+    if rng.float() < (F64(cost - changed_cost) / heat).exp() {
+      (plan, cost) = (changed, changed_cost)
+    }
+
+    least = min(least, cost)
+  }
+
+  least / forecast_count
+}
+
+fn sound_openings(costs: [Int]) -> List<Bool> {
+  costs.map(cost => costs.all(other => cost - other <= 50_000))
+}
+
+test "in the named storms, a much longer search changes no grade" {
+  set_time_limit(5m)
+  var drill = Drill(each(28, 22, 23, 36, 8, 35))
+  (gates, watch) = (each(0, 2), each(3, 5, 7))
+  for _ in 0..watch { drill.commit(steady_plan(gates)) }
+  choices = drill.advice().choices
+  expect sound_openings(choices.map(choice => choice.cost.total()))
+    == sound_openings(choices.map(choice => annealed(drill.latest_briefing(), choice.plan)))
 }
