@@ -27,7 +27,7 @@ test "nothing happens behind the help" {
 }
 
 test "both screens fit a phone" {
-  set_time_limit(5m)
+  set_time_limit(8m)
   tab = open_tab("/")
   tab.resize(360, 740)
   expect not tab.overflows_horizontally(css("html"))
@@ -36,6 +36,6 @@ test "both screens fit a phone" {
 }
 
 test "the page survives being used at random" {
-  set_time_limit(5m)
+  set_time_limit(8m)
   open_tab("/").run_random_steps(150)
 }

@@ -26,12 +26,16 @@ pub fn percent(tab: BrowserTab, selector: Str) -> Int? {
   (try (try style.cut(':').1).cut('%').0.trim().to_float()).round().to_int()
 }
 
-// From a fresh drill, this draws a plan on Tuesday evening that's $55,900 cheaper than the
-// adviser's.
+// This starts Storm Bram, and on Wednesday draws a plan that's $13,090 cheaper than the adviser's.
 pub fn beat_the_adviser(tab: BrowserTab) {
-  commit(tab, 7)
+  tab.click("Choose a storm")
+  tab.click(css(".storm:nth-child(2)"))
+  for _ in 0..9 {
+    tab.click("Open 2 gates")
+    commit(tab, 1)
+  }
+
   tab.click("Ask the adviser")
   tab.click("Use its plan")
-  tab.press_in("Gates from Wed 18:00", "down")
-  tab.press_in("Gates from Thu 00:00", "up")
+  for _ in 0..4 { tab.press_in("Gates from Thu 06:00", "up") }
 }

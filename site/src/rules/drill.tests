@@ -31,7 +31,7 @@ test "any run has advice to give, even with the reservoir empty" (
   number: StormNumber,
   gates: Gates,
 ) {
-  set_time_limit(120s)
+  set_time_limit(8m)
   var drill = Drill(number)
   for _ in 0..17 { drill.commit(steady_plan(gates)) }
   best = drill.advice().best
@@ -47,7 +47,7 @@ test "a decision is judged the same at the end as when it was made" {
 }
 
 test "every watch is judged by the briefing and the plan that the operator had" {
-  set_time_limit(120s)
+  set_time_limit(8m)
   var drill = Drill(8), at_the_time = List<Judgment>()
   for watch in 0..20 {
     plan: Plan = List.filled_by(20, at => (watch + 2 * at) % 7)

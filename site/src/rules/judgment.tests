@@ -39,10 +39,10 @@ test "a decision is sound up to $50,000, and not a megaliter beyond" {
 }
 
 test "a plan that beats the adviser's is judged as it was drawn, with no regret" {
-  var drill = Drill(28)
-  for _ in 0..7 { drill.commit(steady_plan(0)) }
+  var drill = Drill(22)
+  for _ in 0..9 { drill.commit(steady_plan(2)) }
   var plan = drill.advice().best.plan
-  (plan[11], plan[12]) = (plan[11] - 1, plan[12] + 1)
+  plan[13] = 4
   judgment = judge(drill.latest_briefing(), plan)
   expect judgment.planned.cost.total() < judgment.advice.best.cost.total()
   expect (judgment.taken, judgment.regret(), judgment.grade()) == (judgment.planned, 0, :sound)

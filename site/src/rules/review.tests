@@ -14,7 +14,7 @@ fn review_of_advice(number: Int) -> Review {
 }
 
 test "following the advice is sound, even when the storm fizzles and the water is lost" {
-  set_time_limit(120s)
+  set_time_limit(8m)
   review = review_of_advice(22)
   expect (review.sound_count(), review.verdict()) == (20, :unlucky)
   expect review.bill.flood == 0 and review.hindsight.total() == 0

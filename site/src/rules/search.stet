@@ -2,7 +2,7 @@
 //
 // Water that's going to be released is best released early, as far as the side river leaves room
 // for it. So a good plan comes down to how much to release in all, and how many of the wettest
-// forecasts to give up on. That leaves hundreds of plans to try, out of 7 to the power of 20.
+// forecasts to give up on. That leaves thousands of plans to try, out of 7 to the power of 20.
 import ./briefing { Briefing, forecast_count }
 import ./cost { Cost, flood_bill, over_the_banks, water_bill }
 import ./dam { Gates, bank_limit, flow_per_gate, gate_count, run_hour }
@@ -11,6 +11,9 @@ import ./schedule { hour_count, hours_per_watch, watch_count }
 
 // Budgets are first tried this far apart, and then one at a time around the best.
 const stride = 6
+
+// Polishing moves a gate by at most this many watches. Longer moves seldom help, and take time.
+const longest_move = 3
 
 // `budget` counts one for each gate that's open for a watch. No watch opens more than its `room`.
 type Outline { budget: Int, room: Plan }
@@ -22,17 +25,47 @@ pub fn proposals(known: Briefing) -> List<Plan> {
 
   // Decisions are judged by comparing these plans, so no opening may look dear for want of a sequel
   // that was found for another.
-  claim every gates, plan in result {
-    every other in result {
-      total_cost(known, plan) <= total_cost(known, opening_with(gates, known, other))
-    }
-  }
+  claim every gates, plan in result { is_best_sequel(known, gates, plan, result) }
 
   wettest_first = known.forecasts.sorted_by(forecast => -forecast.sum(it => it.inflow + it.side))
   rooms =
     [0, 1, 2, 4, 7, 12, forecast_count].map(given_up => room_beside(wettest_first[given_up..]))
   outlines = rooms.map(room => rough_outline(known, room))
-  List.filled_by(gate_count + 1, gates => best_starting_with(gates, known, outlines))
+  var plans = List<Plan>(), seen = Set<Plan>()
+  for gates in 0..=gate_count {
+    plans.push(polished(known, best_starting_with(gates, known, outlines), edit seen))
+  }
+
+  // Polishing can get stuck, so each opening also tries what was found for the others.
+  loop {
+    var is_settled = true
+    for gates in 0..=gate_count {
+      invariant if is_settled {
+        every done in 0..gates { is_best_sequel(known, done, plans[done], plans) }
+      }
+
+      for other in 0..=gate_count {
+        invariant if is_settled {
+          is_best_sequel(known, gates, plans[gates], plans[..other])
+            and (every done in 0..gates { is_best_sequel(known, done, plans[done], plans) })
+        }
+
+        plan = polished(known, opening_with(gates, known, plans[other]), edit seen)
+        if total_cost(known, plan) < total_cost(known, plans[gates]) {
+          plans[gates] = plan
+          is_settled = false
+        }
+      }
+    }
+
+    if is_settled { return plans }
+  }
+}
+
+spec fn is_best_sequel(known: Briefing, gates: Gates, plan: Plan, rivals: [Plan]) -> Bool {
+  every rival in rivals {
+    total_cost(known, plan) <= total_cost(known, opening_with(gates, known, rival))
+  }
 }
 
 fn opening_with(gates: Gates, known: Briefing, sequel: Plan) -> Plan {
@@ -75,28 +108,32 @@ fn best_starting_with(gates: Gates, known: Briefing, rough: [Outline]) -> Plan {
 
   // The gentlest pace comes first, so it wins a tie.
   paced = List.filled_by(gate_count + 1, pace => outline.plan(known, gates, pace))
-  polished(known, paced.min_by(plan => total_cost(known, plan)) else panic("there are paces"))
+  paced.min_by(plan => total_cost(known, plan)) else panic("there are paces")
 }
 
-// Opens or shuts one more gate in a later watch, for as long as that helps. This matters once some
-// flooding can't be avoided, when the best plan may not follow any outline.
-fn polished(known: Briefing, start: Plan) -> Plan {
+// Opens, shuts or moves one gate in the later watches, for as long as that helps. This matters once
+// some flooding can't be avoided, when the best plan may not follow any outline. It stops at a plan
+// that it has `seen`, since from there it would only repeat itself.
+fn polished(known: Briefing, start: Plan, edit seen: Set<Plan>) -> Plan {
   claim result[known.watch()] == start[known.watch()]
+  claim total_cost(known, result) <= total_cost(known, start)
 
   var best = copy start, least = total_cost(known, start)
-  loop {
-    before = least
+  while seen.add(copy best) {
     for watch in known.watch() + 1..watch_count {
-      for step in [1, -1] {
-        var changed = copy best
-        changed[watch] = Gates.of(best[watch] + step) else continue
-        cost = total_cost(known, changed)
-        if cost < least { (best, least) = (changed, cost) }
+      for other in watch..min(watch + longest_move + 1, watch_count) {
+        for step in [1, -1] {
+          var changed = copy best
+          changed[watch] = Gates.of(best[watch] + step) else continue
+          if other != watch { changed[other] = Gates.of(best[other] - step) else continue }
+          cost = total_cost(known, changed)
+          if cost < least { (best, least) = (changed, cost) }
+        }
       }
     }
-
-    if least == before { return best }
   }
+
+  best
 }
 
 fn cheapest(outlines: [Outline], gates: Gates, known: Briefing) -> Outline {
@@ -124,7 +161,7 @@ fn Outline.plan(self, known: Briefing, gates: Gates, pace: Gates) -> Plan {
   plan
 }
 
-// The cost over all the forecasts. This runs hundreds of times a watch, so it keeps no ledger.
+// The cost over all the forecasts. This runs thousands of times a watch, so it keeps no ledger.
 fn total_cost(known: Briefing, plan: Plan) -> Int {
   // The search minimizes the very cost that the operator is shown.
   claim if known.project(plan) returns shown {

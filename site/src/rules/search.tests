@@ -16,7 +16,8 @@ test "the search prices a flood that's over, and evacuates the town only once" {
 
 test "polishing shuts the gates that aren't needed, apart from this watch's" {
   known = Briefing { ledger: Ledger(), forecasts: forecasts_with(0, burst(0, 0)) }
-  expect polished(known, steady_plan(1))
+  var seen = Set<Plan>()
+  expect polished(known, steady_plan(1), edit seen)
     == List.filled_by(20, watch => if watch == 0 { 1 } else { 0 })
 }
 
@@ -50,7 +51,7 @@ fn sound_openings(costs: [Int]) -> List<Bool> {
 }
 
 test "in the named storms, a much longer search changes no grade" {
-  set_time_limit(5m)
+  set_time_limit(8m)
   var drill = Drill(each(28, 22, 23, 36, 8, 35))
   (gates, watch) = (each(0, 2), each(3, 5, 7))
   for _ in 0..watch { drill.commit(steady_plan(gates)) }

@@ -23,6 +23,7 @@ test "using the adviser's plan gives the gates and the risk that it quoted" {
 }
 
 test "the advice follows the forecasts, and not the plan that's being drawn" {
+  set_time_limit(8m)
   tab = open_tab("/")
   tab.click("Ask the adviser")
   monday = tab.texts(css(".advice b"))
@@ -33,7 +34,7 @@ test "the advice follows the forecasts, and not the plan that's being drawn" {
 }
 
 test "in every watch, the advice on the screen is that of the latest briefing" {
-  set_time_limit(120s)
+  set_time_limit(8m)
   tab = open_tab("/")
   tab.click("Ask the adviser")
   var drill = Drill(28)
@@ -54,5 +55,5 @@ test "in every watch, the advice on the screen is that of the latest briefing" {
 test "the adviser says so when it's beaten" {
   tab = open_tab("/")
   beat_the_adviser(tab)
-  expect tab.has_text(css(".advice p"), "Yours beats it by $56k.")
+  expect tab.has_text(css(".advice p"), "Yours beats it by $13k.")
 }

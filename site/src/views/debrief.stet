@@ -17,7 +17,7 @@ pub view Debrief() {
   var finished: Review? = none
 
   // The adviser also runs the storm for itself, as blind as the operator was. All of this takes a
-  // second or two, so it's done a watch at a time.
+  // few seconds, so it's done a watch at a time.
   task write_review {
     var judgments = List<Judgment>(), advised = Drill(session.drill.number)
     for watch in 0..watch_count {

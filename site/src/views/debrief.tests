@@ -13,7 +13,7 @@ fn true_hours() -> List<Hour> {
 }
 
 test "leaving the gates shut is billed for all that goes over the banks" {
-  set_time_limit(120s)
+  set_time_limit(8m)
   var stored = 114_000, over = 0
   for hour in true_hours() {
     over += max(max(stored + hour.inflow - 120_000, 0) + hour.side - 1_400, 0)
@@ -31,7 +31,7 @@ test "leaving the gates shut is billed for all that goes over the banks" {
 }
 
 test "a needless release at the end is billed as summer water" {
-  set_time_limit(120s)
+  set_time_limit(8m)
   tab = open_tab("/")
   tab.click("Ask the adviser")
   for watch in 0..20 {
@@ -57,7 +57,7 @@ test "a needless release at the end is billed as summer water" {
 }
 
 test "in a storm that fizzles, the adviser loses water that hindsight keeps" {
-  set_time_limit(120s)
+  set_time_limit(8m)
   var advised = Drill(22)
   while not advised.is_over() { advised.commit(advised.advice().best.plan) }
 

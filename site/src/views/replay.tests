@@ -16,7 +16,7 @@ fn on_show(tab: BrowserTab) -> (Text, List<Text>, List<Int>) {
 }
 
 test "each decision is shown with the plan, forecasts and advice of its own time" {
-  set_time_limit(120s)
+  set_time_limit(8m)
   tab = open_tab("/")
   commit(tab, 8)
   tab.click("Open 1 gate")
@@ -49,7 +49,7 @@ test "each decision is shown with the plan, forecasts and advice of its own time
 }
 
 test "all twenty decisions are replayed as they were seen, even after a reload" {
-  set_time_limit(5m)
+  set_time_limit(8m)
   tab = open_tab("/")
   tab.click("Ask the adviser")
   var seen = List<(Text, List<Text>, List<Int>)>(), quotes = List<Text>()
@@ -75,16 +75,17 @@ test "all twenty decisions are replayed as they were seen, even after a reload" 
 }
 
 test "the operator's bar is the cheaper of her own plan and the adviser's sequel" {
-  set_time_limit(120s)
+  set_time_limit(8m)
   tab = open_tab("/")
-  beat_the_adviser(tab)
   finish(tab)
 
   // On Monday she planned no release at all, but there was time to make up for any opening.
   tab.click(css("[role=tab]:first-child"))
   expect Set.of(tab.texts(css(".ruling .total"))).size == 1
 
-  tab.click(css("[role=tab]:nth-child(8)"))
+  beat_the_adviser(tab)
+  finish(tab)
+  tab.click(css("[role=tab]:nth-child(10)"))
   [flood, water] = tab.texts(css(".expected dd")) else panic("there are two averages")
   expect tab.texts(css(".ruling .yours .track"))
     == ["{flood} of flooding and {water} of summer water"]

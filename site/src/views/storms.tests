@@ -66,7 +66,7 @@ test "a damaged save gives a fresh drill" {
 }
 
 test "the logbook keeps a storm's first cost and its least" {
-  set_time_limit(5m)
+  set_time_limit(8m)
   tab = open_tab("/")
   var bills = List<Text>()
   for opening in ["Open 0 gates", "Open 6 gates"] {
@@ -84,7 +84,7 @@ test "the logbook keeps a storm's first cost and its least" {
 }
 
 test "the logbook counts lost water, and a worse run doesn't replace the best" {
-  set_time_limit(5m)
+  set_time_limit(8m)
   tab = open_tab("/")
   var bills = List<Text>()
   for closing in ["Open 4 gates", "Open 6 gates"] {
