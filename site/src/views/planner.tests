@@ -57,3 +57,13 @@ test "the keys set a watch, and the projections follow" {
     == [60, 1_060, 1_060, 1_060, 1_060, 1_060, 1_060, 60]
   expect drawn(tab, ".chart-reservoir .future:first-of-type")[12] == 114_000 + 1_200 - 6_000
 }
+
+test "a second finger doesn't paint over the plan between the two" {
+  tab = open_tab("/")
+  for i, watch in [2, 16] {
+    (x, y) = cell(tab, watch, 3)
+    tab.finger_down(css(".watches"), x, y, finger: i + 1)
+  }
+
+  expect planned(tab) == "00300000000000003000"
+}
