@@ -1,3 +1,4 @@
+import random
 import test_tabs { BrowserTab, css, open_blank_tab, open_tab }
 import ../driving { commit, drawn, planned }
 
@@ -66,4 +67,37 @@ test "a second finger doesn't paint over the plan between the two" {
   }
 
   expect planned(tab) == "00300000000000003000"
+}
+
+test "however many fingers are down, each sets just the watches that it crosses" {
+  set_time_limit(8m)
+  tab = open_tab("/")
+  var rng = random.new(each(1, 2)), touching = Map<Int, Int>()
+  for _ in 0..30 {
+    // Each finger keeps to its own row, so its number is also the gates that it sets.
+    (finger, to) = (1 + rng.below(3), rng.below(20))
+    (x, y) = cell(tab, to, finger)
+    (before, from) = (planned(tab), touching.get(finger) else to)
+    if not touching.has(finger) {
+      tab.finger_down(css(".watches"), x, y, finger: finger)
+    } else if from != to and rng.below(3) > 0 {
+      tab.finger_move(css(".watches"), x, y, finger: finger)
+    } else {
+      tab.finger_up(finger: finger)
+      _ = touching.swap_remove(finger)
+      expect planned(tab) == before
+      continue
+    }
+
+    touching[finger] = to
+    for watch, digit in planned(tab).bytes {
+      (is_kept, is_set) = (digit == before[watch], digit.to_digit(10) == finger)
+      if watch == from and from != to {
+        // A quick finger leaves its first watch before the page hears that it has moved.
+        expect is_kept or is_set
+      } else {
+        expect if min(from, to) <= watch <= max(from, to) { is_set } else { is_kept }
+      }
+    }
+  }
 }
