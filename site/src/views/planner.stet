@@ -8,18 +8,18 @@ pub data Setting { watch: Watch, gates: Gates }
 
 // The watches before `current` have been committed. A locked plan is only for looking at.
 pub view Planner(plan: Plan, current: Watch, is_locked: Bool = false, on.set: Setting) {
-  // This is the watch that the pointer was last over, while it's held down.
-  var brush: Watch? = none
+  // This has the watch that each pointer was last over, by its id, while it's held down.
+  var brushes = Map<Int, Watch>()
 
   // A quick stroke can jump several watches, so this fills in those between.
   fn paint(event: PointerEvent) {
     to = setting_under(event)
-    from = @brush else to.watch
+    from = @brushes.get(event.id) else to.watch
     for watch in min(from, to.watch)..=max(from, to.watch) {
       if watch != from or watch == to.watch { on.set(Setting { watch, gates: to.gates }) }
     }
 
-    @brush = to.watch
+    @brushes[event.id] = to.watch
   }
 
   fn press(watch: Watch, event: KeyEvent) {
@@ -38,9 +38,9 @@ pub view Planner(plan: Plan, current: Watch, is_locked: Bool = false, on.set: Se
     <div
       class="watches"
       on.pointerdown={if event.button == 0 { paint(event) }}
-      on.pointermove={if @brush is not none { paint(event) }}
-      on.pointerup={@brush = none}
-      on.pointercancel={@brush = none}
+      on.pointermove={if @brushes.has(event.id) { paint(event) }}
+      on.pointerup={_ = @brushes.swap_remove(event.id)}
+      on.pointercancel={_ = @brushes.swap_remove(event.id)}
     >
       for watch, gates in plan key watch {
         is_fixed = is_locked or watch < current
