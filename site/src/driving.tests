@@ -1,5 +1,5 @@
 // Steps and questions that the page tests share.
-import test_tabs { BrowserTab, becomes_true, css }
+import test_tabs { BrowserTab, becomes_true, css, wait }
 
 pub fn commit(tab: BrowserTab, times: Int) {
   for _ in 0..times { tab.click("Commit 6 hours") }
@@ -38,4 +38,19 @@ pub fn beat_the_adviser(tab: BrowserTab) {
   tab.click("Ask the adviser")
   tab.click("Use its plan")
   for _ in 0..4 { tab.press_in("Gates from Thu 06:00", "up") }
+}
+
+// Presses Tab until the page shows what's wanted, and says whether it ever did.
+pub fn tab_until(tab: BrowserTab, is_shown: fn() -> Bool) -> Bool {
+  for _ in 0..80 {
+    tab.press("tab")
+    if is_shown() { return true }
+  }
+
+  false
+}
+
+pub fn tooltip(tab: BrowserTab) -> Text {
+  wait(500ms)
+  tab.texts(css("[role=tooltip]")).join("")
 }

@@ -1,5 +1,5 @@
 import test_tabs { css, open_tab }
-import ../driving { commit, drawn, percent }
+import ../driving { commit, drawn, percent, tab_until }
 import ../rules/drill { Drill }
 
 with test_tabs
@@ -46,6 +46,14 @@ test "pointing at an hour reads the gauges there" {
   tab.point_at(css(".charts"), width / 5.0, 60.0)
   expect tab.texts(css(".chart .readout"))
     == ["Tue 00:00: 100 ML/h", "Tue 00:00: 60 ML/h", "Tue 00:00: 97% full", "Tue 00:00: 60 ML/h"]
+}
+
+test "Tab reaches the readings of an hour" {
+  tab = open_tab("/")
+  commit(tab, 4)
+  expect tab_until(tab, () => tab.texts(css(".readout"))[2] == "Tue 00:00: 97% full")
+  tab.press("tab")
+  expect tab.texts(css(".readout"))[2] == "Ends: 100% full"
 }
 
 test "the marks and the present are in their places on the scales" {

@@ -1,5 +1,5 @@
 import test_tabs { css, open_tab }
-import ../driving { commit, finish, percent }
+import ../driving { commit, finish, percent, tab_until, tooltip }
 import ../rules/dam { Hour }
 import ../rules/drill { Drill }
 import ../rules/ledger { steady_plan }
@@ -28,6 +28,7 @@ test "leaving the gates shut is billed for all that goes over the banks" {
   )
   bill = words.dollars(1_000_000 + 400 * over)
   expect tab.texts(css(".summary .total")) == [bill, "$0", bill, "$0"]
+  expect tab_until(tab, () => tooltip(tab) == "{bill} of flooding and $0 of summer water")
 }
 
 test "a needless release at the end is billed as summer water" {
