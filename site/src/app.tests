@@ -1,5 +1,5 @@
-import test_tabs { css, open_tab, wait }
-import ./driving { finish, planned }
+import test_tabs { BrowserTab, css, open_tab, wait }
+import ./driving { finish, planned, tab_until, tooltip }
 
 with test_tabs
 
@@ -24,6 +24,46 @@ test "nothing happens behind the help" {
   wait(10s)
   tab.click("Back to the dam")
   expect tab.texts(css(".clock")) == ["Mon 00:00"]
+}
+
+fn check_keyboard_sees_all(tab: BrowserTab) {
+  // One round of Tab shows every tooltip.
+  var tips = 0
+  tab.focus("How it works")
+  loop {
+    tab.press("tab")
+    if tab.is_focused("How it works") { break }
+    if tab.count(css("[data-tip]:focus")) == 1 {
+      expect tab.attribute(css(":focus"), "data-tip") == tooltip(tab)
+      tips += 1
+    }
+  }
+
+  expect tips == tab.count(css("[data-tip]"))
+
+  // The arrow keys give the readings that the pointer does, from the first hour to the last.
+  width = tab.bounding_box(css(".charts")).width
+  var pointed = List<List<Text>>()
+  for hour in 1..=120 by 7 {
+    tab.point_at(css(".charts"), width * F64(hour) / 120.0 - 1.0, 60.0)
+    pointed.push(tab.texts(css(".readout")))
+  }
+
+  tab.hover(css("h1"))
+  expect tab_until(tab, () => pointed.has(tab.texts(css(".readout"))))
+  tab.press("home")
+  for readings in pointed {
+    expect tab.texts(css(".readout")) == readings
+    for _ in 0..7 { tab.press("right") }
+  }
+}
+
+test "on both screens, the keyboard shows whatever the pointer does" {
+  set_time_limit(8m)
+  tab = open_tab("/")
+  check_keyboard_sees_all(tab)
+  finish(tab)
+  check_keyboard_sees_all(tab)
 }
 
 test "both screens fit a phone" {
