@@ -50,7 +50,8 @@ fn check_keyboard_sees_all(tab: BrowserTab) {
   }
 
   tab.hover(css("h1"))
-  expect tab_until(tab, () => pointed.has(tab.texts(css(".readout"))))
+  at_rest = tab.texts(css(".readout"))
+  expect tab_until(tab, () => tab.texts(css(".readout")) != at_rest)
   tab.press("home")
   for readings in pointed {
     expect tab.texts(css(".readout")) == readings

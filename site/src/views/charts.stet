@@ -16,6 +16,13 @@ pub view Charts(
   children: view(),
 ) {
   var pointed_at: Int? = none
+  live on_axis = @pointed_at else max(now, 1)
+
+  fn press(event: KeyEvent) {
+    time = time_for_key(event.key, @on_axis) else return
+    event.prevent_default()
+    @pointed_at = time.clamp(1, hour_count)
+  }
 
   <div
     class="charts"
@@ -24,7 +31,19 @@ pub view Charts(
     }
     on.pointerleave={@pointed_at = none}
   >
-    <div class="days">
+    <div
+      class="days"
+      role="slider"
+      tabindex="0"
+      aria-label="Hour to read the charts at"
+      aria-valuemin="1"
+      aria-valuemax={hour_count}
+      aria-valuenow={@on_axis}
+      aria-valuetext={words.moment(@on_axis)}
+      on.focus={@pointed_at = @on_axis}
+      on.blur={@pointed_at = none}
+      on.keydown={press(event)}
+    >
       for hour in 0..hour_count by 24 { <span>{words.day(hour)}</span> }
     </div>
     for each in Gauge.all {
@@ -39,6 +58,16 @@ pub view Charts(
       />
     }
   </div>
+}
+
+fn time_for_key(key: Str, time: Int) -> Int? {
+  match key {
+    "ArrowRight" | "ArrowUp" => time + 1
+    "ArrowLeft" | "ArrowDown" => time - 1
+    "Home" => 1
+    "End" => hour_count
+    else => none
+  }
 }
 
 view Chart(
@@ -115,7 +144,7 @@ view Rulings(gauge: Gauge, scale: Scale) {
 
 fn percent_across(time: Int) -> F64 { F64(time) * 100.0 / F64(hour_count) }
 
-// Gives the readings under the pointer, or else sums up what's still to come.
+// Gives the readings of the hour that's pointed at, or else sums up what's still to come.
 fn caption(gauge: Gauge, now: Int, line: [Int], fan: [List<Int>], pointed_at: Int?) -> Text {
   if pointed_at is some(time) {
     forecast = "{words.moment(time)}: {gauge.span(fan.map(readings => readings[time]))}"

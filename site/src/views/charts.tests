@@ -52,6 +52,8 @@ test "Tab reaches the readings of an hour" {
   tab = open_tab("/")
   commit(tab, 4)
   expect tab_until(tab, () => tab.texts(css(".readout"))[2] == "Tue 00:00: 97% full")
+  for key in ["end", "right", "left"] { tab.press(key) }
+  expect tab.texts(css(".readout"))[2] == "Fri 23:00: 100% full"
   tab.press("tab")
   expect tab.texts(css(".readout"))[2] == "Ends: 100% full"
 }

@@ -19,7 +19,7 @@ pub view CostBars(title: Str, bars: List<Bar>) {
         split = "{words.dollars(bar.cost.flood)} of flooding and {words.dollars(bar.cost.water)} of summer water"
         <div class.yours={bar.is_yours}>
           <dt>{bar.label}</dt>
-          <dd class="track" data-tip={split}>
+          <dd class="track" tabindex="0" data-tip={split}>
             <i class="flood" style.width="{F64(bar.cost.flood) * 100.0 / F64(@longest)}%"></i>
             <i class="summer" style.width="{F64(bar.cost.water) * 100.0 / F64(@longest)}%"></i>
             <span class="sr-only">{split}</span>

@@ -42,7 +42,8 @@ pub view Help(on.close) {
       </p>
       <p class="faint wide-only">
         <KeyCaps keys="0"/>" to "<KeyCaps keys="6"/>" set the gates, "
-        <KeyCaps keys="c"/>" commits, and "<KeyCaps keys="r"/>" runs or pauses the clock."
+        <KeyCaps keys="c"/>" commits, and "<KeyCaps keys="r"/>" runs or pauses the clock. "
+        "Tab to the row of days, and the arrow keys read the charts hour by hour."
       </p>
       <button class="primary" on.click={on.close()}>"Back to the dam"</button>
     </div>
