@@ -57,6 +57,22 @@ test "choosing a storm is saved at once, and so is a commit" {
   expect tab.texts(css(".storm-name, .clock")) == ["Storm Bram", "Mon 06:00"]
 }
 
+test "there's a warning before a plan is thrown away, even if none of it is committed" {
+  tab = open_tab("/")
+  tab.press_in("Gates from Tue 00:00", "end")
+  tab.click("Choose a storm")
+  expect tab.is_visible("This ends the drill that you're partway through.")
+}
+
+test "a drill survives the closing of its tab" {
+  tab = open_tab("/")
+  tab.click("Open 3 gates")
+  commit(tab, 5)
+  tab.close()
+  reopened = open_tab("/")
+  expect reopened.texts(css(".clock")) == ["Tue 06:00"] and planned(reopened).starts_with("30")
+}
+
 test "a damaged save gives a fresh drill" {
   tab = open_tab("/")
   commit(tab, 1)
