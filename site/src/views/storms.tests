@@ -1,4 +1,4 @@
-import test_tabs { css, open_tab, wait }
+import test_tabs { BrowserTab, css, open_tab, wait }
 import ../driving { commit, finish, planned }
 
 with test_tabs
@@ -71,6 +71,42 @@ test "a drill survives the closing of its tab" {
   tab.close()
   reopened = open_tab("/")
   expect reopened.texts(css(".clock")) == ["Tue 06:00"] and planned(reopened).starts_with("30")
+}
+
+type Work = idle | open_gates | plan_ahead | use_advice | commit_watch | run_clock
+
+fn carry_out(tab: BrowserTab, work: Work) {
+  match work {
+    :idle => {}
+    :open_gates => tab.click("Open 2 gates")
+    :plan_ahead => tab.press_in("Gates from Fri 18:00", "up")
+    :use_advice => {
+      for label in ["Ask the adviser", "Use its plan", "Ask the adviser"] { tab.click(label) }
+    }
+    :commit_watch => commit(tab, 1)
+    :run_clock => {
+      tab.press("r")
+      wait(1600ms)
+    }
+  }
+}
+
+test "any work gets a warning before it's replaced, and comes back after any way of leaving" {
+  set_time_limit(8m)
+  tab = open_tab("/")
+  fresh = tab.screen()
+  for _ in 0..2 { carry_out(tab, Work.all[each(0..Work.all.size)]) }
+  tab.click("Choose a storm")
+  is_warned = tab.is_visible("This ends the drill that you're partway through.")
+  tab.click("Cancel")
+  wait(1m)
+  left = tab.screen()
+  expect is_warned == (left != fresh)
+
+  tab.reload()
+  expect tab.screen() == left
+  tab.close()
+  expect open_tab("/").screen() == left
 }
 
 test "a damaged save gives a fresh drill" {
