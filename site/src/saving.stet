@@ -1,4 +1,4 @@
-// What outlasts a reload. Each tab has its own drill, and they all share the logbook.
+// What's kept in the browser. Each tab has its own drill, and they all share the logbook.
 import json { Json }
 import storage
 import ./rules/drill { StormNumber }
@@ -16,12 +16,23 @@ pub data Entry { number: StormNumber, first_cost: Size, least_cost: Size }
 pub Entry is Json
 
 live tab_progress = storage.slot("drill", Progress { number: first_storm }, area: :session)
+live latest_progress = storage.slot("latest_drill", Progress { number: first_storm })
 live logbook = storage.slot("logbook", List<Entry>())
 
-pub live progress = @tab_progress.value
+// A tab's own save goes when it's closed, so a new tab takes up the drill that was last changed.
+live is_new_tab = @tab_progress.found is none and not @tab_progress.is_unreadable
+pub live progress = if @is_new_tab { @latest_progress.value } else { @tab_progress.value }
 pub live entries = @logbook.value
 
-pub fn keep(latest: Progress) { @tab_progress.set(latest) }
+// From then on the drill is this tab's, whatever the others go on to do.
+task take_up_drill {
+  if @is_new_tab { @tab_progress.set(@progress) }
+}
+
+pub fn keep(latest: Progress) {
+  @tab_progress.set(latest)
+  @latest_progress.set(latest)
+}
 
 pub fn log(number: StormNumber, cost: Size) {
   @logbook.change(all => {

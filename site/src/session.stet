@@ -15,6 +15,7 @@ pub var is_running = false
 
 pub live known = @drill.latest_briefing()
 pub live projection = @known.project(@plan)
+pub live is_partway = not @drill.is_over() and (@drill.plans.size > 0 or @plan != steady_plan(0))
 
 fn restored(progress: Progress) -> Drill {
   var replayed = Drill(progress.number)

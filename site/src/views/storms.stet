@@ -36,7 +36,7 @@ pub view StormPicker(on.close) {
   <dialog.Dialog class="picker" aria-label="Choose a storm" on.close={on.close()}>
     <div class="stack">
       <h2>"Choose a storm"</h2>
-      if not session.drill.plans.is_empty() and not session.drill.is_over() {
+      if session.is_partway {
         <p class="warning">"This ends the drill that you're partway through."</p>
       }
       <div class="storms">

@@ -73,6 +73,20 @@ test "a drill survives the closing of its tab" {
   expect reopened.texts(css(".clock")) == ["Tue 06:00"] and planned(reopened).starts_with("30")
 }
 
+test "a new tab takes up the latest drill, and then each tab keeps its own" {
+  first = open_tab("/")
+  commit(first, 2)
+  second = open_tab("/")
+  commit(first, 2)
+  second.reload()
+  expect second.texts(css(".clock")) == ["Mon 12:00"]
+
+  commit(second, 1)
+  first.reload()
+  expect first.texts(css(".clock")) == ["Tue 00:00"]
+  expect open_tab("/").texts(css(".clock")) == ["Mon 18:00"]
+}
+
 type Work = idle | open_gates | plan_ahead | use_advice | commit_watch | run_clock
 
 fn carry_out(tab: BrowserTab, work: Work) {
@@ -115,6 +129,9 @@ test "a damaged save gives a fresh drill" {
   tab.store(:session, "drill", `{"number":22,"committed":[[9]]}`)
   tab.reload()
   expect tab.texts(css(".storm-name, .clock")) == ["Storm Agnes", "Mon 00:00"]
+
+  tab.store(:local, "latest_drill", `{"number":0}`)
+  expect open_tab("/").texts(css(".storm-name, .clock")) == ["Storm Agnes", "Mon 00:00"]
 }
 
 test "the logbook keeps a storm's first cost and its least" {
