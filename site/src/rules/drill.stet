@@ -1,6 +1,6 @@
 // One run through one storm. The storm is private to this file, so the rest of the page learns of
 // it only from the hours that have passed and the forecasts that have been issued.
-import ./adviser { Advice, advise }
+import ./adviser { Advice, advise, weigh }
 import ./briefing { Briefing }
 import ./judgment { Judgment, judge }
 import ./ledger { Ledger, Plan, continues }
@@ -47,7 +47,12 @@ pub fn Drill.latest_briefing(self) -> read Briefing {
   @briefings[@briefings.size - 1]
 }
 
-pub fn Drill.advice(self) -> Advice { advise(@latest_briefing()) }
+pub fn Drill.advice(self) -> Advice {
+  // What's quoted is true of the real reservoir and the latest forecasts.
+  claim every choice in result.choices { choice == weigh(@latest_briefing(), choice.plan) }
+
+  advise(@latest_briefing())
+}
 
 // Two drills with the same latest briefing get the same advice, whatever their hidden storms, their
 // numbers and their later forecasts.
@@ -85,6 +90,10 @@ pub fn Drill.commit(edit self, plan: Plan) {
 pub fn Drill.judgment(self, watch: Int) -> Judgment {
   require 0 <= watch < @plans.size
   claim result.planned.plan == @plans[watch]
+
+  // The decision and its rivals are all priced from that watch's reservoir and forecasts.
+  claim result.taken == weigh(@briefings[watch], result.taken.plan)
+  claim every choice in result.advice.choices { choice == weigh(@briefings[watch], choice.plan) }
 
   judge(@briefings[watch], @plans[watch])
 }
