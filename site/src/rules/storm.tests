@@ -40,13 +40,15 @@ test "every forecast agrees with the hours that have been seen" {
 }
 
 test "the truth falls in each third of the fan about as often" {
-  // In the last two watches the storm has passed, and many forecasts tie with the truth.
-  hour = each(0..18) * hours_per_watch
+  hour = each(0..watch_count) * hours_per_watch
   var thirds = [0, 0, 0]
   for number in 0..300 {
     storm = Storm(number)
-    real = volume(storm.truth())
-    thirds[issued_at(storm, hour).count(forecast => volume(forecast) < real) / 7] += 1
+    (real, fan) = (volume(storm.truth()), issued_at(storm, hour).map(volume))
+
+    // Once the storm has passed, many forecasts tie with the truth. It takes any place among them.
+    place = fan.count(it => it < real) + number % (fan.count(it => it == real) + 1)
+    thirds[place / 7] += 1
   }
 
   expect thirds.all(count => 75 <= count <= 125)
@@ -71,6 +73,30 @@ test "in every watch, each guess is as far from the truth as its doubt says" {
       expect (misses.sum() / 2_000.0).abs() < 0.1
     }
   }
+}
+
+// The proof takes the fan as given too. If that had peeked, a forecast's leaning would be a clue.
+test "no forecast's leaning tells which way the truth lies" {
+  storms = List.filled_by(2_000, number => walks(Storm(number + 1)))
+  for which in 0..6 {
+    for forecast in 0..forecast_count {
+      leaned = storms.map(storm => storm[which].leanings[forecast])
+      for watch in 0..watch_count {
+        misses = storms.map(storm => storm[which].truth - storm[which].guesses[watch])
+        expect are_unrelated(leaned, misses)
+      }
+    }
+  }
+}
+
+// A leaning that's the same in every storm tells nothing, and nor does a correlation this small.
+fn are_unrelated(a: [F64], b: [F64]) -> Bool {
+  a.min() == a.max() or covariance(a, b).abs() < 0.1 * (covariance(a, a) * covariance(b, b)).sqrt()
+}
+
+fn covariance(a: [F64], b: [F64]) -> F64 {
+  count = F64(a.size)
+  (List.filled_by(a.size, i => a[i] * b[i]).sum() - a.sum() * b.sum() / count) / count
 }
 
 // The true storm's inflow and side river, and the inflow of all its forecasts together.
