@@ -69,6 +69,10 @@ spec fn is_best_sequel(known: Briefing, gates: Gates, plan: Plan, rivals: [Plan]
 }
 
 fn opening_with(gates: Gates, known: Briefing, sequel: Plan) -> Plan {
+  claim every watch, open in result {
+    open == if watch == known.watch() { gates } else { sequel[watch] }
+  }
+
   var plan = copy sequel
   plan[known.watch()] = gates
   plan
