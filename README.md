@@ -6,7 +6,7 @@ A flood console for a trainee dam operator. The reservoir is 95% full, there's a
 2. Commit six hours at a time, or let the clock run until the risk rises. Each commit brings new forecasts, which narrow as the rain nears. There's an adviser, if you want one.
 3. After five days, the review weighs flooding against lost water, and replays each decision beside the forecasts that you had then. Sound calls can end badly, and poor ones can get lucky.
 
-The keys 0 to 6 set the gates, C commits, and R runs or pauses. There are 9,999 numbered storms, and six of them have names. A drill survives a reload of its tab, and the browser keeps each finished storm's first and best cost.
+The keys 0 to 6 set the gates, C commits, and R runs or pauses. Point at the charts to read an hour, or Tab to the row of days and use the arrow keys. There are 9,999 numbered storms, and six of them have names. Each tab keeps its own drill across a reload, and a new tab takes up the drill that was last changed, even if that one's tab has been closed. The browser also keeps each finished storm's first and best cost.
 
     stet run --watch    # serves it at http://127.0.0.1:8080
     stet test           # runs the tests, some of them in Chromium
@@ -14,6 +14,13 @@ The keys 0 to 6 set the gates, C commits, and R runs or pauses. There are 9,999 
     stet release        # writes the site to site/dist
 
 It's written in Stet, whose pages are experimental, and has been tried only in Chromium. It needs no server.
+
+## Questions for the owner
+
+1. **Should a flood that followed a marked-down call be called hard luck?** It is today, if such calls added at most $500k. In Agnes, follow the adviser but open two gates on Wed 18:00. The risk goes from 2 to 8 of 20, the town floods, and the verdict is "Sound calls, and hard luck", beside the adviser's $0. The alternative is to keep "Sound calls" for drills with no marked-down decision.
+2. **Should an abandoned drill count as a storm's first run?** It doesn't, so someone can watch the storm until Friday, start again, and log a perfect first run.
+3. **Should the page say when a flood couldn't be avoided?** In Edda and 276 other storms, the side river floods the town by itself. Only the hindsight bar shows it.
+4. **Should more be kept?** "Use its plan" replaces a drawn plan with no undo. Starting a storm drops a finished review, apart from its cost. If several tabs are closed, only the drill that was last changed comes back.
 
 ## The rules that it keeps
 
@@ -23,22 +30,22 @@ The proofs are about the code in site/src/rules, and about calls that return. Th
 
 **The stated risk is the exact count of forecasts that flood the town.** It's proved that each of the twenty is run through the plan, starting from what has really happened, and that the risk counts just those in which release, spill and side river together top the banks in an hour that's still to come.
 
-**Advice uses only the forecasts issued so far, and never the true storm.** A storm has a hidden truth, and the forecasters' guess for each watch. It's proved that a watch's forecasts can't be changed by the truth or by any other watch's guess, apart from the hours that have been measured. So two drills with the same past, and the same guess and fan around it, get the same advice. It's also proved that a drill holds no forecasts for a watch that hasn't begun, and that a commit never rewrites earlier ones. The compiler lets only drill.stet use the storm's module, and only the session and the debrief run a drill forward. The proof stops at the guesses: that they're drawn without peeking at the truth is only tested.
+**Advice uses only the forecasts issued so far, and never the true storm.** A storm has a hidden truth, and the forecasters' guess for each watch. It's proved that a watch's forecasts can't be changed by the truth or by any other watch's guess, apart from the hours that have been measured. So two drills with the same past, and the same guess and fan around it, get the same advice. It's also proved that a drill holds no forecasts for a watch that hasn't begun, and that a commit never rewrites earlier ones. The compiler lets only drill.stet use the storm's module, and only the session and the debrief run a drill forward. The proof stops at the guesses and the fan: that they're drawn without peeking at the truth is only tested.
 
-**A decision is judged by what was known at the time.** It's proved that the same plan, with the same past and the same guess and fan, gets the same judgment in any two drills, whatever came later. That the review shows each judgment beside its own watch is only tested, for all twenty.
+**A decision is judged by what was known at the time.** It's proved that the same plan, with the same past and the same guess and fan, gets the same judgment in any two drills, whatever came later, and that the decision and its rivals are priced from that watch's reservoir and forecasts. That the review shows each judgment beside its own watch is only tested, for all twenty.
 
 Also proved, with the figures that are given in the next section:
 
 - A drill's cost follows the prices, and a plan's cost is the exact average over its forecasts.
-- The adviser's search prices each plan just as the operator's projection does. The risk and cost that the adviser quotes are those of its plan, and it picks the cheapest of the seven plans that it weighed.
+- The adviser's search prices each plan just as the operator's projection does. The risk and cost that the adviser quotes are those of its plan, from the real reservoir and the latest forecasts, and it picks the cheapest of the seven plans that it weighed. The search gives one plan for each opening, and none would be cheaper with another's later watches.
 - A decision is sound just when it adds at most $50k. So it's sound if it opened the gates that were advised, or if its plan was as cheap as the adviser's. One that "held too much" opened fewer gates than the adviser, and one that "released too much" opened more.
 - The verdict follows its rule, for the judgments and the ledger that it's given. A flood never counts as ending well, and a drill whose every decision was sound is never blamed.
 
 Only tested:
 
-- The forecasts narrow from day to day. In every watch, the guesses miss the truth by about as much as the fan's width suggests. The true inflow falls in each third of the fan about as often, until the last two watches, when the storm has passed.
+- The forecasts narrow from day to day. In every watch, the guesses miss the truth by about as much as the fan's width suggests, no forecast's place in the fan is a clue to the truth, and the true inflow falls in each third of the fan about as often.
 - The six named storms, and the last numbered one, stay the same from one version to the next.
-- The adviser's plans are good ones. In some made-up endings of three watches, they're as cheap as the best of all plans. But its search isn't exhaustive, so you can sometimes beat it, and it says so.
+- The adviser's plans are good ones. In some made-up endings of three watches, they're as cheap as the best of all plans. In 36 briefings from the named storms, a much longer search changes no grade. But the adviser's search isn't exhaustive, so you can sometimes beat it, and it says so. For the same reason a grade can be wrong, as 5 of 16,800 were when measured against a longer search in forty other storms.
 - The review's comparisons with the adviser's own run, with shut gates and with hindsight.
 - The controls, the clock, saving, and the charts and figures, which page tests read back.
 
