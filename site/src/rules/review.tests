@@ -1,11 +1,14 @@
 import ./drill { Drill }
 import ./judgment { judge }
+import ./ledger { Plan }
 import ./samples { burst, forecasts_with }
+import ../words
 
-fn review_of_advice(number: Int) -> Review {
+// Runs a storm with the plan that `draw` gives at each watch.
+fn review_of(number: Int, draw: fn(Drill) -> Plan) -> Review {
   var drill = Drill(number), judgments = List<Judgment>()
   while not drill.is_over() {
-    plan = drill.advice().best.plan
+    plan = draw(drill)
     judgments.push(judge(drill.latest_briefing(), plan))
     drill.commit(plan)
   }
@@ -13,11 +16,48 @@ fn review_of_advice(number: Int) -> Review {
   Review(judgments, drill.ledger, drill.ledger)
 }
 
+fn review_of_advice(number: Int) -> Review { review_of(number, drill => drill.advice().best.plan) }
+
+fn review_of_steady(number: Int, gates: Int) -> Review {
+  review_of(number, _ => steady_plan(gates))
+}
+
 test "following the advice is sound, even when the storm fizzles and the water is lost" {
   set_time_limit(8m)
   review = review_of_advice(22)
   expect (review.sound_count(), review.verdict()) == (20, :unlucky)
   expect review.bill.flood == 0 and review.hindsight.total() == 0
+}
+
+// The sound decisions, what the others added, the bill and the headline.
+fn summary(review: Review) -> (Int, Text, Int, Text) {
+  (
+    review.sound_count(),
+    words.dollars(review.regret()),
+    review.bill.total(),
+    review.verdict().headline,
+  )
+}
+
+test "in Agnes, one slip from the advice floods the town, and isn't called hard luck" {
+  set_time_limit(8m)
+  expect summary(review_of_advice(28)) == (20, "$0", 0, "Sound calls, and they paid off")
+  slipped = review_of(28, drill => {
+    var plan = drill.advice().best.plan
+    if words.moment(drill.ledger.hours.size) == "Wed 18:00" { plan[drill.plans.size] = 2 }
+    plan
+  })
+
+  expect slipped.bill.flood == 1_000_000 + 28 * 400
+  expect summary(slipped) == (19, "$256k", 1_011_200, "Room to improve, and it ended badly")
+}
+
+test "one marked-down call isn't praised, however the drill ends" {
+  set_time_limit(8m)
+  expect summary(review_of_steady(174, 2))
+    == (19, "$479k", 478_800, "Room to improve, and it ended well")
+  expect summary(review_of_steady(118, 2))
+    == (19, "$446k", 1_044_800, "Room to improve, and it ended badly")
 }
 
 test "the same gamble is lucky or costly, as the storm falls" {
