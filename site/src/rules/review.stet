@@ -76,6 +76,10 @@ pub fn Review.verdict(self) -> Verdict {
   // Someone whose every decision was sound is never blamed, whatever the storm did.
   claim if every each in @judgments { each.grade() == :sound } { result is :earned | :unlucky }
 
+  // The words that she takes home agree with her grades.
+  claim result.headline.starts_with("Sound calls")
+    == (every each in @judgments { each.grade() == :sound })
+
   verdict_for(@regret() <= small_loss, @bill.total() <= small_loss)
 }
 
