@@ -17,10 +17,9 @@ It's written in Stet, whose pages are experimental, and has been tried only in C
 
 ## Questions for the owner
 
-1. **Should a flood that followed a marked-down call be called hard luck?** It is today, if such calls added at most $500k. In Agnes, follow the adviser but open two gates on Wed 18:00. The risk goes from 2 to 8 of 20, the town floods, and the verdict is "Sound calls, and hard luck", beside the adviser's $0. The alternative is to keep "Sound calls" for drills with no marked-down decision.
-2. **Should an abandoned drill count as a storm's first run?** It doesn't, so someone can watch the storm until Friday, start again, and log a perfect first run.
-3. **Should the page say when a flood couldn't be avoided?** In Edda and 276 other storms, the side river floods the town by itself. Only the hindsight bar shows it.
-4. **Should more be kept?** "Use its plan" replaces a drawn plan with no undo. Starting a storm drops a finished review, apart from its cost. If several tabs are closed, only the drill that was last changed comes back.
+1. **Should an abandoned drill count as a storm's first run?** It doesn't, so someone can watch the storm until Friday, start again, and log a perfect first run.
+2. **Should the page say when a flood couldn't be avoided?** In Edda and 276 other storms, the side river floods the town by itself. Only the hindsight bar shows it.
+3. **Should more be kept?** "Use its plan" replaces a drawn plan with no undo. Starting a storm drops a finished review, apart from its cost. If several tabs are closed, only the drill that was last changed comes back.
 
 ## The rules that it keeps
 
@@ -39,7 +38,7 @@ Also proved, with the figures that are given in the next section:
 - A drill's cost follows the prices, and a plan's cost is the exact average over its forecasts.
 - The adviser's search prices each plan just as the operator's projection does. The risk and cost that the adviser quotes are those of its plan, from the real reservoir and the latest forecasts, and it picks the cheapest of the seven plans that it weighed. The search gives one plan for each opening, and none would be cheaper with another's later watches.
 - A decision is sound just when it adds at most $50k. So it's sound if it opened the gates that were advised, or if its plan was as cheap as the adviser's. One that "held too much" opened fewer gates than the adviser, and one that "released too much" opened more.
-- The verdict follows its rule, for the judgments and the ledger that it's given. A flood never counts as ending well, and a drill whose every decision was sound is never blamed.
+- The verdict follows its rule, for the judgments and the ledger that it's given. Its headline says "Sound calls" exactly when no decision was marked down, whatever the storm did, and a flood never counts as ending well.
 
 Only tested:
 
@@ -57,7 +56,13 @@ Checked as the page runs: a typed or saved storm number, and a saved plan, have 
 - The town floods above 1,400 ML/h, and not at it. A flood that's over stays in the cost, but not in the risk.
 - Flooding costs $1M once, and $400 for each ML over the banks. Each ML that's missing from the starting amount at the end costs $200.
 - A decision is its one committed watch, followed by the best plan that can be found. It's sound if that adds at most $50k to the average cost over its forecasts. The adviser doesn't reckon on forecasts improving, so an early wait is sound while there's still time to make up for it.
-- The verdict has two halves. The calls were sound if the decisions that were marked down added at most $500k in all. The drill ended well if its real cost was at most $500k, so one with any flood didn't.
+- The verdict has two halves: the decisions that were marked down, and the real cost. Any flood costs more than $500k.
+
+| Marked-down decisions | Real cost at most $500k | Real cost over $500k |
+|-|-|-|
+| None | Sound calls, and they paid off | Sound calls, and hard luck |
+| Some, adding at most $500k in all | Room to improve, and it ended well | Room to improve, and it ended badly |
+| Some, adding more | You got away with it | Costly calls, and it showed |
 
 ## The code
 

@@ -7,15 +7,21 @@ import ./judgment { Judgment, added_cost }
 import ./ledger { Ledger, Weather, steady_plan }
 import ./schedule { hour_count }
 
-// A loss of up to this many dollars doesn't spoil a drill. Any flood costs more.
+// A loss of up to this many dollars doesn't spoil a drill, or make its calls costly. Any flood
+// costs more.
 const small_loss = 500_000
 
 pub table Verdict | headline: Str {
   earned          | "Sound calls, and they paid off"
   unlucky         | "Sound calls, and hard luck"
+  scraped         | "Room to improve, and it ended well"
+  stung           | "Room to improve, and it ended badly"
   lucky           | "You got away with it"
   costly          | "Costly calls, and it showed"
 }
+
+// The decisions taken together. Slips were marked down, but added only a small loss in all.
+type Calls = sound | slips | poor
 
 // The last three costs are what the same storm would have come to in other hands.
 pub data Review {
@@ -34,7 +40,7 @@ pub fn Review.new(take judgments: List<Judgment>, operated: Ledger, by_advice: L
 
   // A drill that flooded the town never counts as ending well, however small the flood.
   claim if any hour in operated.hours { hour.released + hour.spilled + hour.side > 1_400 } {
-    result.verdict() is :unlucky | :costly
+    result.verdict() is :unlucky | :stung | :costly
   }
 
   weather: Weather = operated.hours.map(hour => Rivers { inflow: hour.inflow, side: hour.side })
@@ -70,24 +76,30 @@ spec fn added_by_poor_calls(judgments: [Judgment]) -> Int {
 pub fn Review.verdict(self) -> Verdict {
   // One half of the verdict goes by the decisions alone, and the other by the bill alone. The
   // figures are README.md's, written out so that a change to `small_loss` can't move them too.
-  claim (result is :earned | :unlucky) == (added_by_poor_calls(@judgments) <= 500_000)
-  claim (result is :earned | :lucky) == (@bill.flood + @bill.water <= 500_000)
+  claim (result is :earned | :unlucky) == (every each in @judgments { added_cost(each) <= 50_000 })
+  claim (result is :lucky | :costly) == (added_by_poor_calls(@judgments) > 500_000)
+  claim (result is :earned | :scraped | :lucky) == (@bill.flood + @bill.water <= 500_000)
 
-  // Someone whose every decision was sound is never blamed, whatever the storm did.
-  claim if every each in @judgments { each.grade() == :sound } { result is :earned | :unlucky }
-
-  // The words that she takes home agree with her grades.
+  // The words that she takes home agree with her grades, whatever the storm did. So a mistake is
+  // never praised, and someone whose every decision was sound is never blamed.
   claim result.headline.starts_with("Sound calls")
     == (every each in @judgments { each.grade() == :sound })
 
-  verdict_for(@regret() <= small_loss, @bill.total() <= small_loss)
+  verdict_for(@calls(), @bill.total() <= small_loss)
 }
 
-table verdict_for(decided_well: Bool, ended_well: Bool) -> Verdict {
-  true  | true  => :earned
-  true  | false => :unlucky
-  false | true  => :lucky
-  false | false => :costly
+fn Review.calls(self) -> Calls {
+  if @sound_count() == @judgments.size { return :sound }
+  if @regret() <= small_loss { :slips } else { :poor }
+}
+
+table verdict_for(calls: Calls, ended_well: Bool) -> Verdict {
+  :sound | true  => :earned
+  :sound | false => :unlucky
+  :slips | true  => :scraped
+  :slips | false => :stung
+  :poor  | true  => :lucky
+  :poor  | false => :costly
 }
 
 // The watch of the worst decision, or the first if none cost anything.

@@ -60,6 +60,12 @@ test "one marked-down call isn't praised, however the drill ends" {
     == (19, "$446k", 1_044_800, "Room to improve, and it ended badly")
 }
 
+test "leaving the gates shut is lucky in Finn, and costly in Agnes" {
+  set_time_limit(8m)
+  expect review_of_steady(35, 0).verdict().headline == "You got away with it"
+  expect review_of_steady(28, 0).verdict().headline == "Costly calls, and it showed"
+}
+
 test "the same gamble is lucky or costly, as the storm falls" {
   storm = burst(6, 12, inflow: 2_400)
   known = Briefing { ledger: Ledger(), forecasts: forecasts_with(19, storm) }
@@ -86,10 +92,20 @@ fn release(gates: Int, rain: Int) -> (Judgment, Ledger) {
 test "each half of the verdict allows $500,000, and not a megaliter more" {
   // Three gates pass 3,600 ML, so these lose 2,500 and 2,501.
   ((fair_call, fair_end), (poor_call, poor_end)) = (release(3, 1_100), release(3, 1_099))
-  expect Review([fair_call], fair_end, poor_end).verdict() == :earned
-  expect Review([fair_call], poor_end, fair_end).verdict() == :unlucky
+  expect Review([fair_call], fair_end, poor_end).verdict() == :scraped
+  expect Review([fair_call], poor_end, fair_end).verdict() == :stung
   expect Review([poor_call], fair_end, poor_end).verdict() == :lucky
   expect Review([poor_call], poor_end, fair_end).verdict() == :costly
+
+  sound_call = release(0, 0).0
+  expect Review([sound_call], fair_end, poor_end).verdict() == :earned
+  expect Review([sound_call], poor_end, fair_end).verdict() == :unlucky
+
+  // No price comes to a single dollar, so this one is added by hand.
+  var dearer_call = fair_call
+  dearer_call.taken.cost.water += 1
+  dearer = Review([dearer_call], fair_end, fair_end)
+  expect (dearer.regret(), dearer.verdict()) == (500_001, :lucky)
 }
 
 test "one megaliter over the banks spoils the ending" {
@@ -104,6 +120,7 @@ test "sound decisions never add up to blame, but poor ones do" {
   expect (careful.sound_count(), careful.regret(), careful.verdict()) == (20, 0, :earned)
   careless = Review(List.filled(10, sound) + List.filled(10, poor), ledger, ledger)
   expect (careless.sound_count(), careless.regret(), careless.verdict()) == (10, 502_000, :lucky)
+  expect Review(List.filled(19, sound) + [poor], ledger, ledger).verdict() == :scraped
 
   // Of equally bad decisions, the review opens at the first.
   expect (careful.worst_watch(), careless.worst_watch()) == (0, 10)
@@ -116,10 +133,15 @@ test "hindsight keeps the water that the operator and the adviser both gave away
 }
 
 test "each verdict has its own headline" {
-  expect [Verdict.earned, :unlucky, :lucky, :costly].map(verdict => verdict.headline) == [
-    "Sound calls, and they paid off",
-    "Sound calls, and hard luck",
-    "You got away with it",
-    "Costly calls, and it showed",
-  ]
+  expect [Verdict.earned, :unlucky, :scraped, :stung, :lucky, :costly].map(
+    verdict => verdict.headline
+  )
+    == [
+      "Sound calls, and they paid off",
+      "Sound calls, and hard luck",
+      "Room to improve, and it ended well",
+      "Room to improve, and it ended badly",
+      "You got away with it",
+      "Costly calls, and it showed",
+    ]
 }
