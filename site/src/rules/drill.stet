@@ -18,6 +18,10 @@ pub type Drill {
   pub readonly plans: List<Plan>,
 }
   claim @plans.size <= watch_count and @ledger.hours.size == @plans.size * hours_per_watch
+  // Every plan gives the watches before its own the gates that were committed for them.
+  claim every watch, plan in @plans {
+    every past in 0..watch { plan[past] == @plans[past][past] }
+  }
   // No forecast is issued early, and no briefing has an hour that hadn't yet passed.
   claim @briefings.size == min(@plans.size + 1, watch_count)
   claim every watch, known in @briefings { known.now() == watch * hours_per_watch }
