@@ -33,6 +33,8 @@ The proofs are about the code in site/src/rules, and about calls that return. Th
 
 **A decision is judged by what was known at the time.** It's proved that the same plan, with the same past and the same guess and fan, gets the same judgment in any two drills, whatever came later, and that the decision and its rivals are priced from that watch's reservoir and forecasts. That the review shows each judgment beside its own watch is only tested, for all twenty.
 
+**The gates shown for a committed watch are those that were committed.** It's proved that every plan that a drill keeps agrees with the commits before it. If a save's plans disagree, the commits win and the rest of each plan is kept. That the planner and the replay show those gates is only tested, with random saves.
+
 Also proved, with the figures that are given in the next section:
 
 - A drill's cost follows the prices, and a plan's cost is the exact average over its forecasts.

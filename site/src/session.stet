@@ -10,7 +10,7 @@ import ./rules/ledger { Plan, steady_plan }
 const time_per_watch = 1500ms
 
 pub var drill = restored(saving.progress)
-pub var plan = saving.progress.plan
+pub var plan = @drill.with_real_past(saving.progress.plan)
 pub var is_running = false
 
 pub live known = @drill.latest_briefing()

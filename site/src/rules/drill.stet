@@ -75,9 +75,17 @@ pub proof fn advice_ignores_the_future(a: Drill, b: Drill) {
   forecasts_ignore_the_future(a.storm, b.storm, a.ledger.hours)
 }
 
+// This plan, but with the gates that were really opened in each watch that has been committed.
+pub fn Drill.with_real_past(self, plan: Plan) -> Plan {
+  claim every watch, committed in @plans { result[watch] == committed[watch] }
+  claim every watch in @plans.size..watch_count { result[watch] == plan[watch] }
+
+  List.filled_by(watch_count, watch => (@plans.get(watch) else plan)[watch])
+}
+
 // Runs the next watch of this plan in the real storm. It does nothing once the drill is over.
 pub fn Drill.commit(edit self, plan: Plan) {
-  claim if old @is_over() { identical(self, old self) } else { @plans == old @plans + [plan] }
+  claim if old @is_over() { identical(self, old self) } else { @plans == old @plans + [old @with_real_past(plan)] }
   claim continues(@ledger, old @ledger, plan, @storm.truth())
   claim identical(@storm, old @storm) and @number == old @number
 
@@ -85,8 +93,9 @@ pub fn Drill.commit(edit self, plan: Plan) {
   claim every watch, known in old @briefings { @briefings[watch] == known }
 
   if @is_over() { return }
+  kept = @with_real_past(plan)
   @ledger = @ledger.run_until(@ledger.hours.size + hours_per_watch, plan, @storm.truth())
-  @plans.push(plan)
+  @plans.push(kept)
   if @plans.size < watch_count { @briefings.push(brief(@storm, @ledger)) }
 }
 

@@ -51,7 +51,11 @@ test "every watch is judged by the briefing and the plan that the operator had" 
   var drill = Drill(8), at_the_time = List<Judgment>()
   for watch in 0..20 {
     plan: Plan = List.filled_by(20, at => (watch + 2 * at) % 7)
-    at_the_time.push(judge(drill.latest_briefing(), plan))
+
+    // The earlier watches are kept as they were committed, which changes no price.
+    kept: Plan = List.filled_by(20, at => (min(at, watch) + 2 * at) % 7)
+    at_the_time.push(judge(drill.latest_briefing(), kept))
+    expect at_the_time[watch].planned.cost == drill.latest_briefing().project(plan).cost
     drill.commit(plan)
   }
 
