@@ -4,7 +4,7 @@ A flood console for a trainee dam operator. The reservoir is 95% full, there's a
 
 1. Drag across the gate plan. The page runs it through twenty forecasts, adds the side river, and counts those that flood the town.
 2. Commit six hours at a time, or let the clock run until the risk rises. Each commit brings new forecasts, which narrow as the rain nears. There's an adviser, if you want one.
-3. After five days, the review weighs flooding against lost water, and replays each decision beside the forecasts that you had then. Sound calls can end badly, and poor ones can get lucky.
+3. After five days, the review weighs flooding against lost water, and replays each decision beside the forecasts that you had then. Sound calls can end badly, and poor ones can get lucky. If the side river topped the banks by itself, the review says that no gate plan could have kept the town dry.
 
 The keys 0 to 6 set the gates, C commits, and R runs or pauses. Point at the charts to read an hour, or Tab to the row of days and use the arrow keys. There are 9,999 numbered storms, and six of them have names. Each tab keeps its own drill across a reload, and a new tab takes up the drill that was last changed, even if that one's tab has been closed. The browser also keeps each finished storm's first and best cost.
 
@@ -18,8 +18,7 @@ It's written in Stet, whose pages are experimental, and has been tried only in C
 ## Questions for the owner
 
 1. **Should an abandoned drill count as a storm's first run?** It doesn't, so someone can watch the storm until Friday, start again, and log a perfect first run.
-2. **Should the page say when a flood couldn't be avoided?** In Edda and 276 other storms, the side river floods the town by itself. Only the hindsight bar shows it.
-3. **Should more be kept?** "Use its plan" replaces a drawn plan with no undo. Starting a storm drops a finished review, apart from its cost. If several tabs are closed, only the drill that was last changed comes back.
+2. **Should more be kept?** "Use its plan" replaces a drawn plan with no undo. Starting a storm drops a finished review, apart from its cost. If several tabs are closed, only the drill that was last changed comes back.
 
 ## The rules that it keeps
 
@@ -34,6 +33,8 @@ The proofs are about the code in site/src/rules, and about calls that return. Th
 **A decision is judged by what was known at the time.** It's proved that the same plan, with the same past and the same guess and fan, gets the same judgment in any two drills, whatever came later, and that the decision and its rivals are priced from that watch's reservoir and forecasts. That the review shows each judgment beside its own watch is only tested, for all twenty.
 
 **The gates shown for a committed watch are those that were committed.** It's proved that every plan that a drill keeps agrees with the commits before it. If a save's plans disagree, the commits win and the rest of each plan is kept. That the planner and the replay show those gates is only tested, with random saves.
+
+**The flooding that's put down to the side river is never more than any gate plan would have caused in that storm.** It's proved that the figure is the sum, over the hours, of the real side river's flow above 1,400 ML/h, and that every plan floods the town by at least that much. The compiler lets no screen but the debrief ask for it. That the review gives it just when it's above zero, and that nothing tells of it before the drill is over, is only tested.
 
 Also proved, with the figures that are given in the next section:
 

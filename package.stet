@@ -8,5 +8,7 @@ limits site
   // Running a second drill, or a copy of this one, would reveal its storm. The debrief does that
   // for the adviser's own run, once the operator's is over.
   only site/src/session, site/src/views/debrief may use site/src/rules/drill.Drill.commit
+  // Only the review says that a flood couldn't be helped.
+  only site/src/views/debrief may use site/src/rules/ledger.Ledger.side_floodwater
 
 ui site/

@@ -2,9 +2,11 @@
 // it only from the hours that have passed and the forecasts that have been issued.
 import ./adviser { Advice, advise, weigh }
 import ./briefing { Briefing }
+import ./cost { over_the_banks }
+import ./dam { Hour }
 import ./judgment { Judgment, judge }
 import ./ledger { Ledger, Plan, continues }
-import ./schedule { hours_per_watch, watch_count }
+import ./schedule { hour_count, hours_per_watch, watch_count }
 import ./storm { Storm, forecasts_ignore_the_future, look_alike }
 
 pub type StormNumber = Int where 1 <= it <= 9_999, "Storms are numbered from 1 to 9999."
@@ -22,6 +24,8 @@ pub type Drill {
   claim every watch, plan in @plans {
     every past in 0..watch { plan[past] == @plans[past][past] }
   }
+  // The side river that was measured is the real storm's, whatever the gates did.
+  claim every at, hour in @ledger.hours { hour.side == @storm.truth()[at].side }
   // No forecast is issued early, and no briefing has an hour that hadn't yet passed.
   claim @briefings.size == min(@plans.size + 1, watch_count)
   claim every watch, known in @briefings { known.now() == watch * hours_per_watch }
@@ -85,7 +89,12 @@ pub fn Drill.with_real_past(self, plan: Plan) -> Plan {
 
 // Runs the next watch of this plan in the real storm. It does nothing once the drill is over.
 pub fn Drill.commit(edit self, plan: Plan) {
-  claim if old @is_over() { identical(self, old self) } else { @plans == old @plans + [old @with_real_past(plan)] }
+  claim if old @is_over() {
+    identical(self, old self)
+  } else {
+    @plans == old @plans + [old @with_real_past(plan)]
+  }
+
   claim continues(@ledger, old @ledger, plan, @storm.truth())
   claim identical(@storm, old @storm) and @number == old @number
 
@@ -97,6 +106,24 @@ pub fn Drill.commit(edit self, plan: Plan) {
   @ledger = @ledger.run_until(@ledger.hours.size + hours_per_watch, plan, @storm.truth())
   @plans.push(kept)
   if @plans.size < watch_count { @briefings.push(brief(@storm, @ledger)) }
+}
+
+// The flooding that's put down to the side river is never more than any gate plan would have caused
+// in that storm.
+pub proof fn no_plan_beats_the_side_river(drill: Drill, plan: Plan) {
+  require drill.is_over()
+
+  spec other = Ledger().run_until(hour_count, plan, drill.storm.truth())
+  claim drill.ledger.side_floodwater() <= over_the_banks(other.hours)
+
+  the_dam_only_adds(drill.ledger.hours, other.hours)
+}
+
+proof fn the_dam_only_adds(a: [Hour], b: [Hour]) {
+  require a.size == b.size and (every at, hour in a { hour.side == b[at].side })
+  claim a.sum(hour => max(hour.side - 1_400, 0)) <= over_the_banks(b)
+
+  if a.size > 0 { the_dam_only_adds(a[..a.size - 1], b[..b.size - 1]) }
 }
 
 // Judges a watch that has been committed, by the briefing and the plan of its own time.

@@ -61,3 +61,22 @@ test "every watch is judged by the briefing and the plan that the operator had" 
 
   for watch, judgment in at_the_time { expect drill.judgment(watch) == judgment }
 }
+
+// The side river's peak, the flooding that's put down to it, and all of the flooding.
+fn flooding(number: StormNumber, draw: fn(Drill) -> Plan) -> (Int?, Int, Int) {
+  var drill = Drill(number)
+  while not drill.is_over() { drill.commit(draw(drill)) }
+  ledger = drill.ledger
+  (ledger.hours.map(hour => hour.side).max(), ledger.side_floodwater(), ledger.floodwater())
+}
+
+test "Edda's side river is blamed for the same flooding, whatever the gates did" {
+  set_time_limit(8m)
+  expect flooding(8, drill => drill.advice().best.plan) is (_, 2_026, 10_278)
+  expect flooding(8, _ => steady_plan(0)) is (_, 2_026, 78_097)
+}
+
+test "a side river that peaks at the banks isn't blamed, and one that tops them is" {
+  expect flooding(5_328, _ => steady_plan(6)) is (some(1_400), 0, flooded) and flooded > 0
+  expect flooding(2_374, _ => steady_plan(6)) is (some(1_401), 1, _)
+}

@@ -1,6 +1,6 @@
 // The account of the water, hour by hour. One ledger records what has really happened, and copies
 // of it are run on through each forecast.
-import ./dam { Gates, Hour, Rivers, Stored, run_hour }
+import ./dam { Gates, Hour, Rivers, Stored, bank_limit, run_hour }
 import ./schedule { hour_count, hours_per_watch, watch_count }
 
 pub const starting_amount = 114_000
@@ -35,6 +35,14 @@ pub fn Ledger.released(self) -> Int { @hours.sum(hour => hour.released) }
 pub fn Ledger.spilled(self) -> Int { @hours.sum(hour => hour.spilled) }
 pub fn Ledger.floodwater(self) -> Int { @hours.sum(hour => hour.floodwater()) }
 
+// What the side river would have put over the banks with nothing at all coming from the dam.
+pub fn Ledger.side_floodwater(self) -> Int {
+  // The figure is README.md's, written out so that a change to `bank_limit` can't move it too.
+  claim result == @hours.sum(hour => if hour.side > 1_400 { hour.side - 1_400 } else { 0 })
+
+  @hours.sum(hour => max(hour.side - bank_limit, 0))
+}
+
 // These are the totals that the page shows.
 pub proof fn totals_balance(ledger: Ledger) {
   claim ledger.stored == starting_amount + ledger.inflow() - ledger.released() - ledger.spilled()
@@ -54,6 +62,7 @@ pub spec fn continues(later: Ledger, earlier: Ledger, plan: Plan, weather: Weath
 pub fn Ledger.run_until(self, end: Int, plan: Plan, weather: Weather) -> Ledger {
   require @hours.size <= end <= hour_count
   claim result.hours.size == end and continues(result, self, plan, weather)
+  claim every at in @hours.size..end { result.hours[at].side == weather[at].side }
 
   var hours = copy @hours, stored = @stored
   for at in @hours.size..end {

@@ -17,6 +17,13 @@ test "a shut dam fills, spills and floods the town" {
   expect (ledger.stored, ledger.spilled(), ledger.floodwater()) == (120_000, 4_000, 1_000)
 }
 
+test "the side river is blamed only for its own flow above the banks, hour by hour" {
+  var weather = steady_weather(0, 0)
+  for at, side in [1_399, 1_400, 1_401, 1_700] { weather[at].side = side }
+  ledger = Ledger().run_until(hour_count, steady_plan(1), weather)
+  expect (ledger.side_floodwater(), ledger.floodwater()) == (301, 199 + 200 + 201 + 500)
+}
+
 test "stopping on the way changes nothing" (gates: Gates, inflow: u16, pause: schedule.Watch) {
   (plan, weather) = (steady_plan(gates), steady_weather(inflow, 40))
   paused = Ledger().run_until(pause * hours_per_watch, plan, weather)

@@ -66,6 +66,12 @@ test "leaving the gates shut is lucky in Finn, and costly in Agnes" {
   expect review_of_steady(28, 0).verdict().headline == "Costly calls, and it showed"
 }
 
+test "a flood that couldn't be helped changes no headline" {
+  set_time_limit(8m)
+  expect review_of_advice(8).verdict().headline == "Sound calls, and hard luck"
+  expect review_of_steady(8, 0).verdict().headline == "Costly calls, and it showed"
+}
+
 test "the same gamble is lucky or costly, as the storm falls" {
   storm = burst(6, 12, inflow: 2_400)
   known = Briefing { ledger: Ledger(), forecasts: forecasts_with(19, storm) }

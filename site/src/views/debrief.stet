@@ -44,6 +44,7 @@ pub view Debrief() {
 }
 
 view Summary(review: Review, ledger: Ledger) {
+  live unavoidable = ledger.side_floodwater()
   live bars: List<Bar> = [
     Bar { label: "You", cost: review.bill, is_yours: true },
     Bar { label: "The adviser", cost: review.advised },
@@ -58,6 +59,12 @@ view Summary(review: Review, ledger: Ledger) {
         <div class="verdict">
           <h2 tabindex="-1" autofocus>{review.verdict().headline}</h2>
           <p>{outcome(ledger)}</p>
+          if @unavoidable > 0 {
+            <p>
+              "The side river alone put {@unavoidable.with_commas()} ML over the banks, "
+              "so no gate plan could have kept the town dry."
+            </p>
+          }
           <p>
             "By the forecasts that you had, {review.sound_count()} of your {watch_count} decisions held up."
             if review.regret() > 0 {

@@ -1,4 +1,4 @@
-import test_tabs { css, open_tab }
+import test_tabs { BrowserTab, css, open_tab }
 import ../driving { commit, finish, percent, tab_until, tooltip }
 import ../rules/dam { Hour }
 import ../rules/drill { Drill }
@@ -10,6 +10,16 @@ fn true_hours() -> List<Hour> {
   var drill = Drill(28)
   for _ in 0..20 { drill.commit(steady_plan(0)) }
   drill.ledger.hours
+}
+
+fn blames_the_side_river(tab: BrowserTab) -> Bool { tab.has_text(css("body"), "side river alone") }
+
+fn start(number: Int) -> BrowserTab {
+  tab = open_tab("/")
+  tab.click("Choose a storm")
+  tab.type(css("dialog input"), "{number}")
+  tab.click("Start")
+  tab
 }
 
 test "leaving the gates shut is billed for all that goes over the banks" {
@@ -26,6 +36,7 @@ test "leaving the gates shut is billed for all that goes over the banks" {
   expect tab.is_visible(
     "{over.with_commas()} ML flooded the town, and no summer water was given away."
   )
+  expect not blames_the_side_river(tab)
   bill = words.dollars(1_000_000 + 400 * over)
   expect tab.texts(css(".summary .total")) == [bill, "$0", bill, "$0"]
   expect tab_until(tab, () => tooltip(tab) == "{bill} of flooding and $0 of summer water")
@@ -71,4 +82,31 @@ test "in a storm that fizzles, the adviser loses water that hindsight keeps" {
   expect totals[1] != "$0" and totals[3] == "$0"
   expect percent(tab, ".summary .yours .flood") == 100
     and percent(tab, ".summary .yours .summer") == 0
+}
+
+test "only the review says that the side river would have flooded the town anyway" {
+  set_time_limit(8m)
+  tab = start(8)
+  for _ in 0..20 {
+    expect not blames_the_side_river(tab)
+    commit(tab, 1)
+  }
+
+  finish(tab)
+  expect blames_the_side_river(tab)
+  expect tab.texts(css(".verdict > *"))[..3] == [
+    "Costly calls, and it showed",
+    "78,097 ML flooded the town, and no summer water was given away.",
+    "The side river alone put 2,026 ML over the banks, so no gate plan could have kept the town dry.",
+  ]
+}
+
+test "one megaliter from the side river is told of, and a peak at the banks isn't" {
+  set_time_limit(8m)
+  (number, is_told) = each((5_328, false), (2_374, true))
+  tab = start(number)
+  finish(tab)
+  expect tab.has_text(css(".verdict"), "ML flooded the town")
+  expect blames_the_side_river(tab) == is_told
+  expect tab.has_text(css(".verdict"), "The side river alone put 1 ML over") == is_told
 }
