@@ -38,7 +38,7 @@ The proofs are about the code in site/src/rules, and about calls that return. Th
 
 Also proved, with the figures that are given in the next section:
 
-- A drill's cost follows the prices, and a plan's cost is the exact average over its forecasts.
+- A drill's cost follows the prices, and a plan's cost is the exact average over its forecasts. The damage that's already done is the flood cost of the hours that have passed, including the $1M.
 - The adviser's search prices each plan just as the operator's projection does. The risk and cost that the adviser quotes are those of its plan, from the real reservoir and the latest forecasts, and it picks the cheapest of the seven plans that it weighed. The search gives one plan for each opening, and none would be cheaper with another's later watches.
 - A decision is sound just when it adds at most $50k. So it's sound if it opened the gates that were advised, or if its plan was as cheap as the adviser's. One that "held too much" opened fewer gates than the adviser, and one that "released too much" opened more.
 - The verdict follows its rule, for the judgments and the ledger that it's given. Its headline says "Sound calls" exactly when no decision was marked down, whatever the storm did, and a flood never counts as ending well.
@@ -56,7 +56,7 @@ Checked as the page runs: a typed or saved storm number, and a saved plan, have 
 ## What the brief left open
 
 - The gates are set once in each watch of six hours. Released water reaches the town in the same hour.
-- The town floods above 1,400 ML/h, and not at it. A flood that's over stays in the cost, but not in the risk.
+- The town floods above 1,400 ML/h, and not at it. A flood that's over stays in the cost, but not in the risk. So once the town has flooded, the average flood damage also says how much is "already done", as of the watch that's shown.
 - Flooding costs $1M once, and $400 for each ML over the banks. Each ML that's missing from the starting amount at the end costs $200.
 - A decision is its one committed watch, followed by the best plan that can be found. It's sound if that adds at most $50k to the average cost over its forecasts. The adviser doesn't reckon on forecasts improving, so an early wait is sound while there's still time to make up for it.
 - The verdict has two halves: the decisions that were marked down, and the real cost. Any flood costs more than $500k.

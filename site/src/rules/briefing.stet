@@ -17,8 +17,9 @@ pub fn Briefing.watch(self) -> Watch { @now() / hours_per_watch }
 // One way that the drill could end. `floods` is about the hours that are still to come.
 pub data Future { ledger: Ledger, floods: Bool }
 
-// There's a future for each forecast. `cost` is their average.
-pub data Projection { futures: List<Future>, risk: Int, cost: Cost }
+// There's a future for each forecast. `cost` is their average, and `damage_done` is the part of its
+// flooding that has already happened.
+pub data Projection { futures: List<Future>, risk: Int, cost: Cost, damage_done: Int }
 
 pub fn Briefing.project(self, plan: Plan) -> Projection {
   // Every forecast is run through the plan to the end, starting from what has really happened.
@@ -35,8 +36,16 @@ pub fn Briefing.project(self, plan: Plan) -> Projection {
   // The cost is the exact average of the whole drill's, so it includes a flood that's over.
   claim is_average(result.cost, result.futures)
 
+  // What's already done is the real bill for the hours that have passed, whatever the plan.
+  claim result.damage_done == flood_bill(over_the_banks(@ledger.hours))
+
   futures = @forecasts.map(forecast => @future(plan, forecast))
-  Projection { risk: futures.count(future => future.floods), cost: average_cost(futures), futures }
+  Projection {
+    risk: futures.count(future => future.floods),
+    cost: average_cost(futures),
+    damage_done: cost_of(@ledger).flood,
+    futures,
+  }
 }
 
 spec fn tops_the_banks(ledger: Ledger, from: Int) -> Bool {

@@ -35,4 +35,17 @@ test "a flood that's over is still paid for, but is no longer a risk" {
 
   projection = known.project(steady_plan(0))
   expect (projection.risk, projection.cost.flood) == (0, 1_040_000)
+  expect projection.damage_done == 1_040_000
+}
+
+test "the damage that's done counts just the hours that have passed" {
+  weather = burst(5, 8, side: 1_500)
+  (now, done) = each((0, 0), (6, 1_040_000), (12, 1_120_000))
+  known = Briefing {
+    ledger: Ledger().run_until(now, steady_plan(0), weather),
+    forecasts: forecasts_with(20, weather),
+  }
+
+  projection = known.project(steady_plan(0))
+  expect (projection.damage_done, projection.cost.flood) == (done, 1_120_000)
 }

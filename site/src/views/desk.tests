@@ -17,7 +17,13 @@ fn check_figures(tab: BrowserTab, now: Int) -> Int {
 
   expect tab.texts(css(".risk strong")) == ["{floods} of 20"]
   expect tab.count(css(".peak.floods")) == floods
-  expect tab.texts(css(".expected dd")) == [words.dollars(damage / 20), words.dollars(lost / 20)]
+  var figures: List<Text> = [words.dollars(damage / 20), words.dollars(lost / 20)]
+  past = drawn(tab, ".chart-town .future:first-of-type")[1..=now].sum(flow => max(flow - 1_400, 0))
+  if past > 0 {
+    figures.insert(1, "{words.dollars(1_000_000 + 400 * past)} already done")
+  }
+
+  expect tab.texts(css(".expected dd")) == figures
   floods
 }
 
@@ -33,6 +39,27 @@ test "the risk and the costs are those of the lines that are drawn" {
   commit(tab, 8)
   expect check_figures(tab, 114) == 0
   expect (percent(tab, ".peak:last-child i") else 100) < 50
+}
+
+test "with no risk left, all of the flood damage is already done" {
+  tab = open_tab("/")
+  for _ in 0..19 {
+    tab.click("Open 3 gates")
+    commit(tab, 1)
+  }
+
+  tab.click("Open 3 gates")
+  expect tab.texts(css(".clock, .risk strong")) == ["Fri 18:00", "0 of 20"]
+  expect tab.texts(css(".expected dd"))[..2] == ["$2.73M", "$2.73M already done"]
+}
+
+test "the first flood doesn't move the commit button from under the pointer" {
+  set_time_limit(8m)
+  tab = open_tab("/")
+  tab.resize(1_366, 1_000)
+  before = tab.bounding_box("Commit 6 hours")
+  commit(tab, 15)
+  expect tab.is_visible("$13.23M already done") and tab.bounding_box("Commit 6 hours") == before
 }
 
 test "a phone repeats the risk beside the gates" {

@@ -74,6 +74,20 @@ test "all twenty decisions are replayed as they were seen, even after a reload" 
   }
 }
 
+test "the damage that's already done is told as of the watch that's shown" {
+  set_time_limit(8m)
+  figures: List<Text> = ["$15.85M", "$13.23M already done", "$0"]
+  tab = open_tab("/")
+  commit(tab, 15)
+  expect tab.texts(css(".clock")) == ["Thu 18:00"] and tab.texts(css(".expected dd")) == figures
+
+  finish(tab)
+  tab.click(css("[role=tab]:nth-child(16)"))
+  expect tab.texts(css(".expected dd")) == figures
+  tab.click(css("[role=tab]:first-child"))
+  expect not tab.has_text(css("body"), "already done")
+}
+
 test "the operator's bar is the cheaper of her own plan and the adviser's sequel" {
   set_time_limit(8m)
   tab = open_tab("/")

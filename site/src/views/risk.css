@@ -8,3 +8,11 @@
 .peak i { flex: 1; min-height: 2px; border-radius: 2px 2px 0 0; background: var(--water); transition: height 0.3s, background 0.3s; }
 .floods i { background: var(--flood); }
 .peak:hover i { filter: brightness(1.3); }
+
+.expected .done { font-size: 0.75rem; font-weight: 400; }
+
+/* In the sidebar it fits beside its figure, so that the controls below don't move when it appears. */
+@media (min-width: 60rem) {
+  .expected dd { float: left; }
+  .expected .done { width: 7em; margin-left: 0.5rem; line-height: 1.05; }
+}

@@ -32,6 +32,9 @@ pub view Risk(now: Int, projection: Projection, edit spotlight: Int?) {
   <dl class="figures expected">
     <div>
       <dt>"Average flood damage"</dt><dd class="flood">{words.dollars(projection.cost.flood)}</dd>
+      if projection.damage_done > 0 {
+        <dd class="done">"{words.dollars(projection.damage_done)} already done"</dd>
+      }
     </div>
     <div>
       <dt>"Average summer water lost"</dt>
