@@ -110,3 +110,21 @@ test "one megaliter from the side river is told of, and a peak at the banks isn'
   expect blames_the_side_river(tab) == is_told
   expect tab.has_text(css(".verdict"), "The side river alone put 1 ML over") == is_told
 }
+
+test "a slip that floods the town is neither praised nor put down to the side river" {
+  set_time_limit(8m)
+  tab = open_tab("/")
+  tab.click("Ask the adviser")
+  for _ in 0..20 {
+    tab.click("Use its plan")
+    if tab.texts(css(".clock")) == ["Wed 18:00"] { tab.click("Open 2 gates") }
+    commit(tab, 1)
+  }
+
+  finish(tab)
+  expect tab.texts(css(".verdict > *")) == [
+    "Room to improve, and it ended badly",
+    "28 ML flooded the town, and no summer water was given away.",
+    "By the forecasts that you had, 19 of your 20 decisions held up. The rest added $256k to the expected cost.",
+  ]
+}
