@@ -15,10 +15,11 @@ The keys 0 to 6 set the gates, C commits, and R runs or pauses. Point at the cha
 
 It's written in Stet, whose pages are experimental, and has been tried only in Chromium. It needs no server.
 
-## Questions for the owner
+## Limits
 
-1. **Should an abandoned drill count as a storm's first run?** It doesn't, so someone can watch the storm until Friday, start again, and log a perfect first run.
-2. **Should more be kept?** "Use its plan" replaces a drawn plan with no undo. Starting a storm drops a finished review, apart from its cost. If several tabs are closed, only the drill that was last changed comes back.
+- A storm's first run is the first that was finished, since the logbook is the trainee's own record. So someone can watch the storm until Friday, start again, and log a perfect first run.
+- Nothing more is kept or undone. "Use its plan" replaces a drawn plan with no undo. Starting a storm drops a finished review, apart from its cost. If several tabs are closed, only the drill that was last changed comes back.
+- The adviser's search isn't exhaustive, so you can sometimes beat it, and it says so. For the same reason a grade can be wrong, as 5 of 16,800 were when measured against a longer search in forty other storms.
 
 ## The rules that it keeps
 
@@ -41,13 +42,13 @@ Also proved, with the figures that are given in the next section:
 - A drill's cost follows the prices, and a plan's cost is the exact average over its forecasts. The damage that's already done is the flood cost of the hours that have passed, including the $1M.
 - The adviser's search prices each plan just as the operator's projection does. The risk and cost that the adviser quotes are those of its plan, from the real reservoir and the latest forecasts, and it picks the cheapest of the seven plans that it weighed. The search gives one plan for each opening, and none would be cheaper with another's later watches.
 - A decision is sound just when it adds at most $50k. So it's sound if it opened the gates that were advised, or if its plan was as cheap as the adviser's. One that "held too much" opened fewer gates than the adviser, and one that "released too much" opened more.
-- The verdict follows its rule, for the judgments and the ledger that it's given. Its headline says "Sound calls" exactly when no decision was marked down, whatever the storm did, and a flood never counts as ending well.
+- The verdict follows its rule, for the judgments and the ledger that it's given. Its headline says "Sound calls" exactly when no decision was marked down, whatever the storm did, and a flood never counts as ending well. The rest of each headline's wording is only tested.
 
 Only tested:
 
 - The forecasts narrow from day to day. In every watch, the guesses miss the truth by about as much as the fan's width suggests, no forecast's place in the fan is a clue to the truth, and the true inflow falls in each third of the fan about as often.
 - The six named storms, and the last numbered one, stay the same from one version to the next.
-- The adviser's plans are good ones. In some made-up endings of three watches, they're as cheap as the best of all plans. In 36 briefings from the named storms, a much longer search changes no grade. But the adviser's search isn't exhaustive, so you can sometimes beat it, and it says so. For the same reason a grade can be wrong, as 5 of 16,800 were when measured against a longer search in forty other storms.
+- The adviser's plans are good ones. In some made-up endings of three watches, they're as cheap as the best of all plans. In 36 briefings from the named storms, a much longer search changes no grade.
 - The review's comparisons with the adviser's own run, with shut gates and with hindsight.
 - The controls, the clock, saving, and the charts and figures, which page tests read back.
 
