@@ -59,14 +59,22 @@ Checked as the page runs: a typed or saved storm number, and a saved plan, have 
 - The gates are set once in each watch of six hours. Released water reaches the town in the same hour.
 - The town floods above 1,400 ML/h, and not at it. A flood that's over stays in the cost, but not in the risk. So once the town has flooded, the average flood damage also says how much is "already done", as of the watch that's shown.
 - Flooding costs $1M once, and $400 for each ML over the banks. Each ML that's missing from the starting amount at the end costs $200.
-- A decision is its one committed watch, followed by the best plan that can be found. It's sound if that adds at most $50k to the average cost over its forecasts. The adviser doesn't reckon on forecasts improving, so an early wait is sound while there's still time to make up for it.
-- The verdict has two halves: the decisions that were marked down, and the real cost. Any flood costs more than $500k.
+- A decision is one committed watch's gates, and whether the town was warned in it, followed by the best plan that can be found, which may warn later. It's sound if that adds at most $50k to the average cost over its forecasts. One that's marked down "should have warned" or "shouldn't have warned" if the opposite choice, with the same gates, would have been sound. Otherwise it "held too much" or "released too much". The adviser doesn't reckon on forecasts improving, so an early wait is sound while there's still time to make up for it.
+- The verdict has two halves: the decisions that were marked down, and the real cost, which counts flooding, summer water and a false alarm. Any flood costs more than $500k, however early the warning.
 
 | Marked-down decisions | Real cost at most $500k | Real cost over $500k |
 |-|-|-|
 | None | Sound calls, and they paid off | Sound calls, and hard luck |
 | Some, adding at most $500k in all | Room to improve, and it ended well | Room to improve, and it ended badly |
 | Some, adding more | You got away with it | Costly calls, and it showed |
+
+## The warning
+
+- A plan may hold one warning, at the start of any uncommitted watch. Committing that watch gives it, and then it can't be moved or called off. Once the town has flooded, none can be placed, and one that's only planned is dropped. A warning moves no water.
+- If the town floods, the warning is free. Its notice is the whole hours from the warning to the start of the first hour that floods. Each hour of notice, up to ten, takes $50,000 off the flood's $1M. The review tells all of the notice, even beyond ten hours.
+- If the town stays dry all week, it's a false alarm, and costs $2,000 for each hour from the warning to the end. The average of false alarms is shown beside the other two until the town has flooded, after which there can't be one.
+- The adviser plans the warning with the gates. At equal cost it prefers no warning, and then the earlier one. In the review's comparisons, the adviser and hindsight may warn, and "Gates left shut" doesn't.
+- A warning is saved with its plan, and a planned one counts as unfinished work. A save from before there were warnings opens with none.
 
 ## The code
 
