@@ -2,13 +2,18 @@
 import json { Json }
 import storage
 import ./rules/drill { StormNumber }
-import ./rules/ledger { Plan, steady_plan }
+import ./rules/ledger { GatePlan, steady_gates }
 
 pub const first_storm = 28
 
 // A drill is saved as its decisions, and restored by making them again. So no saved text can bring
 // back a ledger that doesn't balance.
-pub data Progress { number: StormNumber, committed: List<Plan> = [], plan: Plan = steady_plan(0) }
+pub data Progress {
+  number: StormNumber,
+  committed: List<GatePlan> = [],
+  plan: GatePlan = steady_gates(0),
+}
+
 pub Progress is Json
 
 // The first attempt is the one that counts, since after it the storm is no longer a secret.

@@ -10,7 +10,7 @@ import ./rules/ledger { Plan, steady_plan }
 const time_per_watch = 1500ms
 
 pub var drill = restored(saving.progress)
-pub var plan = @drill.with_real_past(saving.progress.plan)
+pub var plan = @drill.with_real_past(Plan { gates: saving.progress.plan })
 pub var is_running = false
 
 pub live known = @drill.latest_briefing()
@@ -19,12 +19,16 @@ pub live is_partway = not @drill.is_over() and (@drill.plans.size > 0 or @plan !
 
 fn restored(progress: Progress) -> Drill {
   var replayed = Drill(progress.number)
-  for committed in progress.committed { replayed.commit(committed) }
+  for gates in progress.committed { replayed.commit(Plan { gates }) }
   replayed
 }
 
 fn save() {
-  saving.keep(Progress { number: @drill.number, committed: @drill.plans, plan: @plan })
+  saving.keep(Progress {
+    number: @drill.number,
+    committed: @drill.plans.map(each => each.gates),
+    plan: @plan.gates,
+  })
 }
 
 pub fn start(number: StormNumber) {
@@ -36,13 +40,13 @@ pub fn start(number: StormNumber) {
 
 // A watch that has been committed stays as it was.
 pub fn set_gates(watch: Watch, gates: Gates) {
-  if watch < @drill.plans.size or @plan[watch] == gates { return }
-  @plan[watch] = gates
+  if watch < @drill.plans.size or @plan.gates[watch] == gates { return }
+  @plan.gates[watch] = gates
   save()
 }
 
 pub fn adopt(advised: Plan) {
-  for watch, gates in advised { set_gates(watch, gates) }
+  for watch, gates in advised.gates { set_gates(watch, gates) }
 }
 
 pub fn commit() {

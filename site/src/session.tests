@@ -2,6 +2,7 @@ import json
 import random { Rng }
 import test_tabs { BrowserTab, css, open_tab }
 import ./driving { finish, planned }
+import ./rules/ledger { GatePlan, steady_gates }
 
 with test_tabs
 
@@ -13,23 +14,23 @@ fn open_save(save: Progress) -> BrowserTab {
 }
 
 test "a save's drawn plan can't change a watch that was committed" {
-  var drawn = steady_plan(2)
+  var drawn = steady_gates(2)
   drawn[0] = 6
-  tab = open_save(Progress { number: 28, committed: [steady_plan(3)], plan: drawn })
+  tab = open_save(Progress { number: 28, committed: [steady_gates(3)], plan: drawn })
   expect tab.texts(css(".clock")) == ["Mon 06:00"] and tab.texts(css(".account b"))[2] == "3,600"
   expect planned(tab) == "32222222222222222222"
 }
 
 test "nor can a later plan, in the replay" {
   set_time_limit(8m)
-  committed = [steady_plan(3)] + List.filled(19, steady_plan(2))
+  committed = [steady_gates(3)] + List.filled(19, steady_gates(2))
   tab = open_save(Progress { number: 28, committed })
   finish(tab)
   tab.click(css("[role=tab]:nth-child(2)"))
   expect planned(tab) == "32222222222222222222"
 }
 
-fn any_plan(edit rng: Rng) -> Plan {
+fn any_plan(edit rng: Rng) -> GatePlan {
   var gates = List<Gates>()
   for _ in 0..20 { gates.push(rng.below(7)) }
   gates
@@ -37,13 +38,13 @@ fn any_plan(edit rng: Rng) -> Plan {
 
 // No two of its plans need agree about anything.
 fn any_save(watches: Int, edit rng: Rng) -> Progress {
-  var committed = List<Plan>()
+  var committed = List<GatePlan>()
   for _ in 0..watches { committed.push(any_plan(edit rng)) }
   Progress { number: 28, committed, plan: any_plan(edit rng) }
 }
 
 // The gates that the save opened before this watch, and then the rest of this plan.
-fn expected(save: Progress, watch: Int, plan: Plan) -> List<Int> {
+fn expected(save: Progress, watch: Int, plan: GatePlan) -> List<Int> {
   List.filled_by(20, at => if at < watch { save.committed[at][at] } else { plan[at] })
 }
 

@@ -19,21 +19,22 @@ pub fn advise(known: Briefing) -> Advice {
   // Whoever adopts a plan gets the very gates, risk and cost that were quoted for it.
   claim every choice in result.choices { choice == weigh(known, choice.plan) }
 
-  choices = search.proposals(known).map(plan => weigh(known, plan))
+  choices = search.proposals(known).map(gates => weigh(known, Plan { gates }))
   Advice { best: choices.min_by(preference) else panic("there are choices"), choices }
 }
 
 // Of plans that cost the same, the best has the gentlest pace, releases least, and starts soonest.
 // That leaves room to change course either way when the next forecasts come.
 fn preference(choice: Choice) -> (Int, Int, Int, Int) {
-  (choice.cost.total(), choice.plan.max() else 0, choice.plan.sum(), -choice.gates)
+  (choice.cost.total(), choice.plan.gates.max() else 0, choice.plan.gates.sum(), -choice.gates)
 }
 
 pub fn weigh(known: Briefing, plan: Plan) -> Choice {
   // Other claims lean on this function, so it says what it quotes.
-  claim result.plan == plan and result.gates == plan[known.ledger.hours.size / hours_per_watch]
+  claim result.plan == plan
+    and result.gates == plan.gates[known.ledger.hours.size / hours_per_watch]
   claim result.risk == known.project(plan).risk and result.cost == known.project(plan).cost
 
   projection = known.project(plan)
-  Choice { gates: plan[known.watch()], plan, risk: projection.risk, cost: projection.cost }
+  Choice { gates: plan.gates[known.watch()], plan, risk: projection.risk, cost: projection.cost }
 }

@@ -22,7 +22,11 @@ pub type Drill {
   claim @plans.size <= watch_count and @ledger.hours.size == @plans.size * hours_per_watch
   // Every plan gives the watches before its own the gates that were committed for them.
   claim every watch, plan in @plans {
-    every past in 0..watch { plan[past] == @plans[past][past] }
+    every past in 0..watch { plan.gates[past] == @plans[past].gates[past] }
+  }
+  // Every plan has the warning that had been given by its time, or else one that still could be.
+  claim every watch, plan in @plans {
+    plan.warning == @briefings[watch].ledger.standing_warning(plan.warning)
   }
   // The side river that was measured is the real storm's, whatever the gates did.
   claim every at, hour in @ledger.hours { hour.side == @storm.truth()[at].side }
@@ -79,12 +83,17 @@ pub proof fn advice_ignores_the_future(a: Drill, b: Drill) {
   forecasts_ignore_the_future(a.storm, b.storm, a.ledger.hours)
 }
 
-// This plan, but with the gates that were really opened in each watch that has been committed.
+// This plan, but with the gates that were really opened in each watch that has been committed, and
+// with the warning that was really given. It loses a warning that it's too late to give.
 pub fn Drill.with_real_past(self, plan: Plan) -> Plan {
-  claim every watch, committed in @plans { result[watch] == committed[watch] }
-  claim every watch in @plans.size..watch_count { result[watch] == plan[watch] }
+  claim every watch, committed in @plans { result.gates[watch] == committed.gates[watch] }
+  claim every watch in @plans.size..watch_count { result.gates[watch] == plan.gates[watch] }
+  claim result.warning == @ledger.standing_warning(plan.warning)
 
-  List.filled_by(watch_count, watch => (@plans.get(watch) else plan)[watch])
+  Plan {
+    gates: List.filled_by(watch_count, watch => (@plans.get(watch) else plan).gates[watch]),
+    warning: @ledger.standing_warning(plan.warning),
+  }
 }
 
 // Runs the next watch of this plan in the real storm. It does nothing once the drill is over.

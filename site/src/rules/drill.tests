@@ -1,13 +1,24 @@
 import ./dam { Gates }
 import ./ledger { steady_plan }
+import ./samples { warning_at }
 
 test "a commit runs one watch, whatever the plan says about later ones" {
   var drill = Drill(28), plan = steady_plan(6)
-  plan[0] = 2
+  plan.gates[0] = 2
   drill.commit(plan)
   expect (drill.ledger.hours.size, drill.ledger.stored) == (6, 114_000 + 600 - 2_400)
   expect drill.latest_briefing().ledger == drill.ledger
   expect drill.briefings[1].forecasts != drill.briefings[0].forecasts
+}
+
+test "each plan keeps the warning as it stood, until one is given" {
+  var drill = Drill(28)
+  for warning in [some(5), none, some(0), some(3), some(9), none] {
+    drill.commit(warning_at(warning))
+  }
+
+  expect drill.plans.map(plan => plan.warning) == [some(5), none, none, some(3), some(3), some(3)]
+  expect drill.ledger.warning == 3 and drill.briefings[3].ledger.warning is none
 }
 
 test "the drill ends after twenty watches, in which the true storm came" {
@@ -50,10 +61,10 @@ test "every watch is judged by the briefing and the plan that the operator had" 
   set_time_limit(8m)
   var drill = Drill(8), at_the_time = List<Judgment>()
   for watch in 0..20 {
-    plan: Plan = List.filled_by(20, at => (watch + 2 * at) % 7)
+    plan = Plan { gates: List.filled_by(20, at => (watch + 2 * at) % 7) }
 
     // The earlier watches are kept as they were committed, which changes no price.
-    kept: Plan = List.filled_by(20, at => (min(at, watch) + 2 * at) % 7)
+    kept = Plan { gates: List.filled_by(20, at => (min(at, watch) + 2 * at) % 7) }
     at_the_time.push(judge(drill.latest_briefing(), kept))
     expect at_the_time[watch].planned.cost == drill.latest_briefing().project(plan).cost
     drill.commit(plan)

@@ -19,20 +19,22 @@ pub data Judgment { planned: Choice, taken: Choice, advice: Advice }
 
 pub fn judge(known: Briefing, plan: Plan) -> Judgment {
   claim result.advice == advise(known) and result.planned == weigh(known, plan)
-  claim result.taken.gates == plan[known.watch()]
+  claim result.taken.gates == plan.gates[known.watch()]
   claim result.taken == weigh(known, result.taken.plan)
-  claim result.taken.cost.total()
-    == min(result.planned.cost.total(), result.advice.choices[plan[known.watch()]].cost.total())
+  claim result.taken.cost.total() == min(
+    result.planned.cost.total(),
+    result.advice.choices[plan.gates[known.watch()]].cost.total(),
+  )
 
   // Nobody is marked down for opening the gates that were advised, or for a plan that's as cheap.
-  claim if plan[known.watch()] == result.advice.best.gates { result.grade() == :sound }
+  claim if plan.gates[known.watch()] == result.advice.best.gates { result.grade() == :sound }
   claim if result.planned.cost.total() <= result.advice.best.cost.total() {
     result.grade() == :sound
   }
 
   // Nobody is told that they held too much, or released too much, unless they did.
-  claim if result.grade() == :held { plan[known.watch()] < result.advice.best.gates }
-  claim if result.grade() == :released { plan[known.watch()] > result.advice.best.gates }
+  claim if result.grade() == :held { plan.gates[known.watch()] < result.advice.best.gates }
+  claim if result.grade() == :released { plan.gates[known.watch()] > result.advice.best.gates }
 
   (planned, advice) = (weigh(known, plan), advise(known))
   salvaged = advice.choices[planned.gates]

@@ -44,7 +44,7 @@ test "in Agnes, one slip from the advice floods the town, and isn't called hard 
   expect summary(review_of_advice(28)) == (20, "$0", 0, "Sound calls, and they paid off")
   slipped = review_of(28, drill => {
     var plan = drill.advice().best.plan
-    if words.moment(drill.ledger.hours.size) == "Wed 18:00" { plan[drill.plans.size] = 2 }
+    if words.moment(drill.ledger.hours.size) == "Wed 18:00" { plan.gates[drill.plans.size] = 2 }
     plan
   })
 
@@ -90,7 +90,7 @@ test "the same gamble is lucky or costly, as the storm falls" {
 fn release(gates: Int, rain: Int) -> (Judgment, Ledger) {
   weather = burst(0, 1, inflow: rain)
   var plan = steady_plan(0)
-  plan[0] = gates
+  plan.gates[0] = gates
   known = Briefing { ledger: Ledger(), forecasts: forecasts_with(20, weather) }
   (judge(known, plan), Ledger().run_until(hour_count, plan, weather))
 }

@@ -6,7 +6,7 @@
 import ./briefing { Briefing, forecast_count }
 import ./cost { Cost, flood_bill, over_the_banks, water_bill }
 import ./dam { Gates, bank_limit, flow_per_gate, gate_count, run_hour }
-import ./ledger { Plan, Weather, steady_plan, stored_before }
+import ./ledger { GatePlan, Plan, Weather, steady_gates, stored_before }
 import ./schedule { hour_count, hours_per_watch, watch_count }
 
 // Budgets are first tried this far apart, and then one at a time around the best.
@@ -16,10 +16,10 @@ const stride = 6
 const longest_move = 3
 
 // `budget` counts one for each gate that's open for a watch. No watch opens more than its `room`.
-type Outline { budget: Int, room: Plan }
+type Outline { budget: Int, room: GatePlan }
 
 // Returns a plan for each number of gates that could be opened in this watch.
-pub fn proposals(known: Briefing) -> List<Plan> {
+pub fn proposals(known: Briefing) -> List<GatePlan> {
   claim result.size == gate_count + 1
   claim every gates, plan in result { plan[known.watch()] == gates }
 
@@ -31,7 +31,7 @@ pub fn proposals(known: Briefing) -> List<Plan> {
   rooms =
     [0, 1, 2, 4, 7, 12, forecast_count].map(given_up => room_beside(wettest_first[given_up..]))
   outlines = rooms.map(room => rough_outline(known, room))
-  var plans = List<Plan>(), seen = Set<Plan>()
+  var plans = List<GatePlan>(), seen = Set<GatePlan>()
   for gates in 0..=gate_count {
     plans.push(polished(known, best_starting_with(gates, known, outlines), edit seen))
   }
@@ -62,13 +62,13 @@ pub fn proposals(known: Briefing) -> List<Plan> {
   }
 }
 
-spec fn is_best_sequel(known: Briefing, gates: Gates, plan: Plan, rivals: [Plan]) -> Bool {
+spec fn is_best_sequel(known: Briefing, gates: Gates, plan: GatePlan, rivals: [GatePlan]) -> Bool {
   every rival in rivals {
     total_cost(known, plan) <= total_cost(known, opening_with(gates, known, rival))
   }
 }
 
-fn opening_with(gates: Gates, known: Briefing, sequel: Plan) -> Plan {
+fn opening_with(gates: Gates, known: Briefing, sequel: GatePlan) -> GatePlan {
   claim every watch, open in result {
     open == if watch == known.watch() { gates } else { sequel[watch] }
   }
@@ -78,7 +78,7 @@ fn opening_with(gates: Gates, known: Briefing, sequel: Plan) -> Plan {
   plan
 }
 
-fn rough_outline(known: Briefing, room: Plan) -> Outline {
+fn rough_outline(known: Briefing, room: GatePlan) -> Outline {
   opening = room[known.watch()]
   budget_count = room[known.watch() + 1..].sum().ceil_div(stride) + 1
   outlines = List.filled_by(budget_count, i => Outline { budget: opening + i * stride, room })
@@ -86,8 +86,8 @@ fn rough_outline(known: Briefing, room: Plan) -> Outline {
 }
 
 // The most gates that can be open in each watch without flooding the town in any of these.
-fn room_beside(forecasts: [Weather]) -> Plan {
-  var room = steady_plan(gate_count)
+fn room_beside(forecasts: [Weather]) -> GatePlan {
+  var room = steady_gates(gate_count)
   for forecast in forecasts {
     for at, rivers in forecast {
       edit gates = room[at / hours_per_watch]
@@ -98,7 +98,7 @@ fn room_beside(forecasts: [Weather]) -> Plan {
   room
 }
 
-fn best_starting_with(gates: Gates, known: Briefing, rough: [Outline]) -> Plan {
+fn best_starting_with(gates: Gates, known: Briefing, rough: [Outline]) -> GatePlan {
   claim result[known.watch()] == gates
 
   var nearby = List<Outline>()
@@ -118,7 +118,7 @@ fn best_starting_with(gates: Gates, known: Briefing, rough: [Outline]) -> Plan {
 // Opens, shuts or moves one gate in the later watches, for as long as that helps. This matters once
 // some flooding can't be avoided, when the best plan may not follow any outline. It stops at a plan
 // that it has `seen`, since from there it would only repeat itself.
-fn polished(known: Briefing, start: Plan, edit seen: Set<Plan>) -> Plan {
+fn polished(known: Briefing, start: GatePlan, edit seen: Set<GatePlan>) -> GatePlan {
   claim result[known.watch()] == start[known.watch()]
   claim total_cost(known, result) <= total_cost(known, start)
 
@@ -142,7 +142,7 @@ fn polished(known: Briefing, start: Plan, edit seen: Set<Plan>) -> Plan {
 
 fn cheapest(outlines: [Outline], gates: Gates, known: Briefing) -> Outline {
   // Many outlines give the same plan, so each plan's cost is remembered.
-  var costs = Map<Plan, Int>()
+  var costs = Map<GatePlan, Int>()
   for outline in outlines {
     plan = outline.plan(known, gates, gate_count)
     if not costs.has(plan) { costs[plan] = total_cost(known, plan) }
@@ -152,10 +152,10 @@ fn cheapest(outlines: [Outline], gates: Gates, known: Briefing) -> Outline {
 }
 
 // Opens `gates` now, and spends the rest of the budget as soon as it can, at most `pace` at a time.
-fn Outline.plan(self, known: Briefing, gates: Gates, pace: Gates) -> Plan {
+fn Outline.plan(self, known: Briefing, gates: Gates, pace: Gates) -> GatePlan {
   claim result[known.watch()] == gates
 
-  var plan = steady_plan(0), left = max(@budget - gates, 0)
+  var plan = steady_gates(0), left = max(@budget - gates, 0)
   for watch in known.watch() + 1..watch_count {
     plan[watch] = min(left, min(pace, @room[watch]))
     left -= plan[watch]
@@ -166,16 +166,16 @@ fn Outline.plan(self, known: Briefing, gates: Gates, pace: Gates) -> Plan {
 }
 
 // The cost over all the forecasts. This runs thousands of times a watch, so it keeps no ledger.
-fn total_cost(known: Briefing, plan: Plan) -> Int {
+fn total_cost(known: Briefing, plan: GatePlan) -> Int {
   // The search minimizes the very cost that the operator is shown.
-  claim if known.project(plan) returns shown {
+  claim if known.project(Plan { gates: plan }) returns shown {
     result == forecast_count * (shown.cost.flood + shown.cost.water)
   }
 
   flooded_so_far = known.ledger.floodwater()
   var cost = 0
   for i, forecast in known.forecasts {
-    invariant if known.project(plan) returns shown {
+    invariant if known.project(Plan { gates: plan }) returns shown {
       cost
         == shown.futures[..i].sum(it => flood_bill(over_the_banks(it.ledger.hours)))
           + shown.futures[..i].sum(it => water_bill(it.ledger.stored))
@@ -183,7 +183,7 @@ fn total_cost(known: Briefing, plan: Plan) -> Int {
 
     var stored = known.ledger.stored, floodwater = flooded_so_far
     for at in known.now()..hour_count {
-      invariant if known.project(plan) returns shown {
+      invariant if known.project(Plan { gates: plan }) returns shown {
         hours = shown.futures[i].ledger.hours
         stored == stored_before(hours, at) and floodwater == over_the_banks(hours[..at])
       }

@@ -1,6 +1,6 @@
 import random
 import ./drill { Drill }
-import ./ledger { Ledger }
+import ./ledger { Ledger, steady_plan }
 import ./samples { burst, forecasts_with }
 
 test "the search prices a flood that's over, and evacuates the town only once" {
@@ -10,20 +10,20 @@ test "the search prices a flood that's over, and evacuates the town only once" {
   }
 
   // Every forecast has the 100 ML that flooded and the 1,200 that were released. Three add 50 ML.
-  expect total_cost(known, steady_plan(0))
+  expect total_cost(known, steady_gates(0))
     == 20 * (1_000_000 + 100 * 400 + 1_200 * 200) + 3 * 50 * 400
 }
 
 test "polishing shuts the gates that aren't needed, apart from this watch's" {
   known = Briefing { ledger: Ledger(), forecasts: forecasts_with(0, burst(0, 0)) }
-  var seen = Set<Plan>()
-  expect polished(known, steady_plan(1), edit seen)
+  var seen = Set<GatePlan>()
+  expect polished(known, steady_gates(1), edit seen)
     == List.filled_by(20, watch => if watch == 0 { 1 } else { 0 })
 }
 
 // A slow rival to the search, which anneals the watches after this one. It returns the least
 // average cost that it saw.
-fn annealed(known: Briefing, start: Plan) -> Int {
+fn annealed(known: Briefing, start: GatePlan) -> Int {
   (tries, first) = (2_000, known.watch() + 1)
   var rng = random.new(1), plan = copy start, cost = total_cost(known, start)
   var least = cost
@@ -57,5 +57,5 @@ test "in the named storms, a much longer search changes no grade" {
   for _ in 0..watch { drill.commit(steady_plan(gates)) }
   choices = drill.advice().choices
   expect sound_openings(choices.map(choice => choice.cost.total()))
-    == sound_openings(choices.map(choice => annealed(drill.latest_briefing(), choice.plan)))
+    == sound_openings(choices.map(choice => annealed(drill.latest_briefing(), choice.plan.gates)))
 }

@@ -19,7 +19,7 @@ pub view Desk() {
 
   <main class="desk">
     <div class="sidebar">
-      <Valley ledger={session.known.ledger} gates={session.plan[session.known.watch()]}/>
+      <Valley ledger={session.known.ledger} gates={session.plan.gates[session.known.watch()]}/>
       <section class="panel" aria-label="Risk">
         <Risk now={@now} projection={session.projection} spotlight={edit @spotlight}/>
       </section>
@@ -47,7 +47,7 @@ pub view Desk() {
 
 view Controls() {
   live watch = session.known.watch()
-  live open = session.plan[@watch]
+  live open = session.plan.gates[@watch]
 
   <section class="panel controls" aria-label="Gates">
     <header>

@@ -23,7 +23,7 @@ pub view Planner(plan: Plan, current: Watch, is_locked: Bool = false, on.set: Se
   }
 
   fn press(watch: Watch, event: KeyEvent) {
-    gates = gates_for_key(event.key, plan[watch]) else return
+    gates = gates_for_key(event.key, plan.gates[watch]) else return
     event.prevent_default()
     on.set(Setting { watch, gates })
   }
@@ -42,7 +42,7 @@ pub view Planner(plan: Plan, current: Watch, is_locked: Bool = false, on.set: Se
       on.pointerup={_ = @brushes.swap_remove(event.id)}
       on.pointercancel={_ = @brushes.swap_remove(event.id)}
     >
-      for watch, gates in plan key watch {
+      for watch, gates in plan.gates key watch {
         is_fixed = is_locked or watch < current
         <div
           class="watch"
@@ -62,7 +62,7 @@ pub view Planner(plan: Plan, current: Watch, is_locked: Bool = false, on.set: Se
           for gate in 0..gate_count { <i class.open={gate < gates}></i> }
         </div>
       }
-      if current == 0 and not is_locked and plan.sum() == 0 {
+      if current == 0 and not is_locked and plan.gates.sum() == 0 {
         <p class="hint">"Drag across here to plan your releases"</p>
       }
     </div>
