@@ -1,5 +1,5 @@
 // What's known when the gates are set, and what a plan does in each of the forecasts.
-import ./cost { Cost, cost_of, flood_bill, over_the_banks, water_bill }
+import ./cost { Cost, cost_of, false_alarm_bill, flood_bill, water_bill }
 import ./dam { bank_limit }
 import ./ledger { Ledger, Plan, Weather, continues }
 import ./schedule { Watch, hour_count, hours_per_watch }
@@ -37,7 +37,7 @@ pub fn Briefing.project(self, plan: Plan) -> Projection {
   claim is_average(result.cost, result.futures)
 
   // What's already done is the real bill for the hours that have passed, whatever the plan.
-  claim result.damage_done == flood_bill(over_the_banks(@ledger.hours))
+  claim result.damage_done == flood_bill(@ledger)
 
   futures = @forecasts.map(forecast => @future(plan, forecast))
   Projection {
@@ -56,8 +56,9 @@ spec fn tops_the_banks(ledger: Ledger, from: Int) -> Bool {
 }
 
 spec fn is_average(cost: Cost, futures: [Future]) -> Bool {
-  cost.flood * forecast_count == futures.sum(it => flood_bill(over_the_banks(it.ledger.hours)))
+  cost.flood * forecast_count == futures.sum(it => flood_bill(it.ledger))
     and cost.water * forecast_count == futures.sum(it => water_bill(it.ledger.stored))
+    and cost.false_alarm * forecast_count == futures.sum(it => false_alarm_bill(it.ledger))
 }
 
 fn Briefing.future(self, plan: Plan, forecast: Weather) -> Future {
@@ -70,19 +71,21 @@ fn average_cost(futures: [Future]) -> Cost {
   claim is_average(result, futures)
 
   costs = futures.map(future => cost_of(future.ledger))
-  prove costs.sum(each => each.flood)
-    == futures.sum(it => flood_bill(over_the_banks(it.ledger.hours)))
+  prove costs.sum(each => each.flood) == futures.sum(it => flood_bill(it.ledger))
   prove costs.sum(each => each.water) == futures.sum(it => water_bill(it.ledger.stored))
+  prove costs.sum(each => each.false_alarm) == futures.sum(it => false_alarm_bill(it.ledger))
   proof bills_divide_evenly(futures)
   Cost {
     flood: costs.sum(each => each.flood) / forecast_count,
     water: costs.sum(each => each.water) / forecast_count,
+    false_alarm: costs.sum(each => each.false_alarm) / forecast_count,
   }
 }
 
 proof fn bills_divide_evenly(futures: [Future]) {
-  claim futures.sum(it => flood_bill(over_the_banks(it.ledger.hours))) % forecast_count == 0
+  claim futures.sum(it => flood_bill(it.ledger)) % forecast_count == 0
   claim futures.sum(it => water_bill(it.ledger.stored)) % forecast_count == 0
+  claim futures.sum(it => false_alarm_bill(it.ledger)) % forecast_count == 0
 
   if futures.size > 0 { bills_divide_evenly(futures[..futures.size - 1]) }
 }

@@ -59,5 +59,5 @@ pub fn Judgment.grade(self) -> Grade {
 
 pub spec fn added_cost(judgment: Judgment) -> Int {
   (taken, best) = (judgment.taken.cost, judgment.advice.best.cost)
-  taken.flood + taken.water - best.flood - best.water
+  taken.flood + taken.water + taken.false_alarm - best.flood - best.water - best.false_alarm
 }

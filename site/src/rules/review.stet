@@ -8,7 +8,7 @@ import ./ledger { Ledger, Weather, steady_plan }
 import ./schedule { hour_count }
 
 // A loss of up to this many dollars doesn't spoil a drill, or make its calls costly. Any flood
-// costs more.
+// costs more, however early the warning.
 const small_loss = 500_000
 
 pub table Verdict | headline: Str {
@@ -78,7 +78,8 @@ pub fn Review.verdict(self) -> Verdict {
   // figures are README.md's, written out so that a change to `small_loss` can't move them too.
   claim (result is :earned | :unlucky) == (every each in @judgments { added_cost(each) <= 50_000 })
   claim (result is :lucky | :costly) == (added_by_poor_calls(@judgments) > 500_000)
-  claim (result is :earned | :scraped | :lucky) == (@bill.flood + @bill.water <= 500_000)
+  claim (result is :earned | :scraped | :lucky)
+    == (@bill.flood + @bill.water + @bill.false_alarm <= 500_000)
 
   // The words that she takes home agree with her grades, whatever the storm did. So a mistake is
   // never praised, and someone whose every decision was sound is never blamed.

@@ -4,9 +4,9 @@
 // for it. So a good plan comes down to how much to release in all, and how many of the wettest
 // forecasts to give up on. That leaves thousands of plans to try, out of 7 to the power of 20.
 import ./briefing { Briefing, forecast_count }
-import ./cost { Cost, flood_bill, over_the_banks, water_bill }
+import ./cost { Cost, Outcome, false_alarm_bill, flood_bill, over_the_banks, water_bill }
 import ./dam { Gates, bank_limit, flow_per_gate, gate_count, run_hour }
-import ./ledger { GatePlan, Plan, Weather, steady_gates, stored_before }
+import ./ledger { GatePlan, Plan, Weather, dry_spell, steady_gates, stored_before }
 import ./schedule { hour_count, hours_per_watch, watch_count }
 
 // Budgets are first tried this far apart, and then one at a time around the best.
@@ -169,31 +169,35 @@ fn Outline.plan(self, known: Briefing, gates: Gates, pace: Gates) -> GatePlan {
 fn total_cost(known: Briefing, plan: GatePlan) -> Int {
   // The search minimizes the very cost that the operator is shown.
   claim if known.project(Plan { gates: plan }) returns shown {
-    result == forecast_count * (shown.cost.flood + shown.cost.water)
+    result == forecast_count * (shown.cost.flood + shown.cost.water + shown.cost.false_alarm)
   }
 
-  flooded_so_far = known.ledger.floodwater()
+  so_far = Outcome(known.ledger)
   var cost = 0
   for i, forecast in known.forecasts {
     invariant if known.project(Plan { gates: plan }) returns shown {
       cost
-        == shown.futures[..i].sum(it => flood_bill(over_the_banks(it.ledger.hours)))
+        == shown.futures[..i].sum(it => flood_bill(it.ledger))
+          + shown.futures[..i].sum(it => false_alarm_bill(it.ledger))
           + shown.futures[..i].sum(it => water_bill(it.ledger.stored))
     }
 
-    var stored = known.ledger.stored, floodwater = flooded_so_far
+    var stored = known.ledger.stored, floodwater = so_far.floodwater, dry_hours = so_far.dry_hours
     for at in known.now()..hour_count {
       invariant if known.project(Plan { gates: plan }) returns shown {
         hours = shown.futures[i].ledger.hours
-        stored == stored_before(hours, at) and floodwater == over_the_banks(hours[..at])
+        stored == stored_before(hours, at)
+          and floodwater == over_the_banks(hours[..at])
+          and dry_hours == dry_spell(hours[..at])
       }
 
       hour = run_hour(stored, plan[at / hours_per_watch], forecast[at])
       stored = hour.stored
       floodwater += hour.floodwater()
+      if floodwater == 0 { dry_hours += 1 }
     }
 
-    cost += Cost(floodwater, stored).total()
+    cost += Cost(Outcome { floodwater, dry_hours, stored }, known.ledger.warning).total()
   }
 
   cost

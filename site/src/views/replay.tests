@@ -123,8 +123,8 @@ test "a ruling says what the decision added, and in which direction" {
 }
 
 test "a trade is told in both flooding and water" {
-  expect trade(Cost { flood: 900_000, water: 0 }, Cost { flood: 200_000, water: 300_000 })
+  expect trade(Cost { flood: 900_000, water: 0, false_alarm: 0 }, Cost { flood: 200_000, water: 300_000, false_alarm: 0 })
     == "$700k more flood damage and $300k less lost water"
-  expect trade(Cost { flood: 5, water: 480_000 }, Cost { flood: 5, water: 0 })
+  expect trade(Cost { flood: 5, water: 480_000, false_alarm: 0 }, Cost { flood: 5, water: 0, false_alarm: 0 })
     == "$480k more lost water"
 }
