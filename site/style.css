@@ -8,6 +8,7 @@
   --flood: #ff7566;
   --summer: #f5c451;
   --gate: #5fe0bd;
+  --siren: #cfa6ff;
 
   --background: #08111c;
   --panel: #101d2d;

@@ -2,19 +2,29 @@
 import json { Json }
 import storage
 import ./rules/drill { StormNumber }
-import ./rules/ledger { GatePlan, steady_gates }
+import ./rules/ledger { GatePlan, Plan, steady_gates }
+import ./rules/schedule { Watch }
 
 pub const first_storm = 28
 
 // A drill is saved as its decisions, and restored by making them again. So no saved text can bring
-// back a ledger that doesn't balance.
+// back a ledger that doesn't balance. Each plan's warning is beside its gates, since older saves have
+// only the gates.
 pub data Progress {
   number: StormNumber,
   committed: List<GatePlan> = [],
+  committed_warnings: List<Watch?> = [],
   plan: GatePlan = steady_gates(0),
+  warning: Watch? = none,
 }
 
 pub Progress is Json
+
+pub fn Progress.committed_plan(self, watch: Int) -> Plan {
+  Plan { gates: @committed[watch], warning: @committed_warnings.get(watch) else none }
+}
+
+pub fn Progress.drawn_plan(self) -> Plan { Plan { gates: @plan, warning: @warning } }
 
 // The first attempt is the one that counts, since after it the storm is no longer a secret.
 pub data Entry { number: StormNumber, first_cost: Size, least_cost: Size }

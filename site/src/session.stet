@@ -10,7 +10,7 @@ import ./rules/ledger { Plan, steady_plan }
 const time_per_watch = 1500ms
 
 pub var drill = restored(saving.progress)
-pub var plan = @drill.with_real_past(Plan { gates: saving.progress.plan })
+pub var plan = @drill.with_real_past(saving.progress.drawn_plan())
 pub var is_running = false
 
 pub live known = @drill.latest_briefing()
@@ -19,7 +19,7 @@ pub live is_partway = not @drill.is_over() and (@drill.plans.size > 0 or @plan !
 
 fn restored(progress: Progress) -> Drill {
   var replayed = Drill(progress.number)
-  for gates in progress.committed { replayed.commit(Plan { gates }) }
+  for watch in 0..progress.committed.size { replayed.commit(progress.committed_plan(watch)) }
   replayed
 }
 
@@ -27,7 +27,9 @@ fn save() {
   saving.keep(Progress {
     number: @drill.number,
     committed: @drill.plans.map(each => each.gates),
+    committed_warnings: @drill.plans.map(each => each.warning),
     plan: @plan.gates,
+    warning: @plan.warning,
   })
 }
 
@@ -45,6 +47,18 @@ pub fn set_gates(watch: Watch, gates: Gates) {
   save()
 }
 
+// This does nothing if the town has been warned or flooded, or if that watch has been committed.
+pub fn set_warning(warning: Watch?) {
+  if @drill.ledger.standing_warning(warning) != warning or @plan.warning == warning { return }
+  @plan.warning = warning
+  save()
+}
+
+pub fn toggle_warning_now() {
+  watch = @known.watch()
+  set_warning(if @plan.warning == watch { none } else { watch })
+}
+
 pub fn adopt(advised: Plan) {
   for watch, gates in advised.gates { set_gates(watch, gates) }
 }
@@ -52,6 +66,9 @@ pub fn adopt(advised: Plan) {
 pub fn commit() {
   if @drill.is_over() { return }
   @drill.commit(@plan)
+
+  // A flood drops a warning that was only planned.
+  @plan = @drill.with_real_past(@plan)
   save()
   if @drill.is_over() {
     pause()

@@ -1,10 +1,12 @@
 // How the page writes times and amounts.
 import ./rules/dam { capacity }
+import ./rules/schedule { Watch, hours_per_watch }
 
 const days: List<Text> = ["Mon", "Tue", "Wed", "Thu", "Fri", "Sat"]
 
 pub fn day(hour: Int) -> Text { days[hour / 24] }
 pub fn moment(hour: Int) -> Text { "{day(hour)} {(hour % 24).zero_pad(2)}:00" }
+pub fn watch(index: Watch) -> Text { moment(index * hours_per_watch) }
 
 expect moment(78) == "Thu 06:00" and moment(120) == "Sat 00:00"
 

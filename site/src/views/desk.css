@@ -1,6 +1,8 @@
 .gates, .actions { display: flex; gap: 0.3rem; }
 .gates button, .actions button { flex: 1; min-width: 0; padding-inline: 0; }
 .gates [aria-pressed="true"] { border-color: var(--gate); background: var(--gate); color: var(--background); font-weight: 700; }
+.gates .warn { flex: 0 0 5.5rem; gap: 0.3rem; margin-left: 0.2rem; color: var(--siren); }
+.gates .warn[aria-pressed="true"] { border-color: var(--siren); background: var(--siren); color: var(--background); }
 
 /* On a narrow screen the controls stay in reach while the charts scroll behind them. */
 @media (max-width: 60rem) {

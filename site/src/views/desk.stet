@@ -67,6 +67,7 @@ view Controls() {
           "{gates}"
         </button>
       }
+      <WarnButton/>
     </div>
     <div class="actions">
       <button class="primary" on.click={session.commit()}>"Commit {hours_per_watch} hours"</button>
@@ -82,4 +83,19 @@ view Controls() {
       </button>
     </div>
   </section>
+}
+
+view WarnButton() {
+  live is_given = session.known.ledger.warning is not none
+
+  <button
+    class="warn"
+    aria-label={if @is_given { "The town has been warned" } else { "Warn the town now" }}
+    aria-pressed={@is_given or session.plan.warning == session.known.watch()}
+    disabled={not session.known.ledger.can_warn()}
+    on.click={session.toggle_warning_now()}
+  >
+    <Icon name={icons.siren}/>
+    if @is_given { "Warned" } else { "Warn" }
+  </button>
 }

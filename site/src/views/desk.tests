@@ -137,3 +137,35 @@ test "a commit by hand doesn't rush the running clock" {
   wait(1400ms)
   expect tab.texts(css(".clock")) == ["Mon 06:00"]
 }
+
+test "the button and W set and clear this watch's warning, until it's given" {
+  tab = open_tab("/")
+  tab.click("Warn the town now")
+  expect tab.attribute("Warn the town now", "aria-pressed") == "true"
+  tab.press("w")
+  expect tab.attribute("Warn the town now", "aria-pressed") == "false"
+  commit(tab, 1)
+  tab.press("w")
+  tab.click("Let it run")
+  wait(1600ms)
+  tab.click("Pause")
+  tab.press("w")
+  commit(tab, 1)
+  expect tab.is_disabled("The town has been warned")
+  expect tab.texts(css(".siren")) == ["Warned Mon 06:00"]
+}
+
+test "what's already done allows for the notice, and W changes nothing, even after a reload" {
+  tab = open_tab("/")
+  commit(tab, 11)
+  tab.press("w")
+  commit(tab, 4)
+  expect tab.texts(css(".clock, .expected dd"))
+    == ["Thu 18:00", "$15.65M", "$13.03M already done", "$0"]
+  before = tab.screen()
+  for _ in 0..2 {
+    tab.press("w")
+    expect tab.screen() == before
+    tab.reload()
+  }
+}

@@ -87,13 +87,14 @@ test "a new tab takes up the latest drill, and then each tab keeps its own" {
   expect open_tab("/").texts(css(".clock")) == ["Mon 18:00"]
 }
 
-type Work = idle | open_gates | plan_ahead | use_advice | commit_watch | run_clock
+type Work = idle | open_gates | plan_ahead | warn | use_advice | commit_watch | run_clock
 
 fn carry_out(tab: BrowserTab, work: Work) {
   match work {
     :idle => {}
     :open_gates => tab.click("Open 2 gates")
     :plan_ahead => tab.press_in("Gates from Fri 18:00", "up")
+    :warn => tab.press("w")
     :use_advice => {
       for label in ["Ask the adviser", "Use its plan", "Ask the adviser"] { tab.click(label) }
     }
@@ -127,6 +128,10 @@ test "a damaged save gives a fresh drill" {
   tab = open_tab("/")
   commit(tab, 1)
   tab.store(:session, "drill", `{"number":22,"committed":[[9]]}`)
+  tab.reload()
+  expect tab.texts(css(".storm-name, .clock")) == ["Storm Agnes", "Mon 00:00"]
+
+  tab.store(:session, "drill", `{"number":22,"warning":20}`)
   tab.reload()
   expect tab.texts(css(".storm-name, .clock")) == ["Storm Agnes", "Mon 00:00"]
 

@@ -37,3 +37,6 @@ stop, rect, path, circle, g { transition: all 0.7s ease-out; }
 text { fill: #dce8f5; font-size: 11.5px; font-weight: 600; }
 .alarm { fill: var(--flood); }
 .name { fill: var(--faint); font-size: 9.5px; font-weight: 400; }
+
+.siren circle, .siren text { fill: var(--siren); font-size: 10px; }
+.siren path { fill: none; stroke: var(--siren); stroke-width: 1.5; stroke-linecap: round; }

@@ -1,6 +1,7 @@
 // A picture of the valley. It's drawn from what has been measured, so it gives nothing away.
 import ../rules/dam { Gates, Hour, bank_limit, capacity, gate_count }
 import ../rules/ledger { Ledger }
+import ../rules/schedule { Watch }
 import ../words
 
 // These are heights in the picture, measured down from its top.
@@ -14,12 +15,17 @@ pub view Valley(ledger: Ledger, gates: Gates) {
   live now = ledger.hours.size
   live latest = ledger.hours.last() else calm
   live fullness = "{words.percent_full(ledger.stored)} full"
+  live warned: Text = if ledger.warning is some(watch) {
+    " It was warned on {words.watch(watch)}."
+  } else {
+    ""
+  }
 
   <svg
     class="valley at-{@now % 24}"
     viewBox="0 20 400 196"
     role="img"
-    aria-label="The reservoir is {@fullness}. {town_report(ledger)}."
+    aria-label="The reservoir is {@fullness}. {town_report(ledger)}.{@warned}"
   >
     <Sky now={@now} rain={min(F64(@latest.side) / 400.0, 1.0)}/>
     <path
@@ -28,6 +34,7 @@ pub view Valley(ledger: Ledger, gates: Gates) {
     />
     <path class="near-hills" d="M0 78Q70 66 150 98T262 112Q330 100 400 128V216H0Z"/>
     <Town/>
+    if ledger.warning is some(watch) { <Siren watch={watch}/> }
     <path
       class="stream"
       style.stroke-width={1.5 + min(F64(@latest.side) / 130.0, 9.0)}
@@ -128,4 +135,13 @@ view Town() {
     <path class="roof" d="M{x - 2} {eaves}l9.5-8 9.5 8Z"/>
     <path class="window" d="M{x + 3} {eaves + 3}h3v4h-3Zm6 0h3v4h-3Z"/>
   }
+}
+
+// It sounds from the top of the spire.
+view Siren(watch: Watch) {
+  <g class="siren">
+    <circle cx="343" cy="120" r="3"/>
+    <path d="M336 115a8 8 0 0 0 0 10m-4-14a14 14 0 0 0 0 18M350 115a8 8 0 0 1 0 10m4-14a14 14 0 0 1 0 18"/>
+    <text x="343" y="104" text-anchor="middle">"Warned {words.watch(watch)}"</text>
+  </g>
 }
