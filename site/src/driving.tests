@@ -20,6 +20,9 @@ pub fn drawn(tab: BrowserTab, selector: Str) -> List<Int> {
 // The plan as a digit for each watch.
 pub fn planned(tab: BrowserTab) -> Text { tab.texts(css(".watch")).join("") }
 
+// What the planner says of the warning.
+pub fn warning(tab: BrowserTab) -> Text { tab.texts(css(".warning-row .note")).join("") }
+
 // Reads the one percentage in an element's style, such as a bar's width.
 pub fn percent(tab: BrowserTab, selector: Str) -> Int? {
   style = try tab.attribute(css(selector), "style")

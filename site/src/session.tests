@@ -1,7 +1,7 @@
 import json
 import random { Rng }
 import test_tabs { BrowserTab, css, open_tab }
-import ./driving { finish, planned }
+import ./driving { finish, planned, warning }
 import ./rules/ledger { GatePlan, steady_gates }
 
 with test_tabs
@@ -28,6 +28,31 @@ test "nor can a later plan, in the replay" {
   finish(tab)
   tab.click(css("[role=tab]:nth-child(2)"))
   expect planned(tab) == "32222222222222222222"
+}
+
+test "a save from before there were warnings opens with none, and one can be placed" {
+  gates = "[3{",0".repeat(19)}]"
+  tab = open_tab("/")
+  tab.store(:session, "drill", `{"number":28,"committed":[` + gates + `],"plan":` + gates + "}")
+  tab.reload()
+  expect tab.texts(css(".clock")) == ["Mon 06:00"] and tab.texts(css(".account b"))[2] == "3,600"
+  expect warning(tab) == "Pick a watch to warn the town" and tab.is_disabled("Warn on Mon 00:00")
+  expect tab.count(css(".cell:enabled")) == 19
+
+  tab.click("Warn on Mon 06:00")
+  driving.commit(tab, 1)
+  tab.reload()
+  expect warning(tab) == "Given on Mon 06:00"
+}
+
+test "a save can't move a warning that was given, or give one in the past or after a flood" {
+  shut = steady_gates(0)
+  moved = Progress { number: 28, committed: [shut, shut], committed_warnings: [0, 1], warning: 5 }
+  expect warning(open_save(moved)) == "Given on Mon 00:00"
+  backdated = Progress { ..moved, committed_warnings: [none, 0], warning: 1 }
+  expect warning(open_save(backdated)) == "Pick a watch to warn the town"
+  flooded = Progress { number: 28, committed: List.filled(12, shut), warning: 13 }
+  expect warning(open_save(flooded)) == "Too late to warn the town"
 }
 
 fn any_plan(edit rng: Rng) -> GatePlan {

@@ -37,7 +37,9 @@ pub view Desk() {
         <Planner
           plan={session.plan}
           current={session.known.watch()}
+          can_warn={session.known.ledger.can_warn()}
           on.set={session.set_gates(value.watch, value.gates)}
+          on.warn={session.set_warning(value)}
         />
       </Charts>
       <Account ledger={session.known.ledger}/>

@@ -3,11 +3,12 @@ import ../rules/dam { Gates, flow_per_gate, gate_count }
 import ../rules/ledger { Plan }
 import ../rules/schedule { Watch, hours_per_watch, watch_count }
 import ../words
+import ./warning_row { WarningRow }
 
 pub data Setting { watch: Watch, gates: Gates }
 
 // The watches before `current` have been committed. A locked plan is only for looking at.
-pub view Planner(plan: Plan, current: Watch, is_locked: Bool = false, on.set: Setting) {
+pub view Planner(plan: Plan, current: Watch, can_warn: Bool, is_locked: Bool = false, on.set: Setting, on.warn: Watch?) {
   // This has the watch that each pointer was last over, by its id, while it's held down.
   var brushes = Map<Int, Watch>()
 
@@ -66,6 +67,7 @@ pub view Planner(plan: Plan, current: Watch, is_locked: Bool = false, on.set: Se
         <p class="hint">"Drag across here to plan your releases"</p>
       }
     </div>
+    <WarningRow warning={plan.warning} current={current} can_warn={can_warn} is_locked={is_locked} on.warn={on.warn(value)}/>
   </figure>
 }
 

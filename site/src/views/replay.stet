@@ -57,7 +57,7 @@ pub view Replay(judgments: List<Judgment>, edit watch: Watch) {
         projection={@projection}
         spotlight={@spotlight}
       >
-        <Planner plan={@plan} current={@watch} is_locked={true}/>
+        <Planner plan={@plan} current={@watch} can_warn={session.drill.briefings[@watch].ledger.can_warn()} is_locked={true}/>
       </Charts>
     </section>
   </tabs.Panel>

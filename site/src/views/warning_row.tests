@@ -1,0 +1,125 @@
+import test_tabs { BrowserTab, css, open_blank_tab, open_tab }
+import ../driving { commit, finish, planned, tab_until, warning }
+
+with test_tabs
+
+test "a click places the warning, moves it and removes it, and leaves the gates alone" {
+  tab = open_tab("/")
+  tab.click("Warn on Wed 00:00")
+  expect warning(tab) == "Planned for Wed 00:00" and tab.texts(css(".expected dd"))[0] == "$7.90M"
+  tab.click("Warn on Wed 12:00")
+  tab.reload()
+  expect warning(tab) == "Planned for Wed 12:00" and tab.texts(css(".expected dd"))[0] == "$8.07M"
+  expect warning(open_tab("/")) == "Planned for Wed 12:00"
+  expect tab.count(css(".cell[aria-pressed=true]")) == 1
+  expect tab.texts(css(".risk strong")) == ["18 of 20"] and planned(tab) == "0".repeat(20)
+  tab.click("Warn on Wed 12:00")
+  expect warning(tab) == "Pick a watch to warn the town"
+  expect tab.texts(css(".expected dd"))[0] == "$8.34M"
+}
+
+test "W brings a later warning forward to this watch" {
+  tab = open_tab("/")
+  tab.click("Warn on Wed 00:00")
+  expect tab.attribute("Warn the town now", "aria-pressed") == "false"
+  tab.press("w")
+  expect warning(tab) == "Planned for Mon 00:00"
+}
+
+test "the keyboard places, moves and removes it, among the uncommitted watches" {
+  tab = open_tab("/")
+  commit(tab, 2)
+  expect tab_until(tab, () => tab.is_focused("Warn on Mon 12:00"))
+  for (key, time) in [
+    ("enter", "Mon 12:00"),
+    ("left", "Mon 12:00"),
+    ("right", "Mon 18:00"),
+    ("end", "Fri 18:00"),
+    ("right", "Fri 18:00"),
+    ("left", "Fri 12:00"),
+    ("home", "Mon 12:00"),
+  ] {
+    tab.press(key)
+    expect warning(tab) == "Planned for {time}" and tab.is_focused("Warn on {time}")
+  }
+
+  tab.press("space")
+  expect warning(tab) == "Pick a watch to warn the town"
+}
+
+fn across(tab: BrowserTab, watch: Int) -> F64 {
+  tab.bounding_box(css(".warning-row")).width * (F64(watch) + 0.5) / 20.0
+}
+
+test "the pointer drags it, but not into the past" {
+  tab = open_tab("/")
+  commit(tab, 2)
+  for (from, to, time) in [(4, 9, "Wed 06:00"), (9, 0, "Mon 12:00")] {
+    tab.point_at(css(".warning-row"), across(tab, from), 10.0)
+    tab.pointer_down()
+    tab.point_at(css(".warning-row"), across(tab, to), 10.0)
+    tab.pointer_up()
+    tab.point_at(css(".warning-row"), across(tab, 15), 10.0)
+    expect warning(tab) == "Planned for {time}"
+  }
+}
+
+test "a finger places it, drags it and removes it" {
+  tab = open_blank_tab()
+  tab.add_touch_screen()
+  tab.visit("/")
+  tab.tap("Warn on Tue 00:00")
+  expect warning(tab) == "Planned for Tue 00:00"
+  tab.finger_down(css(".warning-row"), across(tab, 4), 10.0)
+  tab.finger_move(css(".warning-row"), across(tab, 8), 10.0)
+  tab.finger_up()
+  expect warning(tab) == "Planned for Wed 00:00"
+  tab.tap("Warn on Wed 00:00")
+  expect warning(tab) == "Pick a watch to warn the town"
+}
+
+test "a warning that has been given is fixed" {
+  tab = open_tab("/")
+  tab.click("Warn on Mon 06:00")
+  commit(tab, 1)
+  expect warning(tab) == "Planned for Mon 06:00" and tab.count(css(".cell:disabled")) == 1
+  commit(tab, 1)
+  expect warning(tab) == "Given on Mon 06:00" and tab.count(css(".cell:disabled")) == 20
+}
+
+test "a flood drops a planned warning, and none can be placed after it" {
+  tab = open_tab("/")
+  tab.click("Warn on Thu 06:00")
+  commit(tab, 11)
+  expect warning(tab) == "Planned for Thu 06:00"
+  commit(tab, 1)
+  expect tab.texts(css(".clock")) == ["Thu 00:00"] and warning(tab) == "Too late to warn the town"
+  commit(tab, 3)
+  tab.press("w")
+  expect warning(tab) == "Too late to warn the town" and tab.count(css(".cell:disabled")) == 20
+  expect tab.is_disabled("Warn the town now") and tab.is_visible("$13.23M already done")
+}
+
+test "the replay shows the warning as it stood in each watch, even after a reload" {
+  set_time_limit(8m)
+  tab = open_tab("/")
+  commit(tab, 1)
+  for time in ["Fri 00:00", "Mon 18:00"] {
+    tab.click("Warn on {time}")
+    commit(tab, 1)
+  }
+
+  commit(tab, 17)
+  tab.reload()
+  finish(tab)
+  for watch, note in [
+    "No warning planned",
+    "Planned for Fri 00:00",
+    "Planned for Mon 18:00",
+    "Planned for Mon 18:00",
+    "Given on Mon 18:00",
+  ] {
+    tab.click(css("[role=tab]:nth-child({watch + 1})"))
+    expect warning(tab) == note and tab.count(css(".cell:disabled")) == 20
+  }
+}
