@@ -1,5 +1,5 @@
 // The screen that follows a drill.
-import ../rules/cost { given_away }
+import ../rules/cost { Outcome, cost_of, given_away }
 import ../rules/drill { Drill }
 import ../rules/judgment { Judgment }
 import ../rules/ledger { Ledger }
@@ -59,6 +59,7 @@ view Summary(review: Review, ledger: Ledger) {
         <div class="verdict">
           <h2 tabindex="-1" autofocus>{review.verdict().headline}</h2>
           <p>{outcome(ledger)}</p>
+          if warning_report(ledger) is some(report) { <p class="notice">{report}</p> }
           if @unavoidable > 0 {
             <p>
               "The side river alone put {@unavoidable.with_commas()} ML over the banks, "
@@ -95,4 +96,16 @@ fn outcome(ledger: Ledger) -> Text {
 
   summer: Text = if lost > 0 { "{lost.with_commas()} ML of" } else { "no" }
   "{town}, and {summer} summer water was given away."
+}
+
+// There's nothing to tell of a town that was neither warned nor flooded.
+fn warning_report(ledger: Ledger) -> Text? {
+  if ledger.floodwater() == 0 {
+    if ledger.warning is none { return none }
+    return "The warning was a false alarm, and cost {words.dollars(cost_of(ledger).false_alarm)}."
+  }
+
+  notice = Outcome(ledger).notice(ledger.warning)
+  if notice == 0 { return "The town flooded with no warning." }
+  "The town had {notice.with_noun("hour", "hours")} of warning."
 }

@@ -3,6 +3,7 @@ import ../driving { commit, finish, percent, tab_until, tooltip }
 import ../rules/dam { Hour }
 import ../rules/drill { Drill }
 import ../rules/ledger { steady_plan }
+import ../rules/samples { burst, warning_at }
 
 with test_tabs
 
@@ -39,7 +40,10 @@ test "leaving the gates shut is billed for all that goes over the banks" {
   expect not blames_the_side_river(tab)
   bill = words.dollars(1_000_000 + 400 * over)
   expect tab.texts(css(".summary .total")) == [bill, "$0", bill, "$0"]
-  expect tab_until(tab, () => tooltip(tab) == "{bill} of flooding and $0 of summer water")
+  expect tab_until(
+    tab,
+    () => tooltip(tab) == "{bill} of flooding, $0 of summer water and $0 of false alarms",
+  )
 }
 
 test "a needless release at the end is billed as summer water" {
@@ -94,9 +98,10 @@ test "only the review says that the side river would have flooded the town anywa
 
   finish(tab)
   expect blames_the_side_river(tab)
-  expect tab.texts(css(".verdict > *"))[..3] == [
+  expect tab.texts(css(".verdict > *"))[..4] == [
     "Costly calls, and it showed",
     "78,097 ML flooded the town, and no summer water was given away.",
+    "The town flooded with no warning.",
     "The side river alone put 2,026 ML over the banks, so no gate plan could have kept the town dry.",
   ]
 }
@@ -125,6 +130,48 @@ test "a slip that floods the town is neither praised nor put down to the side ri
   expect tab.texts(css(".verdict > *")) == [
     "Room to improve, and it ended badly",
     "28 ML flooded the town, and no summer water was given away.",
+    "The town flooded with no warning.",
     "By the forecasts that you had, 19 of your 20 decisions held up. The rest added $256k to the expected cost.",
   ]
+}
+
+fn report_on(number: Int, warning: Watch?, gates: Int = 0) -> Text? {
+  var drill = Drill(number)
+  while not drill.is_over() { drill.commit(warning_at(warning, gates: gates)) }
+  warning_report(drill.ledger)
+}
+
+test "the verdict tells how much warning the town had" {
+  expect report_on(28, none) == "The town flooded with no warning."
+  expect report_on(28, 10) == "The town had 10 hours of warning."
+  expect report_on(28, 0) == "The town had 70 hours of warning."
+  expect report_on(118, 12, gates: 2) == "The town had 10 hours of warning."
+  expect report_on(118, 11) == "The town flooded with no warning."
+  expect report_on(35, none) is none
+  expect warning_report(Ledger().run_until(120, warning_at(0), burst(1, 2, side: 1_401)))
+    == "The town had 1 hour of warning."
+}
+
+test "a warning lowers her bill, and not that of the gates left shut" {
+  set_time_limit(8m)
+  tab = open_tab("/")
+  tab.click("Warn on Wed 18:00")
+  finish(tab)
+  expect tab.texts(css(".verdict .notice")) == ["The town had 4 hours of warning."]
+  totals = tab.texts(css(".summary .total"))
+  expect (totals[0], totals[2]) == ("$15.55M", "$15.75M")
+}
+
+test "a false alarm is billed apart, and goes in the logbook" {
+  set_time_limit(8m)
+  tab = start(35)
+  tab.click("Warn on Wed 00:00")
+  finish(tab)
+  expect tab.texts(css(".verdict .notice")) == ["The warning was a false alarm, and cost $144k."]
+  expect tab.texts(css(".summary .yours dd"))
+    == ["$0 of flooding, $0 of summer water and $144k of false alarms", "$144k"]
+  expect (percent(tab, ".summary .yours .false-alarm") else 0) > 0
+  expect percent(tab, ".summary .yours .flood") == 0
+  tab.click("Choose a storm")
+  expect tab.texts(css(".storm small"))[5] == "First run $144k"
 }

@@ -4,23 +4,34 @@ import ../words
 
 with test_tabs
 
+fn damage_from(town: [Int], warned_at: Int?) -> Int {
+  first = town.find_where(flow => flow > 1_400) else return 0
+  notice = (first - (warned_at else first)).clamp(0, 10)
+  1_000_000 - 50_000 * notice + 400 * town.sum(flow => max(flow - 1_400, 0))
+}
+
 // Works the risk and the costs out from the lines on the charts, and compares what's stated.
-fn check_figures(tab: BrowserTab, now: Int) -> Int {
-  var floods = 0, damage = 0, lost = 0
+fn check_figures(tab: BrowserTab, now: Int, warned_at: Int? = none) -> Int {
+  var floods = 0, damage = 0, lost = 0, alarms = 0
   for n in 1..=20 {
     town = drawn(tab, ".chart-town .future:nth-of-type({n})")
     if town[now + 1..].any(flow => flow > 1_400) { floods += 1 }
-    over = town[1..].sum(flow => max(flow - 1_400, 0))
-    if over > 0 { damage += 1_000_000 + 400 * over }
+    damage += damage_from(town[1..], warned_at)
+    if warned_at is some(hour) and town.all(flow => flow <= 1_400) {
+      alarms += 2_000 * (120 - hour)
+    }
+
     lost += 200 * max(114_000 - drawn(tab, ".chart-reservoir .future:nth-of-type({n})")[120], 0)
   }
 
   expect tab.texts(css(".risk strong")) == ["{floods} of 20"]
   expect tab.count(css(".peak.floods")) == floods
   var figures: List<Text> = [words.dollars(damage / 20), words.dollars(lost / 20)]
-  past = drawn(tab, ".chart-town .future:first-of-type")[1..=now].sum(flow => max(flow - 1_400, 0))
+  past = damage_from(drawn(tab, ".chart-town .future:first-of-type")[1..=now], warned_at)
   if past > 0 {
-    figures.insert(1, "{words.dollars(1_000_000 + 400 * past)} already done")
+    figures.insert(1, "{words.dollars(past)} already done")
+  } else {
+    figures.push(words.dollars(alarms / 20))
   }
 
   expect tab.texts(css(".expected dd")) == figures
@@ -39,6 +50,22 @@ test "the risk and the costs are those of the lines that are drawn" {
   commit(tab, 8)
   expect check_figures(tab, 114) == 0
   expect (percent(tab, ".peak:last-child i") else 100) < 50
+}
+
+test "a warning is priced in each of the lines that are drawn, and moves none of them" {
+  tab = open_tab("/")
+  for hour in 0..42 by 6 { tab.press_in("Gates from {words.moment(hour)}", "end") }
+  (risk, town) = (check_figures(tab, 0), drawn(tab, ".chart-town .future:first-of-type"))
+  for hour in [0, 114, 66] {
+    tab.click("Warn on {words.moment(hour)}")
+    expect check_figures(tab, 0, warned_at: hour) == risk
+    expect drawn(tab, ".chart-town .future:first-of-type") == town
+  }
+
+  for now in [30, 60, 90] {
+    commit(tab, 5)
+    _ = check_figures(tab, now, warned_at: 66)
+  }
 }
 
 test "with no risk left, all of the flood damage is already done" {

@@ -57,7 +57,12 @@ pub view Replay(judgments: List<Judgment>, edit watch: Watch) {
         projection={@projection}
         spotlight={@spotlight}
       >
-        <Planner plan={@plan} current={@watch} can_warn={session.drill.briefings[@watch].ledger.can_warn()} is_locked={true}/>
+        <Planner
+          plan={@plan}
+          current={@watch}
+          can_warn={session.drill.briefings[@watch].ledger.can_warn()}
+          is_locked={true}
+        />
       </Charts>
     </section>
   </tabs.Panel>
@@ -120,6 +125,7 @@ fn trade(taken: Cost, best: Cost) -> Text {
   differences = [
     (taken.flood - best.flood, "flood damage"),
     (taken.water - best.water, "lost water"),
+    (taken.false_alarm - best.false_alarm, "in false alarms"),
   ]
   var parts = List<Text>()
   for (amount, harm) in differences {

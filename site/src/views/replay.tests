@@ -100,9 +100,9 @@ test "the operator's bar is the cheaper of her own plan and the adviser's sequel
   beat_the_adviser(tab)
   finish(tab)
   tab.click(css("[role=tab]:nth-child(10)"))
-  [flood, water] = tab.texts(css(".expected dd")) else panic("there are two averages")
+  [flood, water, alarms] = tab.texts(css(".expected dd")) else panic("there are three averages")
   expect tab.texts(css(".ruling .yours .track"))
-    == ["{flood} of flooding and {water} of summer water"]
+    == ["{flood} of flooding, {water} of summer water and {alarms} of false alarms"]
 }
 
 // The town has already flooded, so even the best choice has a cost.
@@ -122,9 +122,17 @@ test "a ruling says what the decision added, and in which direction" {
   expect reasoning_after(0, 1).ends_with("your choice meant $240k more lost water, on average.")
 }
 
-test "a trade is told in both flooding and water" {
-  expect trade(Cost { flood: 900_000, water: 0, false_alarm: 0 }, Cost { flood: 200_000, water: 300_000, false_alarm: 0 })
-    == "$700k more flood damage and $300k less lost water"
-  expect trade(Cost { flood: 5, water: 480_000, false_alarm: 0 }, Cost { flood: 5, water: 0, false_alarm: 0 })
-    == "$480k more lost water"
+test "a trade is told in flooding, water and false alarms" {
+  expect trade(
+    Cost { flood: 900_000, water: 0, false_alarm: 0 },
+    Cost { flood: 200_000, water: 300_000, false_alarm: 0 },
+  ) == "$700k more flood damage and $300k less lost water"
+  expect trade(
+    Cost { flood: 5, water: 480_000, false_alarm: 0 },
+    Cost { flood: 5, water: 0, false_alarm: 0 },
+  ) == "$480k more lost water"
+  expect trade(
+    Cost { flood: 5, water: 0, false_alarm: 0 },
+    Cost { flood: 0, water: 0, false_alarm: 9_000 },
+  ) == "$5 more flood damage and $9k less in false alarms"
 }

@@ -9,10 +9,12 @@
 .floods i { background: var(--flood); }
 .peak:hover i { filter: brightness(1.3); }
 
+.figures.expected { gap: 0.5rem; }
 .expected .done { font-size: 0.75rem; font-weight: 400; }
 
 /* In the sidebar it fits beside its figure, so that the controls below don't move when it appears. */
 @media (min-width: 60rem) {
+  .figures.expected dt { font-size: 0.72rem; white-space: nowrap; }
   .expected dd { float: left; }
   .expected .done { width: 7em; margin-left: 0.5rem; line-height: 1.05; }
 }

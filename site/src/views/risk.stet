@@ -40,6 +40,13 @@ pub view Risk(now: Int, projection: Projection, edit spotlight: Int?) {
       <dt>"Average summer water lost"</dt>
       <dd class="summer">{words.dollars(projection.cost.water)}</dd>
     </div>
+    // Once the town has flooded, no warning can be a false alarm.
+    if projection.damage_done == 0 {
+      <div>
+        <dt>"Average false alarm"</dt>
+        <dd class="false-alarm">{words.dollars(projection.cost.false_alarm)}</dd>
+      </div>
+    }
   </dl>
 }
 

@@ -6,16 +6,18 @@ with test_tabs
 test "a click places the warning, moves it and removes it, and leaves the gates alone" {
   tab = open_tab("/")
   tab.click("Warn on Wed 00:00")
-  expect warning(tab) == "Planned for Wed 00:00" and tab.texts(css(".expected dd"))[0] == "$7.90M"
+  expect warning(tab) == "Planned for Wed 00:00"
+    and tab.texts(css(".expected dd")) == ["$7.90M", "$0", "$14k"]
   tab.click("Warn on Wed 12:00")
   tab.reload()
-  expect warning(tab) == "Planned for Wed 12:00" and tab.texts(css(".expected dd"))[0] == "$8.07M"
+  expect warning(tab) == "Planned for Wed 12:00"
+    and tab.texts(css(".expected dd")) == ["$8.07M", "$0", "$12k"]
   expect warning(open_tab("/")) == "Planned for Wed 12:00"
   expect tab.count(css(".cell[aria-pressed=true]")) == 1
   expect tab.texts(css(".risk strong")) == ["18 of 20"] and planned(tab) == "0".repeat(20)
   tab.click("Warn on Wed 12:00")
   expect warning(tab) == "Pick a watch to warn the town"
-  expect tab.texts(css(".expected dd"))[0] == "$8.34M"
+  expect tab.texts(css(".expected dd")) == ["$8.34M", "$0", "$0"]
 }
 
 test "W brings a later warning forward to this watch" {
