@@ -57,7 +57,7 @@ body { font-variant-numeric: tabular-nums; }
 .grade-sound { color: var(--gate); }
 .flood, .grade-held { color: var(--flood); }
 .summer, .grade-released { color: var(--summer); }
-.false-alarm { color: var(--siren); }
+.false-alarm, .grade-silent, .grade-alarmist { color: var(--siren); }
 
 figcaption { display: flex; flex-wrap: wrap; justify-content: space-between; gap: 0 1rem; margin-bottom: 0.2rem; font-size: 0.82rem; }
 figcaption b { color: var(--foreground); }

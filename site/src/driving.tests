@@ -29,18 +29,14 @@ pub fn percent(tab: BrowserTab, selector: Str) -> Int? {
   (try (try style.cut(':').1).cut('%').0.trim().to_float()).round().to_int()
 }
 
-// This starts Storm Bram, and on Wednesday draws a plan that's $13,090 cheaper than the adviser's.
+// This starts Storm Cora, and on Wednesday draws a plan that's $3,500 cheaper than the adviser's.
 pub fn beat_the_adviser(tab: BrowserTab) {
   tab.click("Choose a storm")
-  tab.click(css(".storm:nth-child(2)"))
-  for _ in 0..9 {
-    tab.click("Open 2 gates")
-    commit(tab, 1)
-  }
-
+  tab.click(css(".storm:nth-child(3)"))
+  commit(tab, 10)
   tab.click("Ask the adviser")
   tab.click("Use its plan")
-  for _ in 0..4 { tab.press_in("Gates from Thu 06:00", "up") }
+  for _ in 0..5 { tab.press_in("Gates from Thu 18:00", "up") }
 }
 
 // Presses Tab until the page shows what's wanted, and says whether it ever did.

@@ -8,8 +8,8 @@ import ./rules/schedule { Watch }
 pub const first_storm = 28
 
 // A drill is saved as its decisions, and restored by making them again. So no saved text can bring
-// back a ledger that doesn't balance. Each plan's warning is beside its gates, since older saves have
-// only the gates.
+// back a ledger that doesn't balance. Each plan's warning is beside its gates, since older saves
+// have only the gates.
 pub data Progress {
   number: StormNumber,
   committed: List<GatePlan> = [],

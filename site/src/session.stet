@@ -61,6 +61,7 @@ pub fn toggle_warning_now() {
 
 pub fn adopt(advised: Plan) {
   for watch, gates in advised.gates { set_gates(watch, gates) }
+  set_warning(advised.warning)
 }
 
 pub fn commit() {

@@ -1,6 +1,7 @@
 import ./briefing { Forecasts }
 import ./ledger { Ledger, steady_plan }
-import ./samples { burst, forecasts_with }
+import ./samples { burst, forecasts_with, warning_at }
+import ./schedule { Watch }
 import ./storm { Storm }
 
 fn at_start(take forecasts: Forecasts) -> Briefing { Briefing { ledger: Ledger(), forecasts } }
@@ -43,7 +44,7 @@ test "the advice is no worse than any steady plan, up to the last watch" {
 test "a small opening is followed by as much as it takes to catch up" {
   advice = advise(at_start(forecasts_with(20, burst(6, 12, inflow: 2_400))))
   expect advice.choices[1].plan.gates[..3] == [1, 6, 0]
-  expect advice.choices.map(choice => choice.risk) == [20, 0, 0, 0, 0, 0, 0]
+  expect advice.choices.map(choice => choice.risk) == [20, 0, 0, 0, 0, 0, 0, 20, 0, 0, 0, 0, 0, 0]
 }
 
 test "no single gate would improve the advice to someone who has left it late" {
@@ -66,16 +67,17 @@ test "no water is given away to avoid an evacuation that has already happened" {
   expect advise(Briefing { ledger: flooded, forecasts }).best.risk == 10
 }
 
-test "with three watches left, the advice is the cheapest of all 343 plans" {
+test "with three watches left, the advice is the cheapest of all 343 gate plans, with any warning" {
   (step, side) = (each(100, 150, 250), each(0, 500, 900))
   known = Briefing {
-    ledger: Ledger().run_until(102, steady_plan(0), burst(5, 6, side: each(0, 1_500))),
+    ledger: Ledger()
+      .run_until(102, warning_at(each(none, some(0), some(16))), burst(5, 6, side: each(0, 1_500))),
     forecasts: List.filled_by(20, i => burst(110, 118, inflow: i * step, side: side)),
   }
 
-  costs = List.filled_by(343, n => {
-    var plan = steady_plan(0)
-    (plan.gates[17], plan.gates[18], plan.gates[19]) = (n / 49, n / 7 % 7, n % 7)
+  costs = List.filled_by(4 * 343, n => {
+    var plan = warning_at(Watch.of(17 + n / 343))
+    (plan.gates[17], plan.gates[18], plan.gates[19]) = (n / 49 % 7, n / 7 % 7, n % 7)
     known.project(plan).cost.total()
   })
 
@@ -84,6 +86,23 @@ test "with three watches left, the advice is the cheapest of all 343 plans" {
 
 test "of plans that cost the same, the advice is the gentlest that starts now" {
   advice = advise(at_start(forecasts_with(20, burst(72, 84, inflow: 3_000))))
-  expect advice.choices.all(choice => choice.cost.total() == 0)
+  expect advice.choices[..7].all(choice => choice.cost.total() == 0)
   expect advice.best.plan.gates == List.filled_by(20, watch => if watch < 12 { 2 } else { 0 })
+}
+
+// The side river floods the town in this hour of some forecasts, whatever the gates do.
+fn warning_for(count: Int, hour: Int) -> Watch? {
+  advise(at_start(forecasts_with(count, burst(hour, hour + 1, side: 1_500)))).best.plan.warning
+}
+
+test "a doubtful flood is warned of just early enough, if that's worth the false alarms" {
+  expect warning_for(10, 70) == 10
+
+  // One saving of $500,000 doesn't pay for nineteen false alarms, which start at $108,000.
+  expect warning_for(1, 70) is none
+}
+
+test "at equal cost the advice is no warning, and then the earlier one" {
+  expect warning_for(20, 0) is none
+  expect warning_for(20, 70) == 0
 }

@@ -1,6 +1,6 @@
 // What's known when the gates are set, and what a plan does in each of the forecasts.
 import ./cost { Cost, cost_of, false_alarm_bill, flood_bill, water_bill }
-import ./dam { bank_limit }
+import ./dam { Gates, bank_limit }
 import ./ledger { Ledger, Plan, Weather, continues }
 import ./schedule { Watch, hour_count, hours_per_watch }
 
@@ -9,10 +9,23 @@ pub const forecast_count = 20
 pub type Forecasts = List<Weather> where it.size == forecast_count
 
 // A briefing has what has happened so far, and the latest forecasts of the rest.
-pub data Briefing { ledger: Ledger, forecasts: Forecasts } where ledger.hours.size < hour_count
+pub data Briefing { ledger: Ledger, forecasts: Forecasts }
+  where ledger.hours.size < hour_count and ledger.hours.size % hours_per_watch == 0
 
 pub fn Briefing.now(self) -> Int { @ledger.hours.size }
 pub fn Briefing.watch(self) -> Watch { @now() / hours_per_watch }
+
+// What one watch settles: its gates, and whether the town is warned in it.
+pub data Decision { gates: Gates, warns: Bool }
+
+pub fn Briefing.decision(self, plan: Plan) -> Decision {
+  // Other claims lean on this function, so it says what it reads from the plan.
+  spec watch = @ledger.hours.size / 6
+  claim result.gates == plan.gates[watch]
+  claim result.warns == (@ledger.can_warn() and plan.warning == watch)
+
+  Decision { gates: plan.gates[@watch()], warns: @ledger.can_warn() and plan.warning == @watch() }
+}
 
 // One way that the drill could end. `floods` is about the hours that are still to come.
 pub data Future { ledger: Ledger, floods: Bool }

@@ -61,10 +61,10 @@ test "every watch is judged by the briefing and the plan that the operator had" 
   set_time_limit(8m)
   var drill = Drill(8), at_the_time = List<Judgment>()
   for watch in 0..20 {
-    plan = Plan { gates: List.filled_by(20, at => (watch + 2 * at) % 7) }
+    plan = Plan { gates: List.filled_by(20, at => (watch + 2 * at) % 7), warning: max(watch, 9) }
 
     // The earlier watches are kept as they were committed, which changes no price.
-    kept = Plan { gates: List.filled_by(20, at => (min(at, watch) + 2 * at) % 7) }
+    kept = Plan { gates: List.filled_by(20, at => (min(at, watch) + 2 * at) % 7), warning: 9 }
     at_the_time.push(judge(drill.latest_briefing(), kept))
     expect at_the_time[watch].planned.cost == drill.latest_briefing().project(plan).cost
     drill.commit(plan)
@@ -83,7 +83,7 @@ fn flooding(number: StormNumber, draw: fn(Drill) -> Plan) -> (Int?, Int, Int) {
 
 test "Edda's side river is blamed for the same flooding, whatever the gates did" {
   set_time_limit(8m)
-  expect flooding(8, drill => drill.advice().best.plan) is (_, 2_026, 10_278)
+  expect flooding(8, drill => drill.advice().best.plan) is (_, 2_026, 11_478)
   expect flooding(8, _ => steady_plan(0)) is (_, 2_026, 78_097)
 }
 

@@ -1,7 +1,8 @@
 // Judges one decision by the briefing that it was made on. How the storm turned out plays no part.
 import ./adviser { Advice, Choice, advise, weigh }
 import ./briefing { Briefing }
-import ./ledger { Plan }
+import ./ledger { GatePlan, Plan }
+import ./search { with_best_warning }
 
 // Twenty forecasts can't tell apart choices that are within this many dollars.
 pub const tolerance = 50_000
@@ -10,36 +11,69 @@ pub table Grade | label: Str {
   sound         | "Sound"
   held          | "Held too much"
   released      | "Released too much"
+  silent        | "Should have warned"
+  alarmist      | "Shouldn't have warned"
 }
 
 // `planned` is the plan as it was drawn. Only its first watch was committed, so the decision is
-// judged as `taken`, which follows that watch with the operator's plan or the adviser's, whichever
-// is cheaper.
-pub data Judgment { planned: Choice, taken: Choice, advice: Advice }
+// judged as `taken`, which follows that watch with the best plan that can be found. While the town
+// could still be warned, `opposite` is the same for the other choice about warning it then.
+pub data Judgment { planned: Choice, taken: Choice, opposite: Choice?, advice: Advice }
 
 pub fn judge(known: Briefing, plan: Plan) -> Judgment {
+  spec made = known.decision(plan)
   claim result.advice == advise(known) and result.planned == weigh(known, plan)
-  claim result.taken.gates == plan.gates[known.watch()]
+  claim result.taken.gates == made.gates and result.taken.warns == made.warns
   claim result.taken == weigh(known, result.taken.plan)
   claim result.taken.cost.total() == min(
-    result.planned.cost.total(),
-    result.advice.choices[plan.gates[known.watch()]].cost.total(),
+    weigh(known, with_best_warning(known, plan.gates, made.warns)).cost.total(),
+    result.advice.choice(made.gates, made.warns).cost.total(),
   )
+  claim result.taken.cost.total() <= result.planned.cost.total()
 
-  // Nobody is marked down for opening the gates that were advised, or for a plan that's as cheap.
-  claim if plan.gates[known.watch()] == result.advice.best.gates { result.grade() == :sound }
+  claim (result.opposite is not none) == known.ledger.can_warn()
+  claim if result.opposite is some(other) {
+    other.gates == made.gates
+      and other.warns != made.warns
+      and other == weigh(known, other.plan)
+      and other.cost.total() <= result.advice.choice(made.gates, other.warns).cost.total()
+  }
+
+  // Nobody is marked down for doing what was advised, or for a plan that's as cheap.
+  claim if made.gates == result.advice.best.gates and made.warns == result.advice.best.warns {
+    result.grade() == :sound
+  }
+
   claim if result.planned.cost.total() <= result.advice.best.cost.total() {
     result.grade() == :sound
   }
 
   // Nobody is told that they held too much, or released too much, unless they did.
-  claim if result.grade() == :held { plan.gates[known.watch()] < result.advice.best.gates }
-  claim if result.grade() == :released { plan.gates[known.watch()] > result.advice.best.gates }
+  claim if result.grade() == :held { made.gates < result.advice.best.gates }
+  claim if result.grade() == :released { made.gates > result.advice.best.gates }
+
+  // Nobody is blamed for a warning that they didn't give then, or for lacking one that they
+  // couldn't give.
+  claim if result.grade() == :alarmist { plan.warning == known.watch() }
+  claim if result.grade() == :silent { known.ledger.can_warn() and plan.warning != known.watch() }
 
   (planned, advice) = (weigh(known, plan), advise(known))
-  salvaged = advice.choices[planned.gates]
-  taken = if planned.cost.total() < salvaged.cost.total() { planned } else { salvaged }
-  Judgment { taken, planned, advice }
+  taken = followed_up(known, plan.gates, planned.warns, advice)
+  opposite = if known.ledger.can_warn() {
+    some(followed_up(known, plan.gates, not planned.warns, advice))
+  } else {
+    none
+  }
+
+  Judgment { planned, taken, opposite, advice }
+}
+
+// What comes next is the operator's gates or the adviser's, whichever are cheaper. Either may warn
+// later, so a warning that she had only planned isn't held against her.
+fn followed_up(known: Briefing, gates: GatePlan, warns: Bool, advice: Advice) -> Choice {
+  own = weigh(known, with_best_warning(known, gates, warns))
+  salvaged = advice.choice(own.gates, warns)
+  if own.cost.total() < salvaged.cost.total() { own } else { salvaged }
 }
 
 // What the decision added to the average cost, beside the best one that the adviser could find.
@@ -52,12 +86,21 @@ pub fn Judgment.regret(self) -> Int {
 pub fn Judgment.grade(self) -> Grade {
   // The figure is README.md's, written out so that a change to `tolerance` can't move it too.
   claim (result == :sound) == (added_cost(self) <= 50_000)
+  claim (result is :silent | :alarmist)
+    == (added_cost(self) > 50_000 and @opposite is some(other) and excess(other, @advice) <= 50_000)
+  claim if result is :silent | :alarmist { (result == :alarmist) == @taken.warns }
 
   if @regret() <= tolerance { return :sound }
+  if @opposite is some(other) and other.cost.total() - @advice.best.cost.total() <= tolerance {
+    return if @taken.warns { :alarmist } else { :silent }
+  }
+
   if @taken.gates < @advice.best.gates { :held } else { :released }
 }
 
-pub spec fn added_cost(judgment: Judgment) -> Int {
-  (taken, best) = (judgment.taken.cost, judgment.advice.best.cost)
-  taken.flood + taken.water + taken.false_alarm - best.flood - best.water - best.false_alarm
+pub spec fn added_cost(judgment: Judgment) -> Int { excess(judgment.taken, judgment.advice) }
+
+spec fn excess(choice: Choice, advice: Advice) -> Int {
+  (cost, best) = (choice.cost, advice.best.cost)
+  cost.flood + cost.water + cost.false_alarm - best.flood - best.water - best.false_alarm
 }

@@ -1,6 +1,6 @@
 import ./drill { Drill }
 import ./ledger { Ledger, steady_plan }
-import ./samples { burst, forecasts_with }
+import ./samples { burst, forecasts_with, warning_at }
 
 fn certain_of(weather: ledger.Weather) -> Briefing {
   Briefing { ledger: Ledger(), forecasts: forecasts_with(20, weather) }
@@ -13,8 +13,9 @@ test "a release in dry weather costs one watch's water, whatever was planned aft
 
 test "holding on when the storm is at hand is marked down" {
   // With one gate open the storm just fits. With none, its last hour spills 1,200 beside six gates.
+  // She can still warn in the next watch, which gives five hours' notice.
   judgment = judge(certain_of(burst(6, 12, inflow: 2_400)), steady_plan(0))
-  expect (judgment.grade(), judgment.regret()) == (:held, 1_000_000 + 1_000 * 400)
+  expect (judgment.grade(), judgment.regret()) == (:held, 1_000_000 - 5 * 50_000 + 1_000 * 400)
 }
 
 test "waiting is sound while there's time to make up for it" {
@@ -39,10 +40,10 @@ test "a decision is sound up to $50,000, and not a megaliter beyond" {
 }
 
 test "a plan that beats the adviser's is judged as it was drawn, with no regret" {
-  var drill = Drill(22)
-  for _ in 0..9 { drill.commit(steady_plan(2)) }
+  var drill = Drill(23)
+  for _ in 0..10 { drill.commit(steady_plan(0)) }
   var plan = drill.advice().best.plan
-  plan.gates[13] = 4
+  plan.gates[15] = 5
   judgment = judge(drill.latest_briefing(), plan)
   expect judgment.planned.cost.total() < judgment.advice.best.cost.total()
   expect (judgment.taken, judgment.regret(), judgment.grade()) == (judgment.planned, 0, :sound)
@@ -54,4 +55,44 @@ test "a sound opening isn't marked down for want of the plan that should follow 
   thought_out = Plan { gates: [2, 2, 2, 2, 2, 5, 6, 6, 6, 6, 2, 1, 2, 3, 0, 0, 0, 0, 0, 0] }
   expect judge(drill.latest_briefing(), thought_out).grade() == :sound
   expect judge(drill.latest_briefing(), steady_plan(5)).grade() == :sound
+}
+
+fn after_shut_gates(number: Int, watches: Int) -> Briefing {
+  var drill = Drill(number)
+  for _ in 0..watches { drill.commit(steady_plan(0)) }
+  drill.latest_briefing()
+}
+
+test "in Agnes on Wednesday, the warning is blamed only if the gates were right" {
+  known = after_shut_gates(28, 10)
+  expect advise(known).best is Choice { gates: 6, warns: true, .. }
+  expect judge(known, warning_at(10, gates: 6)).grade() == :sound
+  expect judge(known, warning_at(none, gates: 6)).grade().label == "Should have warned"
+  expect judge(known, warning_at(10)).grade() == :held
+  expect judge(known, warning_at(none)).grade() == :held
+}
+
+test "in Finn, a needless warning is marked down while it costs over $50,000" {
+  (watch, added, label) = each((15, 60_000, "Shouldn't have warned"), (16, 48_000, "Sound"))
+  judgment = judge(after_shut_gates(35, watch), warning_at(watch))
+  expect (judgment.regret(), judgment.grade().label) == (added, label)
+}
+
+test "a needless warning beside a needless release reads as the release" {
+  judgment = judge(certain_of(burst(0, 0)), warning_at(0, gates: 1))
+  expect (judgment.grade(), judgment.regret()) == (:released, 240_000 + 240_000)
+}
+
+test "the opposite choice counts as sound up to $50,000, and not a megaliter beyond" {
+  (rain, grade) = each((950, Grade.alarmist), (949, Grade.released))
+  expect judge(certain_of(burst(0, 1, inflow: rain)), warning_at(0, gates: 1)).grade() == grade
+}
+
+test "a warning that's only planned, or was given earlier, isn't part of the decision" {
+  dry = certain_of(burst(0, 0))
+  expect judge(dry, warning_at(1)).regret() == 0
+  warned = Briefing { ..dry, ledger: Ledger().run_until(6, warning_at(0), burst(0, 0)) }
+  judgment = judge(warned, warning_at(0))
+  expect (judgment.regret(), judgment.taken.cost.false_alarm) == (0, 240_000)
+  expect judgment.opposite is none
 }

@@ -1,7 +1,7 @@
 import ./drill { Drill }
 import ./judgment { judge }
 import ./ledger { Plan }
-import ./samples { burst, forecasts_with }
+import ./samples { burst, forecasts_with, warning_at }
 import ../words
 
 // Runs a storm with the plan that `draw` gives at each watch.
@@ -41,15 +41,17 @@ fn summary(review: Review) -> (Int, Text, Int, Text) {
 
 test "in Agnes, one slip from the advice floods the town, and isn't called hard luck" {
   set_time_limit(8m)
-  expect summary(review_of_advice(28)) == (20, "$0", 0, "Sound calls, and they paid off")
+
+  // The adviser warns on Wed 12:00, which is a false alarm if its gates are followed.
+  expect summary(review_of_advice(28)) == (20, "$0", 120_000, "Sound calls, and they paid off")
   slipped = review_of(28, drill => {
     var plan = drill.advice().best.plan
     if words.moment(drill.ledger.hours.size) == "Wed 18:00" { plan.gates[drill.plans.size] = 2 }
     plan
   })
 
-  expect slipped.bill.flood == 1_000_000 + 28 * 400
-  expect summary(slipped) == (19, "$256k", 1_011_200, "Room to improve, and it ended badly")
+  expect slipped.bill.flood == 1_000_000 - 10 * 50_000 + 28 * 400
+  expect summary(slipped) == (19, "$100k", 511_200, "Room to improve, and it ended badly")
 }
 
 test "one marked-down call isn't praised, however the drill ends" {
@@ -150,4 +152,34 @@ test "each verdict has its own headline" {
       "You got away with it",
       "Costly calls, and it showed",
     ]
+}
+
+test "in Edda, the adviser warns before the flood, and so does hindsight" {
+  set_time_limit(8m)
+  review = review_of_advice(8)
+  expect review.sound_count() == 20
+  expect review.bill.total() == 500_000 + 11_478 * 400
+  expect review.hindsight.total() == 1_310_400
+  expect review.untouched.total() == 1_000_000 + 78_097 * 400
+}
+
+test "the smallest flood with the longest notice still doesn't end well" {
+  flooded = Ledger().run_until(hour_count, warning_at(0), burst(119, 120, side: 1_401))
+  review = Review([release(0, 0).0], flooded, flooded)
+  expect (review.bill.total(), review.verdict()) == (500_400, :unlucky)
+}
+
+test "storm 118 doesn't end well with ten hours of warning" {
+  set_time_limit(8m)
+  review = review_of(118, _ => warning_at(12, gates: 2))
+  expect review.bill.total() == 544_800 and review.verdict() is :unlucky | :stung | :costly
+}
+
+test "a false alarm can spoil the ending" {
+  // Two gates lose $480,000 of water, and a warning on Fri 12:00 adds $24,000.
+  (watch, verdict) = each((19, Verdict.earned), (18, Verdict.unlucky))
+  var plan = warning_at(watch)
+  plan.gates[0] = 2
+  ledger = Ledger().run_until(hour_count, plan, burst(0, 0))
+  expect Review([release(0, 0).0], ledger, ledger).verdict() == verdict
 }

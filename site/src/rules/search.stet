@@ -3,11 +3,14 @@
 // Water that's going to be released is best released early, as far as the side river leaves room
 // for it. So a good plan comes down to how much to release in all, and how many of the wettest
 // forecasts to give up on. That leaves thousands of plans to try, out of 7 to the power of 20.
-import ./briefing { Briefing, forecast_count }
-import ./cost { Cost, Outcome, false_alarm_bill, flood_bill, over_the_banks, water_bill }
+//
+// A warning moves no water, so the search is over gates alone. Each set of gates that it tries is
+// priced with the warning that suits it best.
+import ./briefing { Briefing, Decision, forecast_count }
+import ./cost { Cost, Outcome, over_the_banks }
 import ./dam { Gates, bank_limit, flow_per_gate, gate_count, run_hour }
 import ./ledger { GatePlan, Plan, Weather, dry_spell, steady_gates, stored_before }
-import ./schedule { hour_count, hours_per_watch, watch_count }
+import ./schedule { Watch, hour_count, hours_per_watch, watch_count }
 
 // Budgets are first tried this far apart, and then one at a time around the best.
 const stride = 6
@@ -18,54 +21,68 @@ const longest_move = 3
 // `budget` counts one for each gate that's open for a watch. No watch opens more than its `room`.
 type Outline { budget: Int, room: GatePlan }
 
-// Returns a plan for each number of gates that could be opened in this watch.
-pub fn proposals(known: Briefing) -> List<GatePlan> {
-  claim result.size == gate_count + 1
-  claim every gates, plan in result { plan[known.watch()] == gates }
+// A cost over all the forecasts, and the rank of the warning that gives it. The least is the best.
+type Price = (Int, Int)
 
-  // Decisions are judged by comparing these plans, so no opening may look dear for want of a sequel
-  // that was found for another.
-  claim every gates, plan in result { is_best_sequel(known, gates, plan, result) }
+// At equal cost it's best not to warn, and then to warn earlier.
+pub fn rank(warning: Watch?) -> Int {
+  if warning is some(watch) { watch } else { -1 }
+}
+
+// A search meets many plans more than once, so it remembers their `prices`, without a warning in
+// this watch and with one. `seen` has the plans that it has polished, for each of those.
+type Search {
+  known: read Briefing,
+  prices: Map<GatePlan, (Price, Price)> = Map(),
+  seen: Set<(GatePlan, Bool)> = Set(),
+}
+  claim every gates, both in @prices { both == prices_of(@known, gates) }
+
+// Returns a plan for each decision that could be made in this watch.
+pub fn proposals(known: Briefing) -> List<Plan> {
+  claim result.size == decisions(known).size
+  claim every i, plan in result { known.decision(plan) == decisions(known)[i] }
 
   wettest_first = known.forecasts.sorted_by(forecast => -forecast.sum(it => it.inflow + it.side))
   rooms =
     [0, 1, 2, 4, 7, 12, forecast_count].map(given_up => room_beside(wettest_first[given_up..]))
-  outlines = rooms.map(room => rough_outline(known, room))
-  var plans = List<GatePlan>(), seen = Set<GatePlan>()
-  for gates in 0..=gate_count {
-    plans.push(polished(known, best_starting_with(gates, known, outlines), edit seen))
+  open = decisions(known)
+  var search = Search { known }, plans = List<GatePlan>()
+  for decision in open {
+    outlines = rooms.map(room => search.rough_outline(room, decision.warns))
+    start = search.best_starting_with(decision, outlines)
+    plans.push(search.polished(start, decision.warns))
   }
 
-  // Polishing can get stuck, so each opening also tries what was found for the others.
+  // Polishing can get stuck, so each decision also tries what was found for the others.
   loop {
     var is_settled = true
-    for gates in 0..=gate_count {
-      invariant if is_settled {
-        every done in 0..gates { is_best_sequel(known, done, plans[done], plans) }
-      }
-
-      for other in 0..=gate_count {
-        invariant if is_settled {
-          is_best_sequel(known, gates, plans[gates], plans[..other])
-            and (every done in 0..gates { is_best_sequel(known, done, plans[done], plans) })
-        }
-
-        plan = polished(known, opening_with(gates, known, plans[other]), edit seen)
-        if total_cost(known, plan) < total_cost(known, plans[gates]) {
-          plans[gates] = plan
+    for i, decision in open {
+      for other in 0..open.size {
+        plan = search.polished(opening_with(decision.gates, known, plans[other]), decision.warns)
+        if search.price(plan, decision.warns) < search.price(plans[i], decision.warns) {
+          plans[i] = plan
           is_settled = false
         }
       }
     }
 
-    if is_settled { return plans }
+    if is_settled {
+      return List.filled_by(open.size, i => with_best_warning(known, plans[i], open[i].warns))
+    }
   }
 }
 
-spec fn is_best_sequel(known: Briefing, gates: Gates, plan: GatePlan, rivals: [GatePlan]) -> Bool {
-  every rival in rivals {
-    total_cost(known, plan) <= total_cost(known, opening_with(gates, known, rival))
-  }
+// Each number of gates without a warning in this watch, and then with one, if it can be given.
+pub fn decisions(known: Briefing) -> List<Decision> {
+  ways = gate_count + 1
+  count = if known.ledger.can_warn() { 2 * ways } else { ways }
+  List.filled_by(count, i => Decision { gates: i % ways, warns: i >= ways })
+}
+
+// These gates with a warning in this watch, or else with the best of the warnings that are left.
+pub fn with_best_warning(known: Briefing, gates: GatePlan, warns: Bool) -> Plan {
+  Plan { gates, warning: Watch.of(price(known, gates, warns).1) }
 }
 
 fn opening_with(gates: Gates, known: Briefing, sequel: GatePlan) -> GatePlan {
@@ -78,11 +95,11 @@ fn opening_with(gates: Gates, known: Briefing, sequel: GatePlan) -> GatePlan {
   plan
 }
 
-fn rough_outline(known: Briefing, room: GatePlan) -> Outline {
-  opening = room[known.watch()]
-  budget_count = room[known.watch() + 1..].sum().ceil_div(stride) + 1
+fn Search.rough_outline(edit self, room: GatePlan, warns: Bool) -> Outline {
+  opening = room[@known.watch()]
+  budget_count = room[@known.watch() + 1..].sum().ceil_div(stride) + 1
   outlines = List.filled_by(budget_count, i => Outline { budget: opening + i * stride, room })
-  cheapest(outlines, opening, known)
+  @cheapest(outlines, Decision { gates: opening, warns })
 }
 
 // The most gates that can be open in each watch without flooding the town in any of these.
@@ -98,8 +115,8 @@ fn room_beside(forecasts: [Weather]) -> GatePlan {
   room
 }
 
-fn best_starting_with(gates: Gates, known: Briefing, rough: [Outline]) -> GatePlan {
-  claim result[known.watch()] == gates
+fn Search.best_starting_with(edit self, decision: Decision, rough: [Outline]) -> GatePlan {
+  claim result[@known.watch()] == decision.gates
 
   var nearby = List<Outline>()
   for outline in rough {
@@ -108,29 +125,29 @@ fn best_starting_with(gates: Gates, known: Briefing, rough: [Outline]) -> GatePl
     }
   }
 
-  outline = cheapest(nearby, gates, known)
+  outline = @cheapest(nearby, decision)
 
   // The gentlest pace comes first, so it wins a tie.
-  paced = List.filled_by(gate_count + 1, pace => outline.plan(known, gates, pace))
-  paced.min_by(plan => total_cost(known, plan)) else panic("there are paces")
+  paced = List.filled_by(gate_count + 1, pace => outline.plan(@known, decision.gates, pace))
+  paced.min_by(plan => @price(plan, decision.warns)) else panic("there are paces")
 }
 
 // Opens, shuts or moves one gate in the later watches, for as long as that helps. This matters once
 // some flooding can't be avoided, when the best plan may not follow any outline. It stops at a plan
 // that it has `seen`, since from there it would only repeat itself.
-fn polished(known: Briefing, start: GatePlan, edit seen: Set<GatePlan>) -> GatePlan {
-  claim result[known.watch()] == start[known.watch()]
-  claim total_cost(known, result) <= total_cost(known, start)
+fn Search.polished(edit self, start: GatePlan, warns: Bool) -> GatePlan {
+  claim result[@known.watch()] == start[@known.watch()]
+  claim price(@known, result, warns) <= price(@known, start, warns)
 
-  var best = copy start, least = total_cost(known, start)
-  while seen.add(copy best) {
-    for watch in known.watch() + 1..watch_count {
+  var best = copy start, least = @price(start, warns)
+  while @seen.add((copy best, warns)) {
+    for watch in @known.watch() + 1..watch_count {
       for other in watch..min(watch + longest_move + 1, watch_count) {
         for step in [1, -1] {
           var changed = copy best
           changed[watch] = Gates.of(best[watch] + step) else continue
           if other != watch { changed[other] = Gates.of(best[other] - step) else continue }
-          cost = total_cost(known, changed)
+          cost = @price(changed, warns)
           if cost < least { (best, least) = (changed, cost) }
         }
       }
@@ -140,15 +157,9 @@ fn polished(known: Briefing, start: GatePlan, edit seen: Set<GatePlan>) -> GateP
   best
 }
 
-fn cheapest(outlines: [Outline], gates: Gates, known: Briefing) -> Outline {
-  // Many outlines give the same plan, so each plan's cost is remembered.
-  var costs = Map<GatePlan, Int>()
-  for outline in outlines {
-    plan = outline.plan(known, gates, gate_count)
-    if not costs.has(plan) { costs[plan] = total_cost(known, plan) }
-  }
-
-  outlines.min_by(it => costs[it.plan(known, gates, gate_count)]) else panic("there are outlines")
+fn Search.cheapest(edit self, outlines: [Outline], decision: Decision) -> Outline {
+  outlines.min_by(it => @price(it.plan(@known, decision.gates, gate_count), decision.warns))
+    else panic("there are outlines")
 }
 
 // Opens `gates` now, and spends the rest of the budget as soon as it can, at most `pace` at a time.
@@ -165,40 +176,58 @@ fn Outline.plan(self, known: Briefing, gates: Gates, pace: Gates) -> GatePlan {
   plan
 }
 
-// The cost over all the forecasts. This runs thousands of times a watch, so it keeps no ledger.
-fn total_cost(known: Briefing, plan: GatePlan) -> Int {
-  // The search minimizes the very cost that the operator is shown.
-  claim if known.project(Plan { gates: plan }) returns shown {
-    result == forecast_count * (shown.cost.flood + shown.cost.water + shown.cost.false_alarm)
+fn Search.price(edit self, gates: GatePlan, warns: Bool) -> Price {
+  claim result == price(@known, gates, warns)
+
+  if not @prices.has(gates) { @prices[gates] = prices_of(@known, gates) }
+  (quiet, warned) = @prices[gates]
+  if warns { warned } else { quiet }
+}
+
+fn price(known: Briefing, gates: GatePlan, warns: Bool) -> Price {
+  (quiet, warned) = prices_of(known, gates)
+  if warns { warned } else { quiet }
+}
+
+// The best price of these gates without a warning in this watch, and their price with one.
+fn prices_of(known: Briefing, gates: GatePlan) -> (Price, Price) {
+  ends = outcomes(known, gates)
+  var quiet = priced(ends, known.ledger.warning)
+  if not known.ledger.can_warn() { return (quiet, quiet) }
+  for watch in known.watch() + 1..watch_count {
+    later = priced(ends, watch)
+    if later < quiet { quiet = later }
   }
 
-  so_far = Outcome(known.ledger)
-  var cost = 0
-  for i, forecast in known.forecasts {
-    invariant if known.project(Plan { gates: plan }) returns shown {
-      cost
-        == shown.futures[..i].sum(it => flood_bill(it.ledger))
-          + shown.futures[..i].sum(it => false_alarm_bill(it.ledger))
-          + shown.futures[..i].sum(it => water_bill(it.ledger.stored))
-    }
+  (quiet, priced(ends, known.watch()))
+}
 
-    var stored = known.ledger.stored, floodwater = so_far.floodwater, dry_hours = so_far.dry_hours
+fn priced(ends: [Outcome], warning: Watch?) -> Price {
+  (ends.sum(outcome => Cost(outcome, warning).total()), rank(warning))
+}
+
+// How each forecast ends. This runs thousands of times a watch, so it keeps no ledger.
+fn outcomes(known: Briefing, gates: GatePlan) -> List<Outcome> {
+  so_far = Outcome(known.ledger)
+  var ends = List<Outcome>()
+  for i, forecast in known.forecasts {
+    var stored = so_far.stored, floodwater = so_far.floodwater, dry_hours = so_far.dry_hours
     for at in known.now()..hour_count {
-      invariant if known.project(Plan { gates: plan }) returns shown {
+      invariant if known.project(Plan { gates }) returns shown {
         hours = shown.futures[i].ledger.hours
         stored == stored_before(hours, at)
           and floodwater == over_the_banks(hours[..at])
           and dry_hours == dry_spell(hours[..at])
       }
 
-      hour = run_hour(stored, plan[at / hours_per_watch], forecast[at])
+      hour = run_hour(stored, gates[at / hours_per_watch], forecast[at])
       stored = hour.stored
       floodwater += hour.floodwater()
       if floodwater == 0 { dry_hours += 1 }
     }
 
-    cost += Cost(Outcome { floodwater, dry_hours, stored }, known.ledger.warning).total()
+    ends.push(Outcome { floodwater, dry_hours, stored })
   }
 
-  cost
+  ends
 }

@@ -10,22 +10,22 @@ test "the search prices a flood that's over, and evacuates the town only once" {
   }
 
   // Every forecast has the 100 ML that flooded and the 1,200 that were released. Three add 50 ML.
-  expect total_cost(known, steady_gates(0))
+  expect price(known, steady_gates(0), false).0
     == 20 * (1_000_000 + 100 * 400 + 1_200 * 200) + 3 * 50 * 400
 }
 
 test "polishing shuts the gates that aren't needed, apart from this watch's" {
   known = Briefing { ledger: Ledger(), forecasts: forecasts_with(0, burst(0, 0)) }
-  var seen = Set<GatePlan>()
-  expect polished(known, steady_gates(1), edit seen)
+  var search = Search { known }
+  expect search.polished(steady_gates(1), false)
     == List.filled_by(20, watch => if watch == 0 { 1 } else { 0 })
 }
 
 // A slow rival to the search, which anneals the watches after this one. It returns the least
 // average cost that it saw.
-fn annealed(known: Briefing, start: GatePlan) -> Int {
+fn annealed(known: Briefing, start: GatePlan, warns: Bool) -> Int {
   (tries, first) = (2_000, known.watch() + 1)
-  var rng = random.new(1), plan = copy start, cost = total_cost(known, start)
+  var rng = random.new(1), plan = copy start, cost = price(known, start, warns).0
   var least = cost
   for tried in 0..tries {
     heat = 600_000.0 * (1.0 - F64(tried) / F64(tries)).pow(3.0)
@@ -35,7 +35,7 @@ fn annealed(known: Briefing, start: GatePlan) -> Int {
       changed[watch] = Gates.of(changed[watch] + 2 * rng.below(2) - 1) else continue
     }
 
-    changed_cost = total_cost(known, changed)
+    changed_cost = price(known, changed, warns).0
     if rng.float() < (F64(cost - changed_cost) / heat).exp() {
       (plan, cost) = (changed, changed_cost)
     }
@@ -56,6 +56,7 @@ test "in the named storms, a much longer search changes no grade" {
   (gates, watch) = (each(0, 2), each(3, 5, 7))
   for _ in 0..watch { drill.commit(steady_plan(gates)) }
   choices = drill.advice().choices
-  expect sound_openings(choices.map(choice => choice.cost.total()))
-    == sound_openings(choices.map(choice => annealed(drill.latest_briefing(), choice.plan.gates)))
+  expect sound_openings(choices.map(choice => choice.cost.total())) == sound_openings(
+    choices.map(choice => annealed(drill.latest_briefing(), choice.plan.gates, choice.warns))
+  )
 }

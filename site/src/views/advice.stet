@@ -1,5 +1,7 @@
 // The adviser keeps quiet until it's asked, so that the trainee can decide first.
 import ../rules/briefing { forecast_count }
+import ../rules/adviser { Choice }
+import ../rules/ledger { Ledger }
 import ../session
 import ../words
 
@@ -30,6 +32,7 @@ view Suggestion() {
         "Open {words.gates(@best.gates)} now. "
       }
     </b>
+    <b class="on-warning">"{on_warning(@best, session.known.ledger)} "</b>
     "Its plan floods the town in {@best.risk} of {forecast_count}, "
     "and costs {words.dollars(@best.cost.total())} on average. "
     if @saving > 0 {
@@ -41,4 +44,12 @@ view Suggestion() {
     }
   </p>
   <button class="small" on.click={session.adopt(@best.plan)}>"Use its plan"</button>
+}
+
+fn on_warning(best: Choice, so_far: Ledger) -> Text {
+  if so_far.warning is not none { return "The town has been warned." }
+  if not so_far.can_warn() { return "It's too late to warn." }
+  if best.warns { return "Warn the town now." }
+  watch = best.plan.warning else return "Don't warn the town."
+  "Warn the town on {words.watch(watch)}."
 }

@@ -1,5 +1,5 @@
 import test_tabs { css, open_tab }
-import ../driving { beat_the_adviser, commit, planned }
+import ../driving { beat_the_adviser, commit, planned, warning }
 import ../rules/adviser { advise }
 import ../rules/drill { Drill }
 import ../rules/ledger { steady_plan }
@@ -30,7 +30,8 @@ test "the advice follows the forecasts, and not the plan that's being drawn" {
   tab.click("Open 1 gate")
   expect tab.texts(css(".advice b")) == monday
   commit(tab, 8)
-  expect tab.texts(css(".advice b")) == ["Open 6 gates now."] and monday != ["Open 6 gates now."]
+  expect tab.texts(css(".advice b")) == ["Open 6 gates now.", "Warn the town on Wed 06:00."]
+  expect monday[0] != "Open 6 gates now."
 }
 
 test "in every watch, the advice on the screen is that of the latest briefing" {
@@ -55,5 +56,42 @@ test "in every watch, the advice on the screen is that of the latest briefing" {
 test "the adviser says so when it's beaten" {
   tab = open_tab("/")
   beat_the_adviser(tab)
-  expect tab.has_text(css(".advice p"), "Yours beats it by $13k.")
+  expect tab.has_text(css(".advice p"), "Yours beats it by $4k.")
+}
+
+test "using the adviser's plan takes its warning too, in place of hers" {
+  tab = open_tab("/")
+  tab.press("w")
+  tab.click("Ask the adviser")
+  expect tab.texts(css(".on-warning")) == ["Warn the town on Wed 18:00."]
+  tab.click("Use its plan")
+  expect warning(tab) == "Planned for Wed 18:00"
+  expect tab.has_text(css(".advice p"), "Yours costs the same.")
+}
+
+test "the adviser says to warn now, and then knows whether she did" {
+  set_time_limit(8m)
+  tab = open_tab("/")
+  commit(tab, 10)
+  tab.click("Ask the adviser")
+  expect tab.texts(css(".advice b")) == ["Open 6 gates now.", "Warn the town now."]
+  (warns, later) = each((true, "The town has been warned."), (false, "It's too late to warn."))
+  if warns { tab.press("w") }
+  commit(tab, 2)
+  expect tab.texts(css(".on-warning")) == [later]
+  before = warning(tab)
+  tab.click("Use its plan")
+  expect warning(tab) == before and tab.has_text(css(".advice p"), "Yours costs the same.")
+}
+
+test "when the danger has passed, the adviser's plan clears her warning" {
+  tab = open_tab("/")
+  tab.click("Choose a storm")
+  tab.click(css(".storm:nth-child(6)"))
+  commit(tab, 15)
+  tab.click("Warn on Fri 00:00")
+  tab.click("Ask the adviser")
+  expect tab.texts(css(".on-warning")) == ["Don't warn the town."]
+  tab.click("Use its plan")
+  expect warning(tab) == "Pick a watch to warn the town"
 }

@@ -24,7 +24,10 @@ pub view CostBars(title: Str, bars: List<Bar>) {
           <dd class="track" tabindex="0" data-tip={split}>
             <i class="flood" style.width="{F64(bar.cost.flood) * 100.0 / F64(@longest)}%"></i>
             <i class="summer" style.width="{F64(bar.cost.water) * 100.0 / F64(@longest)}%"></i>
-            <i class="false-alarm" style.width="{F64(bar.cost.false_alarm) * 100.0 / F64(@longest)}%"></i>
+            <i
+              class="false-alarm"
+              style.width="{F64(bar.cost.false_alarm) * 100.0 / F64(@longest)}%"
+            ></i>
             <span class="sr-only">{split}</span>
           </dd>
           <dd class="total">{words.dollars(bar.cost.total())}</dd>

@@ -39,7 +39,7 @@ test "leaving the gates shut is billed for all that goes over the banks" {
   )
   expect not blames_the_side_river(tab)
   bill = words.dollars(1_000_000 + 400 * over)
-  expect tab.texts(css(".summary .total")) == [bill, "$0", bill, "$0"]
+  expect tab.texts(css(".summary .total")) == [bill, "$120k", bill, "$0"]
   expect tab_until(
     tab,
     () => tooltip(tab) == "{bill} of flooding, $0 of summer water and $0 of false alarms",
@@ -60,7 +60,9 @@ test "a needless release at the end is billed as summer water" {
   expect tab.is_visible(
     "The town stayed dry, and {lost.with_commas()} ML of summer water was given away."
   )
-  expect tab.texts(css(".summary .total"))[0] == words.dollars(200 * lost)
+
+  // The adviser's warning on Wed 12:00 was a false alarm.
+  expect tab.texts(css(".summary .total"))[0] == words.dollars(200 * lost + 60 * 2_000)
   expect tab.has_text(css(".summary .yours .track"), "$0 of flooding")
   expect tab.texts(css(".summary .total"))[2]
     == words.dollars(1_000_000 + 400 * true_hours().sum(hour => hour.floodwater()))
@@ -130,8 +132,8 @@ test "a slip that floods the town is neither praised nor put down to the side ri
   expect tab.texts(css(".verdict > *")) == [
     "Room to improve, and it ended badly",
     "28 ML flooded the town, and no summer water was given away.",
-    "The town flooded with no warning.",
-    "By the forecasts that you had, 19 of your 20 decisions held up. The rest added $256k to the expected cost.",
+    "The town had 10 hours of warning.",
+    "By the forecasts that you had, 19 of your 20 decisions held up. The rest added $100k to the expected cost.",
   ]
 }
 

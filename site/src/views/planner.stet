@@ -8,7 +8,14 @@ import ./warning_row { WarningRow }
 pub data Setting { watch: Watch, gates: Gates }
 
 // The watches before `current` have been committed. A locked plan is only for looking at.
-pub view Planner(plan: Plan, current: Watch, can_warn: Bool, is_locked: Bool = false, on.set: Setting, on.warn: Watch?) {
+pub view Planner(
+  plan: Plan,
+  current: Watch,
+  can_warn: Bool,
+  is_locked: Bool = false,
+  on.set: Setting,
+  on.warn: Watch?,
+) {
   // This has the watch that each pointer was last over, by its id, while it's held down.
   var brushes = Map<Int, Watch>()
 
@@ -67,7 +74,13 @@ pub view Planner(plan: Plan, current: Watch, can_warn: Bool, is_locked: Bool = f
         <p class="hint">"Drag across here to plan your releases"</p>
       }
     </div>
-    <WarningRow warning={plan.warning} current={current} can_warn={can_warn} is_locked={is_locked} on.warn={on.warn(value)}/>
+    <WarningRow
+      warning={plan.warning}
+      current={current}
+      can_warn={can_warn}
+      is_locked={is_locked}
+      on.warn={on.warn(value)}
+    />
   </figure>
 }
 

@@ -1,6 +1,8 @@
 // Goes back to one decision, and shows it beside the forecasts that the operator had then.
 import widgets/tabs
+import ../rules/adviser { Choice }
 import ../rules/cost { Cost }
+import ../rules/dam { Gates, gate_count }
 import ../rules/judgment { Grade, Judgment }
 import ../rules/schedule { Watch, hours_per_watch, watch_count }
 import ../session
@@ -72,6 +74,8 @@ table symbol(grade: Grade) -> Str {
   :sound    => "✓"
   :held     => "▲"
   :released => "▼"
+  :silent   => "!"
+  :alarmist => "✕"
 }
 
 view Stamp(watch: Watch, judgment: Judgment) {
@@ -83,14 +87,7 @@ view Stamp(watch: Watch, judgment: Judgment) {
 }
 
 view Ruling(now: Int, judgment: Judgment) {
-  live bars = judgment.advice.choices.map(choice => {
-    is_yours = choice.gates == judgment.taken.gates
-    Bar {
-      label: words.gates(choice.gates),
-      cost: if is_yours { judgment.taken.cost } else { choice.cost },
-      is_yours,
-    }
-  })
+  live bars = List.filled_by(gate_count + 1, gates => bar_for(gates, judgment))
 
   <section class="panel ruling" aria-label="Judgment">
     <header>
@@ -99,10 +96,39 @@ view Ruling(now: Int, judgment: Judgment) {
     </header>
     <p>{reasoning(judgment)}</p>
     <CostBars title="Expected cost" bars={@bars}/>
+    if judgment.opposite is some(opposite) {
+      <div class="either-way">
+        <CostBars
+          title="With your {words.gates(judgment.taken.gates)}"
+          bars={warning_bars(judgment.taken, opposite)}
+        />
+      </div>
+    }
     <small class="faint">
       "Each bar is an average over that watch's forecasts, if the best plan that could be found came next."
     </small>
   </section>
+}
+
+// Her own gates go with her own choice about warning, and the others with the better one.
+fn bar_for(gates: Gates, judgment: Judgment) -> Bar {
+  is_yours = gates == judgment.taken.gates
+  choice = if is_yours { judgment.taken } else { judgment.advice.best_opening(gates) }
+  label = words.gates(gates)
+  Bar { label: if choice.warns { "{label}, warning" } else { label }, cost: choice.cost, is_yours }
+}
+
+fn warning_bars(taken: Choice, opposite: Choice) -> List<Bar> {
+  (warned, quiet) = if taken.warns {
+    (taken.cost, opposite.cost)
+  } else {
+    (opposite.cost, taken.cost)
+  }
+
+  [
+    Bar { label: "Warning then", cost: warned, is_yours: taken.warns },
+    Bar { label: "No warning then", cost: quiet, is_yours: not taken.warns },
+  ]
 }
 
 fn reasoning(judgment: Judgment) -> Text {

@@ -34,7 +34,7 @@ test "each decision is shown with the plan, forecasts and advice of its own time
   tab.click(css("[role=tab]:nth-child(9)"))
   expect on_show(tab) == wednesday
   expect tab.texts(css(".ruling header > *")) == ["Wed 00:00: you opened 1 gate", "Held too much"]
-  expect tab.texts(css(".ruling .yours dt")) == ["1 gate"]
+  expect tab.texts(css(".ruling .yours dt")) == ["1 gate", "No warning then"]
   expect advice.starts_with("Open 6 gates") and tab.has_text(css(".ruling p"), "opened 6 gates")
   expect advice.contains("costs {tab.texts(css(".ruling .total"))[6]} on average")
   expect drawn(tab, ".chart-inflow .measured").size == 121
@@ -70,7 +70,11 @@ test "all twenty decisions are replayed as they were seen, even after a reload" 
 
     // The quote begins "Open 3 gates", or else "Shut every gate".
     advised = quote.words().list()[1].to_int() else 0
-    expect quote.contains("costs {tab.texts(css(".ruling .total"))[advised]} on average")
+
+    // She never warned, so where that's all that was missing, the bar is under her own gates.
+    is_warning_missed = advised == 1 + watch % 6 and quote.contains("Warn the town now.")
+    total = tab.texts(css(".ruling .total"))[if is_warning_missed { 7 } else { advised }]
+    expect quote.contains("costs {total} on average")
   }
 }
 
@@ -95,14 +99,14 @@ test "the operator's bar is the cheaper of her own plan and the adviser's sequel
 
   // On Monday she planned no release at all, but there was time to make up for any opening.
   tab.click(css("[role=tab]:first-child"))
-  expect Set.of(tab.texts(css(".ruling .total"))).size == 1
+  expect Set.of(tab.texts(css(".ruling .total"))[..7]).size == 1
 
   beat_the_adviser(tab)
   finish(tab)
-  tab.click(css("[role=tab]:nth-child(10)"))
+  tab.click(css("[role=tab]:nth-child(11)"))
   [flood, water, alarms] = tab.texts(css(".expected dd")) else panic("there are three averages")
   expect tab.texts(css(".ruling .yours .track"))
-    == ["{flood} of flooding, {water} of summer water and {alarms} of false alarms"]
+    == List.filled(2, "{flood} of flooding, {water} of summer water and {alarms} of false alarms")
 }
 
 // The town has already flooded, so even the best choice has a cost.
