@@ -12,6 +12,9 @@
 .replay header { flex-wrap: wrap; row-gap: 0; }
 .ruling p { min-height: 3lh; font-size: 0.88rem; }
 .grade { font-size: 0.82rem; }
+
+/* The key to the colors is just above. */
+.either-way :global(figcaption > span) { display: none; }
 .then { flex: 1; }
 
 @media (max-width: 48rem) {

@@ -91,7 +91,10 @@ view Ruling(now: Int, judgment: Judgment) {
 
   <section class="panel ruling" aria-label="Judgment">
     <header>
-      <h2>"{words.moment(now)}: you opened {words.gates(judgment.taken.gates)}"</h2>
+      <h2>
+        "{words.moment(now)}: you opened {words.gates(judgment.taken.gates)}"
+        if judgment.taken.warns { " and warned" }
+      </h2>
       <b class="grade grade-{judgment.grade().name}">{judgment.grade().label}</b>
     </header>
     <p>{reasoning(judgment)}</p>
@@ -133,8 +136,16 @@ fn warning_bars(taken: Choice, opposite: Choice) -> List<Bar> {
 
 fn reasoning(judgment: Judgment) -> Text {
   (taken, best) = (judgment.taken, judgment.advice.best)
-  if taken.gates == best.gates { return "That's just what the adviser would have done." }
-  instead = "The adviser would have opened {words.gates(best.gates)}"
+
+  // Once the town was warned or flooded, there was nothing to say about warning it.
+  on_warning: Text = if judgment.opposite is none { "" } else { " and {warning_by(best)}" }
+  if taken.gates == best.gates and taken.warns == best.warns {
+    same = "That's just what the adviser would have done."
+    if judgment.opposite is none or best.warns { return same }
+    return "{same} It would have {warning_by(best)}."
+  }
+
+  instead = "The adviser would have opened {words.gates(best.gates)}{on_warning}"
   if judgment.regret() == 0 {
     return "{instead}, but by these forecasts yours was as good."
   }
@@ -145,6 +156,12 @@ fn reasoning(judgment: Judgment) -> Text {
   }
 
   "{instead}. By these forecasts, your choice meant {trade(taken.cost, best.cost)}, on average."
+}
+
+fn warning_by(best: Choice) -> Text {
+  if best.warns { return "warned the town then" }
+  watch = best.plan.warning else return "planned no warning"
+  "planned a warning for {words.watch(watch)}"
 }
 
 fn trade(taken: Cost, best: Cost) -> Text {

@@ -3,7 +3,7 @@ import ../driving { beat_the_adviser, commit, drawn, finish, planned }
 import ../rules/briefing { Briefing }
 import ../rules/judgment { judge }
 import ../rules/ledger { Ledger, steady_plan }
-import ../rules/samples { burst, forecasts_with }
+import ../rules/samples { burst, forecasts_with, warning_at }
 
 with test_tabs
 
@@ -124,6 +124,61 @@ test "a ruling says what the decision added, and in which direction" {
   expect reasoning_after(1_000, 1)
     == "The adviser would have opened 0 gates, but yours was within $40k, which is too close to call."
   expect reasoning_after(0, 1).ends_with("your choice meant $240k more lost water, on average.")
+}
+
+// The side river floods the town in hour 70 of this many forecasts.
+fn reasoning_on_warning(count: Int, warning: Watch?) -> Text {
+  forecasts = forecasts_with(count, burst(70, 71, side: 1_500))
+  reasoning(judge(Briefing { ledger: Ledger(), forecasts }, warning_at(warning)))
+}
+
+test "a ruling says what the adviser would have done about the warning" {
+  same = "That's just what the adviser would have done."
+  expect reasoning_on_warning(20, 0) == same
+  expect reasoning_on_warning(0, 5) == "{same} It would have planned no warning."
+  expect reasoning_on_warning(10, none) == "{same} It would have planned a warning for Wed 12:00."
+  expect reasoning_on_warning(20, none)
+    == "The adviser would have opened 0 gates and warned the town then, but by these forecasts yours was as good."
+  expect reasoning_on_warning(10, 0)
+    == "The adviser would have opened 0 gates and planned a warning for Wed 12:00. "
+      + "By these forecasts, your choice meant $60k more in false alarms, on average."
+}
+
+test "a needless warning is priced beside the same gates without it" {
+  set_time_limit(8m)
+  tab = open_tab("/")
+  tab.click("Choose a storm")
+  tab.click(css(".storm:nth-child(6)"))
+  tab.click("Warn on Thu 18:00")
+  finish(tab)
+  tab.click(css("[role=tab]:nth-child(16)"))
+  expect tab.texts(css(".ruling header > *"))
+    == ["Thu 18:00: you opened 0 gates and warned", "Shouldn't have warned"]
+  expect tab.texts(css(".either-way dt, .either-way .total"))
+    == ["Warning then", "$60k", "No warning then", "$0"]
+  expect tab.texts(css(".ruling .yours dt")) == ["0 gates, warning", "Warning then"]
+
+  // After that there was no choice to make.
+  tab.click(css("[role=tab]:nth-child(17)"))
+  expect tab.texts(css(".ruling .grade")) == ["Sound"] and tab.count(css(".either-way")) == 0
+}
+
+test "the right gates with no warning are told apart from holding too much" {
+  set_time_limit(8m)
+  tab = open_tab("/")
+  commit(tab, 10)
+  tab.click("Open 6 gates")
+  finish(tab)
+  tab.click(css("[role=tab]:nth-child(11)"))
+  expect tab.texts(css(".ruling header > *"))
+    == ["Wed 12:00: you opened 6 gates", "Should have warned"]
+  expect tab.texts(css(".ruling p"))[0]
+    .starts_with("The adviser would have opened 6 gates and warned the town then.")
+  expect tab.texts(css(".stamp b"))[10] == "!" and tab.count(css(".either-way")) == 1
+
+  // The town had flooded by Thursday.
+  tab.click(css("[role=tab]:nth-child(14)"))
+  expect tab.count(css(".either-way")) == 0 and not tab.has_text(css(".ruling p"), "warn")
 }
 
 test "a trade is told in flooding, water and false alarms" {
