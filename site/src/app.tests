@@ -1,5 +1,5 @@
 import test_tabs { BrowserTab, css, open_tab, wait }
-import ./driving { finish, planned, tab_until, tooltip }
+import ./driving { commit, finish, planned, tab_until, tooltip }
 
 with test_tabs
 
@@ -74,6 +74,24 @@ test "both screens fit a phone" {
   expect not tab.overflows_horizontally(css("html"))
   finish(tab)
   expect not tab.overflows_horizontally(css("html"))
+}
+
+test "the forecast office's dots are above the fold all week, with the adviser's answer" {
+  set_time_limit(8m)
+  tab = open_tab("/")
+  tab.resize(1_280, 800)
+  tab.click("Ask the adviser")
+  button = tab.bounding_box("Commit 6 hours")
+  for _ in 0..20 {
+    for selector in [".warn", ".advice", ".funnel", ".bulletin", ".forecasts"] {
+      box = tab.bounding_box(css(selector))
+      expect box.y >= 0.0 and box.y + box.height <= 800.0
+    }
+
+    expect tab.bounding_box(css(".funnel")).height >= 48.0
+    expect tab.bounding_box("Commit 6 hours") == button
+    commit(tab, 1)
+  }
 }
 
 test "the page survives being used at random" {

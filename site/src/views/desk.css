@@ -2,7 +2,7 @@
 .gates button, .actions button { flex: 1; min-width: 0; padding-inline: 0; }
 .gates [aria-pressed="true"] { border-color: var(--gate); background: var(--gate); color: var(--background); font-weight: 700; }
 .gates .warn { flex: 0 0 5.5rem; gap: 0.3rem; margin-left: 0.2rem; color: var(--siren); }
-.gates .warn[aria-pressed="true"] { border-color: var(--siren); background: var(--siren); color: var(--background); }
+.gates .warn[aria-pressed="true"] { border-color: var(--siren); background: var(--siren); color: var(--background); opacity: 1; }
 
 /* On a narrow screen the controls stay in reach while the charts scroll behind them. */
 @media (max-width: 60rem) {
@@ -12,4 +12,11 @@
 /* On a short screen the charts fit the window, even where the sidebar has to scroll. */
 @media (min-width: 60rem) and (max-height: 58rem) {
   .forecasts { position: sticky; top: 0.5rem; align-self: start; min-height: calc(100dvh - 4rem); }
+}
+
+/* The sidebar is packed closer, so that it fits 800 pixels with the adviser's answer showing. */
+@media (min-width: 60rem) and (max-height: 62rem) {
+  .desk .sidebar { gap: 0.4rem; }
+  .sidebar :global(.panel) { gap: 0.25rem; padding-block: 0.45rem; }
+  .sidebar :global(.panel p) { font-size: 0.82rem; line-height: 1.3; }
 }

@@ -14,7 +14,12 @@
 
 /* In the sidebar it fits beside its figure, so that the controls below don't move when it appears. */
 @media (min-width: 60rem) {
-  .figures.expected dt { font-size: 0.72rem; white-space: nowrap; }
+  .figures.expected dt { font-size: 0.75rem; white-space: nowrap; }
   .expected dd { float: left; }
   .expected .done { width: 7em; margin-left: 0.5rem; line-height: 1.05; }
+}
+
+@media (min-width: 60rem) and (max-height: 62rem) {
+  .risk strong { line-height: 1.1; }
+  .peaks { height: 2.1rem; }
 }

@@ -43,7 +43,7 @@ pub view Risk(now: Int, projection: Projection, edit spotlight: Int?) {
     // Once the town has flooded, no warning can be a false alarm.
     if projection.damage_done == 0 {
       <div>
-        <dt>"Average false alarm"</dt>
+        <dt>"False alarms"</dt>
         <dd class="false-alarm">{words.dollars(projection.cost.false_alarm)}</dd>
       </div>
     }

@@ -14,6 +14,6 @@
 .note.early { right: auto; left: 0.4rem; }
 
 @media (max-width: 40rem) {
-  .warning-row { height: 2.25rem; }
+  .warning-row { height: 2.25rem; font-size: 0.66rem; }
   .cell { border-inline-width: 1px; }
 }
