@@ -16,13 +16,22 @@ test "the keys do what the help says, and a held key commits once" {
   expect tab.texts(css(".clock")) == ["Mon 12:00"] and planned(tab).starts_with("460")
 }
 
+test "the help gives the warning's prices" {
+  tab = open_tab("/")
+  tab.click("How it works")
+  expect tab.has_text(css(".help"), "each hour of notice, up to 10, takes $50k off")
+  expect tab.has_text(css(".help"), "costs $2,000 for each hour from the warning to the end")
+}
+
 test "nothing happens behind the help" {
   tab = open_tab("/")
   tab.click("Let it run")
   tab.click("How it works")
+  tab.press("w")
   tab.press("c")
   wait(10s)
   tab.click("Back to the dam")
+  expect tab.attribute("Warn the town now", "aria-pressed") == "false"
   expect tab.texts(css(".clock")) == ["Mon 00:00"]
 }
 

@@ -1,6 +1,6 @@
 import widgets/dialog
 import widgets/shortcuts { KeyCaps }
-import ../rules/cost { damage_per_megaliter, evacuation_cost, price_per_megaliter }
+import ../rules/cost { damage_per_megaliter, evacuation_cost, false_alarm_per_hour, most_useful_notice, price_per_megaliter, saving_per_hour_of_notice }
 import ../rules/dam { bank_limit }
 import ../rules/ledger { starting_amount }
 import ../words
@@ -25,8 +25,13 @@ pub view Help(on.close) {
           "Drag across the gate plan. The side river joins below the dam, so leave it room when it peaks."
         </li>
         <li>
+          <b>"Decide when to warn. "</b>
+          "Pick a watch in the row under the gates, or press Warn for this one. "
+          "You get one warning, and only before the town floods."
+        </li>
+        <li>
           <b>"Commit six hours. "</b>
-          "That water can't be called back. New forecasts come, and you can redraw the rest."
+          "That water can't be called back, and nor can a warning. New forecasts come, and you can redraw the rest."
         </li>
         <li>
           <b>"Face the review. "</b>
@@ -40,10 +45,19 @@ pub view Help(on.close) {
         <b class="summer">"Summer water "</b>
         "costs ${price_per_megaliter} for each ML that you end below {words.percent_full(starting_amount)}."
       </p>
+      <p>
+        <b class="false-alarm">"A warning "</b>
+        "moves no water. If the town floods, it's free, and each hour of notice, up to {most_useful_notice}, "
+        "takes {words.dollars(saving_per_hour_of_notice)} off the evacuation. If the town stays dry all week, "
+        "it's a false alarm, and costs ${false_alarm_per_hour.with_commas()} for each hour from the warning "
+        "to the end. All three costs are shown as averages over the forecasts."
+      </p>
       <p class="faint wide-only">
         <KeyCaps keys="0"/>" to "<KeyCaps keys="6"/>" set the gates, "
+        <KeyCaps keys="w"/>" sets or clears this watch's warning, "
         <KeyCaps keys="c"/>" commits, and "<KeyCaps keys="r"/>" runs or pauses the clock. "
-        "Tab to the row of days, and the arrow keys read the charts hour by hour."
+        "Tab to the row of days, and the arrow keys read the charts hour by hour. "
+        "In the warning's row they move it, and Enter places or removes it."
       </p>
       <button class="primary" on.click={on.close()}>"Back to the dam"</button>
     </div>
