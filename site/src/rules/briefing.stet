@@ -1,7 +1,7 @@
 // What's known when the gates are set, and what a plan does in each of the forecasts.
 import ./cost { Cost, cost_of, false_alarm_bill, flood_bill, water_bill }
 import ./dam { Gates, bank_limit }
-import ./ledger { Ledger, Plan, Weather, continues }
+import ./ledger { Ledger, Plan, Weather, continues, same_gates_same_water }
 import ./schedule { Watch, hour_count, hours_per_watch }
 
 pub const forecast_count = 20
@@ -58,6 +58,33 @@ pub fn Briefing.project(self, plan: Plan) -> Projection {
     cost: average_cost(futures),
     damage_done: cost_of(@ledger).flood,
     futures,
+  }
+}
+
+// A warning moves no water. With the same gates, each forecast has the same levels and flows, and
+// the risk is the same.
+pub proof fn warning_moves_no_water(known: Briefing, plan: Plan, other: Plan) {
+  require plan.gates == other.gates
+  claim if known.project(plan) returns a and known.project(other) returns b {
+    a.risk == b.risk
+      and (every i in 0..forecast_count { a.futures[i].ledger.hours == b.futures[i].ledger.hours })
+  }
+
+  if known.project(plan) returns a and known.project(other) returns b {
+    prove every i in 0..forecast_count {
+      a.futures[i].ledger.hours == b.futures[i].ledger.hours
+    } by {
+      (first, second) = (a.futures[i].ledger, b.futures[i].ledger)
+      same_gates_same_water(
+        first,
+        second,
+        known.ledger,
+        plan,
+        other,
+        known.forecasts[i],
+        hour_count,
+      )
+    }
   }
 }
 

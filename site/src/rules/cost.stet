@@ -64,6 +64,14 @@ pub fn Cost.new(outcome: Outcome, warning: Watch?) -> Cost {
   cost
 }
 
+// Warning, or warning earlier, never makes a flood dearer.
+pub proof fn warning_never_hurts(outcome: Outcome, watch: Watch, other: Watch?) {
+  require outcome.floodwater > 0 and (other else watch) >= watch
+  claim if Cost(outcome, watch) returns warned and Cost(outcome, other) returns late {
+    warned.total() <= late.total()
+  }
+}
+
 // What a drill costs if it ends as this ledger does.
 pub fn cost_of(ledger: Ledger) -> Cost {
   claim result.flood == flood_bill(ledger) and result.water == water_bill(ledger.stored)

@@ -26,7 +26,8 @@ pub type Drill {
   }
   // Every plan has the warning that had been given by its time, or else one that still could be.
   claim every watch, plan in @plans {
-    plan.warning == @briefings[watch].ledger.standing_warning(plan.warning)
+    watch < @briefings.size
+      and plan.warning == @briefings[watch].ledger.standing_warning(plan.warning)
   }
   // The side river that was measured is the real storm's, whatever the gates did.
   claim every at, hour in @ledger.hours { hour.side == @storm.truth()[at].side }
@@ -106,6 +107,11 @@ pub fn Drill.commit(edit self, plan: Plan) {
 
   claim continues(@ledger, old @ledger, plan, @storm.truth())
   claim identical(@storm, old @storm) and @number == old @number
+
+  // Committing its watch gives a warning, unless the town has been warned or flooded already.
+  // Nothing else gives one, moves one or calls one off.
+  spec is_due = old @ledger.can_warn() and plan.warning == old @plans.size
+  claim @ledger.warning == if is_due { plan.warning } else { old @ledger.warning }
 
   // What was known at an earlier watch is never rewritten.
   claim every watch, known in old @briefings { @briefings[watch] == known }

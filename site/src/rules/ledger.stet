@@ -68,6 +68,10 @@ pub fn Ledger.can_warn(self) -> Bool {
 // What's left of a planned warning. One that has been given can't be moved or called off, and none
 // can be planned for the past, or once the town has flooded.
 pub fn Ledger.standing_warning(self, planned: Watch?) -> Watch? {
+  spec is_in_time =
+    planned is some(start) and 6 * start >= @hours.size and dry_spell(@hours) == @hours.size
+  claim result == if @warning is none and is_in_time { planned } else { @warning }
+
   if not @can_warn() { return @warning }
   watch = try planned
   if watch * hours_per_watch < @hours.size { none } else { watch }
@@ -125,4 +129,23 @@ pub fn Ledger.run_until(self, end: Int, plan: Plan, weather: Weather) -> Ledger 
   }
 
   Ledger { hours, stored, warning }
+}
+
+// With the same gates, every hour's level and flows are the same whatever the warning.
+pub proof fn same_gates_same_water(
+  a: Ledger,
+  b: Ledger,
+  earlier: Ledger,
+  plan: Plan,
+  other: Plan,
+  weather: Weather,
+  until: Int,
+) {
+  require plan.gates == other.gates and 0 <= until <= a.hours.size and a.hours.size == b.hours.size
+  require continues(a, earlier, plan, weather) and continues(b, earlier, other, weather)
+  claim every at in 0..until { a.hours[at] == b.hours[at] }
+
+  if until > 0 {
+    same_gates_same_water(a, b, earlier, plan, other, weather, until - 1)
+  }
 }

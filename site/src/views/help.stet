@@ -1,6 +1,9 @@
 import widgets/dialog
 import widgets/shortcuts { KeyCaps }
-import ../rules/cost { damage_per_megaliter, evacuation_cost, false_alarm_per_hour, most_useful_notice, price_per_megaliter, saving_per_hour_of_notice }
+import ../rules/cost {
+  damage_per_megaliter, evacuation_cost, false_alarm_per_hour, most_useful_notice,
+  price_per_megaliter, saving_per_hour_of_notice,
+}
 import ../rules/dam { bank_limit }
 import ../rules/ledger { starting_amount }
 import ../words
