@@ -3,7 +3,7 @@ import ./briefing { Briefing }
 import ./cost { Cost }
 import ./dam { Gates, gate_count }
 import ./ledger { Plan }
-import ./schedule { hours_per_watch }
+import ./schedule { Watch, hours_per_watch }
 import ./search
 
 // Opening this many gates now, and warning now or not, as the start of this plan, and how that
@@ -35,9 +35,40 @@ pub fn Advice.best_opening(self, gates: Gates) -> Choice {
 pub fn advise(known: Briefing) -> Advice {
   // Whoever adopts a plan gets the very gates, warning, risk and cost that were quoted for it.
   claim every choice in result.choices { choice == weigh(known, choice.plan) }
+  claim every choice in result.choices {
+    choice.plan.warning == known.ledger.standing_warning(choice.plan.warning)
+  }
+
+  claim result.choices.size == if known.ledger.can_warn() { 14 } else { 7 }
 
   choices = search.proposals(known).map(plan => weigh(known, plan))
   Advice { best: choices.min_by(preference) else panic("there are choices"), choices }
+}
+
+// No other warning makes the advised gates cheaper. If one costs the same, the advice is no
+// warning, or else it's the earlier of the two.
+pub proof fn advised_warning_is_best(known: Briefing, warning: Watch?) {
+  require warning == known.ledger.standing_warning(warning)
+  claim if advise(known) returns advice
+      and known.project(Plan { ..advice.best.plan, warning }) returns other {
+    (best, cost) = (advice.best, other.cost)
+    gain = cost.flood
+      + cost.water
+      + cost.false_alarm
+      - best.cost.flood
+      - best.cost.water
+      - best.cost.false_alarm
+    gain > 0 or (gain == 0 and (best.plan.warning else -1) <= (warning else -1))
+  }
+
+  if advise(known) returns advice {
+    other = Plan { ..advice.best.plan, warning }
+    rival = advice.choice(advice.best.gates, known.decision(other).warns)
+    search.priced_as_shown(known, other)
+    search.priced_as_shown(known, rival.plan)
+    prove search.opening_with(rival.gates, known, other.gates) == other.gates
+    prove search.price_of(known, rival.plan) <= search.price_of(known, other)
+  }
 }
 
 // Of plans that cost the same, the best has no warning, or else the earliest. Then it has the

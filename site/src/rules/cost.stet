@@ -96,6 +96,12 @@ pub spec fn false_alarm_bill(ledger: Ledger) -> Int {
   false_alarm_price(over_the_banks(ledger.hours), ledger.warning)
 }
 
+pub spec fn bill(outcome: Outcome, warning: Watch?) -> Int {
+  flood_price(outcome.floodwater, outcome.dry_hours, warning)
+    + water_bill(outcome.stored)
+    + false_alarm_price(outcome.floodwater, warning)
+}
+
 spec fn flood_price(floodwater: Int, first_flood: Int, warning: Watch?) -> Int {
   notice = if warning is some(watch) { max(first_flood - 6 * watch, 0) } else { 0 }
   if floodwater > 0 { 1_000_000 - 50_000 * min(notice, 10) + 400 * floodwater } else { 0 }

@@ -2,7 +2,7 @@
 import ./adviser { Advice, Choice, advise, weigh }
 import ./briefing { Briefing }
 import ./ledger { GatePlan, Plan }
-import ./search { with_best_warning }
+import ./search { priced_as_shown, with_best_warning }
 
 // Twenty forecasts can't tell apart choices that are within this many dollars.
 pub const tolerance = 50_000
@@ -59,6 +59,8 @@ pub fn judge(known: Briefing, plan: Plan) -> Judgment {
 
   (planned, advice) = (weigh(known, plan), advise(known))
   taken = followed_up(known, plan.gates, planned.warns, advice)
+  proof priced_as_shown(known, plan)
+  proof priced_as_shown(known, with_best_warning(known, plan.gates, planned.warns))
   opposite = if known.ledger.can_warn() {
     some(followed_up(known, plan.gates, not planned.warns, advice))
   } else {

@@ -6,9 +6,9 @@
 //
 // A warning moves no water, so the search is over gates alone. Each set of gates that it tries is
 // priced with the warning that suits it best.
-import ./briefing { Briefing, Decision, forecast_count }
-import ./cost { Cost, Outcome, over_the_banks }
-import ./dam { Gates, bank_limit, flow_per_gate, gate_count, run_hour }
+import ./briefing { Briefing, Decision, Future, forecast_count }
+import ./cost { Cost, Outcome, bill, false_alarm_bill, flood_bill, over_the_banks, water_bill }
+import ./dam { Gates, Hour, bank_limit, flow_per_gate, gate_count, run_hour }
 import ./ledger { GatePlan, Plan, Weather, dry_spell, steady_gates, stored_before }
 import ./schedule { Watch, hour_count, hours_per_watch, watch_count }
 
@@ -36,19 +36,36 @@ type Search {
   prices: Map<GatePlan, (Price, Price)> = Map(),
   seen: Set<(GatePlan, Bool)> = Set(),
 }
-  claim every gates, both in @prices { both == prices_of(@known, gates) }
+  claim every gates, both in @prices {
+    prices_of(@known, gates) returns _ and both == prices_of(@known, gates)
+  }
 
 // Returns a plan for each decision that could be made in this watch.
 pub fn proposals(known: Briefing) -> List<Plan> {
   claim result.size == decisions(known).size
   claim every i, plan in result { known.decision(plan) == decisions(known)[i] }
+  claim every plan in result { plan.warning == known.ledger.standing_warning(plan.warning) }
+  claim every i, plan in result {
+    is_priced(known, plan.gates)
+      and has_price(known, plan.gates, decisions(known)[i].warns, price_of(known, plan))
+  }
+
+  // Decisions are judged by comparing these plans, so none may look dear for want of a sequel that
+  // was found for another.
+  claim every i, plan in result {
+    every rival in result {
+      is_no_worse(known, decisions(known)[i], plan.gates, rival.gates)
+    }
+  }
 
   wettest_first = known.forecasts.sorted_by(forecast => -forecast.sum(it => it.inflow + it.side))
   rooms =
     [0, 1, 2, 4, 7, 12, forecast_count].map(given_up => room_beside(wettest_first[given_up..]))
   open = decisions(known)
   var search = Search { known }, plans = List<GatePlan>()
-  for decision in open {
+  for i, decision in open {
+    invariant plans.size == i and (every j, plan in plans { plan[known.watch()] == open[j].gates })
+
     outlines = rooms.map(room => search.rough_outline(room, decision.warns))
     start = search.best_starting_with(decision, outlines)
     plans.push(search.polished(start, decision.warns))
@@ -56,9 +73,26 @@ pub fn proposals(known: Briefing) -> List<Plan> {
 
   // Polishing can get stuck, so each decision also tries what was found for the others.
   loop {
+    invariant every j, plan in plans { plan[known.watch()] == open[j].gates }
+
     var is_settled = true
     for i, decision in open {
+      invariant every j, plan in plans { plan[known.watch()] == open[j].gates }
+      invariant if is_settled {
+        every done in 0..i {
+          every rival in plans { is_no_worse(known, open[done], plans[done], rival) }
+        }
+      }
+
       for other in 0..open.size {
+        invariant every j, plan in plans { plan[known.watch()] == open[j].gates }
+        invariant if is_settled {
+          (every tried in 0..other { is_no_worse(known, decision, plans[i], plans[tried]) })
+            and (every done in 0..i {
+              every rival in plans { is_no_worse(known, open[done], plans[done], rival) }
+            })
+        }
+
         plan = search.polished(opening_with(decision.gates, known, plans[other]), decision.warns)
         if search.price(plan, decision.warns) < search.price(plans[i], decision.warns) {
           plans[i] = plan
@@ -73,8 +107,18 @@ pub fn proposals(known: Briefing) -> List<Plan> {
   }
 }
 
+spec fn is_no_worse(known: Briefing, decision: Decision, plan: GatePlan, sequel: GatePlan) -> Bool {
+  rival = opening_with(decision.gates, known, sequel)
+  price(known, plan, decision.warns) <= price(known, rival, decision.warns)
+}
+
 // Each number of gates without a warning in this watch, and then with one, if it can be given.
 pub fn decisions(known: Briefing) -> List<Decision> {
+  claim result.size == if known.ledger.can_warn() { 14 } else { 7 }
+  claim every i, each in result {
+    i == each.gates + if each.warns { 7 } else { 0 }
+  }
+
   ways = gate_count + 1
   count = if known.ledger.can_warn() { 2 * ways } else { ways }
   List.filled_by(count, i => Decision { gates: i % ways, warns: i >= ways })
@@ -82,10 +126,20 @@ pub fn decisions(known: Briefing) -> List<Decision> {
 
 // These gates with a warning in this watch, or else with the best of the warnings that are left.
 pub fn with_best_warning(known: Briefing, gates: GatePlan, warns: Bool) -> Plan {
-  Plan { gates, warning: Watch.of(price(known, gates, warns).1) }
+  require known.ledger.can_warn() or not warns
+  claim result.gates == gates and known.decision(result).warns == warns
+  claim result.warning == known.ledger.standing_warning(result.warning)
+  claim is_priced(known, gates) and has_price(known, gates, warns, price_of(known, result))
+  claim every warning: Watch? {
+    other = Plan { gates, warning }
+    if known.decision(other).warns == warns { price_of(known, result) <= price_of(known, other) }
+  }
+
+  (quiet, warned) = prices_of(known, gates)
+  Plan { gates, warning: Watch.of(if warns { warned.1 } else { quiet.1 }) }
 }
 
-fn opening_with(gates: Gates, known: Briefing, sequel: GatePlan) -> GatePlan {
+pub fn opening_with(gates: Gates, known: Briefing, sequel: GatePlan) -> GatePlan {
   claim every watch, open in result {
     open == if watch == known.watch() { gates } else { sequel[watch] }
   }
@@ -137,13 +191,22 @@ fn Search.best_starting_with(edit self, decision: Decision, rough: [Outline]) ->
 // that it has `seen`, since from there it would only repeat itself.
 fn Search.polished(edit self, start: GatePlan, warns: Bool) -> GatePlan {
   claim result[@known.watch()] == start[@known.watch()]
+  claim prices_of(@known, start) returns _ and prices_of(@known, result) returns _
   claim price(@known, result, warns) <= price(@known, start, warns)
 
   var best = copy start, least = @price(start, warns)
   while @seen.add((copy best, warns)) {
+    invariant has_price(@known, best, warns, least) and least <= price(@known, start, warns)
+
     for watch in @known.watch() + 1..watch_count {
+      invariant has_price(@known, best, warns, least) and least <= price(@known, start, warns)
+
       for other in watch..min(watch + longest_move + 1, watch_count) {
+        invariant has_price(@known, best, warns, least) and least <= price(@known, start, warns)
+
         for step in [1, -1] {
+          invariant has_price(@known, best, warns, least) and least <= price(@known, start, warns)
+
           var changed = copy best
           changed[watch] = Gates.of(best[watch] + step) else continue
           if other != watch { changed[other] = Gates.of(best[other] - step) else continue }
@@ -177,24 +240,48 @@ fn Outline.plan(self, known: Briefing, gates: Gates, pace: Gates) -> GatePlan {
 }
 
 fn Search.price(edit self, gates: GatePlan, warns: Bool) -> Price {
-  claim result == price(@known, gates, warns)
+  claim has_price(@known, gates, warns, result)
 
   if not @prices.has(gates) { @prices[gates] = prices_of(@known, gates) }
   (quiet, warned) = @prices[gates]
   if warns { warned } else { quiet }
 }
 
-fn price(known: Briefing, gates: GatePlan, warns: Bool) -> Price {
+spec fn has_price(known: Briefing, gates: GatePlan, warns: Bool, found: Price) -> Bool {
+  prices_of(known, gates) returns _ and found == price(known, gates, warns)
+}
+
+spec fn price(known: Briefing, gates: GatePlan, warns: Bool) -> Price {
   (quiet, warned) = prices_of(known, gates)
   if warns { warned } else { quiet }
 }
 
 // The best price of these gates without a warning in this watch, and their price with one.
 fn prices_of(known: Briefing, gates: GatePlan) -> (Price, Price) {
+  spec best = Plan { gates, warning: Watch.of(result.0.1) }
+  claim best.warning == known.ledger.standing_warning(best.warning)
+    and not known.decision(best).warns
+  claim is_priced(known, gates) and result.0 == price_of(known, best)
+  claim every warning: Watch? {
+    other = Plan { gates, warning }
+    if known.decision(other).warns {
+      result.1 == price_of(known, other)
+    } else {
+      result.0 <= price_of(known, other)
+    }
+  }
+
   ends = outcomes(known, gates)
   var quiet = priced(ends, known.ledger.warning)
   if not known.ledger.can_warn() { return (quiet, quiet) }
   for watch in known.watch() + 1..watch_count {
+    invariant quiet == billed(ends, Watch.of(quiet.1))
+      and (quiet.1 == -1 or known.watch() < quiet.1 < watch_count)
+    invariant quiet <= billed(ends, none)
+    invariant every tried: Watch {
+      if known.watch() < tried < watch { quiet <= billed(ends, tried) }
+    }
+
     later = priced(ends, watch)
     if later < quiet { quiet = later }
   }
@@ -202,22 +289,82 @@ fn prices_of(known: Briefing, gates: GatePlan) -> (Price, Price) {
   (quiet, priced(ends, known.watch()))
 }
 
+spec fn billed(ends: [Outcome], warning: Watch?) -> Price {
+  (ends.sum(it => bill(it, warning)), rank(warning))
+}
+
+// Says that these gates were run through the forecasts with no overflow.
+spec fn is_priced(known: Briefing, gates: GatePlan) -> Bool { outcomes(known, gates) returns _ }
+
+pub spec fn price_of(known: Briefing, plan: Plan) -> Price {
+  billed(outcomes(known, plan.gates), known.ledger.standing_warning(plan.warning))
+}
+
+// The search minimizes the very cost that the operator is shown.
+pub proof fn priced_as_shown(known: Briefing, plan: Plan) {
+  claim if known.project(plan) returns shown {
+    price_of(known, plan).0
+      == forecast_count * (shown.cost.flood + shown.cost.water + shown.cost.false_alarm)
+  }
+
+  if known.project(plan) returns shown {
+    same_bills(
+      outcomes(known, plan.gates),
+      known.ledger.standing_warning(plan.warning),
+      shown.futures,
+    )
+  }
+}
+
+proof fn same_bills(ends: [Outcome], warning: Watch?, futures: [Future]) {
+  require ends.size == futures.size
+  require every i, outcome in ends {
+    ledger = futures[i].ledger
+    bill(outcome, warning)
+      == flood_bill(ledger) + water_bill(ledger.stored) + false_alarm_bill(ledger)
+  }
+
+  claim ends.sum(it => bill(it, warning))
+    == futures.sum(it => flood_bill(it.ledger))
+      + futures.sum(it => water_bill(it.ledger.stored))
+      + futures.sum(it => false_alarm_bill(it.ledger))
+
+  if ends.size > 0 {
+    same_bills(ends[..ends.size - 1], warning, futures[..ends.size - 1])
+  }
+}
+
 fn priced(ends: [Outcome], warning: Watch?) -> Price {
+  claim result == billed(ends, warning)
+
   (ends.sum(outcome => Cost(outcome, warning).total()), rank(warning))
 }
 
 // How each forecast ends. This runs thousands of times a watch, so it keeps no ledger.
 fn outcomes(known: Briefing, gates: GatePlan) -> List<Outcome> {
+  claim result.size == forecast_count
+  claim every warning: Watch? {
+    if known.project(Plan { gates, warning }) returns shown {
+      every i, outcome in result { is_outcome(outcome, shown.futures[i].ledger.hours) }
+    }
+  }
+
   so_far = Outcome(known.ledger)
   var ends = List<Outcome>()
   for i, forecast in known.forecasts {
+    invariant ends.size == i
+    invariant every warning: Watch? {
+      if known.project(Plan { gates, warning }) returns shown {
+        every j, outcome in ends { is_outcome(outcome, shown.futures[j].ledger.hours) }
+      }
+    }
+
     var stored = so_far.stored, floodwater = so_far.floodwater, dry_hours = so_far.dry_hours
     for at in known.now()..hour_count {
-      invariant if known.project(Plan { gates }) returns shown {
-        hours = shown.futures[i].ledger.hours
-        stored == stored_before(hours, at)
-          and floodwater == over_the_banks(hours[..at])
-          and dry_hours == dry_spell(hours[..at])
+      invariant every warning: Watch? {
+        if known.project(Plan { gates, warning }) returns shown {
+          is_outcome(Outcome { floodwater, dry_hours, stored }, shown.futures[i].ledger.hours[..at])
+        }
       }
 
       hour = run_hour(stored, gates[at / hours_per_watch], forecast[at])
@@ -230,4 +377,10 @@ fn outcomes(known: Briefing, gates: GatePlan) -> List<Outcome> {
   }
 
   ends
+}
+
+spec fn is_outcome(outcome: Outcome, hours: [Hour]) -> Bool {
+  outcome.floodwater == over_the_banks(hours)
+    and outcome.dry_hours == dry_spell(hours)
+    and outcome.stored == stored_before(hours, hours.size)
 }

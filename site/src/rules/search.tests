@@ -3,6 +3,11 @@ import ./drill { Drill }
 import ./ledger { Ledger, steady_plan }
 import ./samples { burst, forecasts_with }
 
+fn total_cost(known: Briefing, gates: GatePlan, warns: Bool) -> Int {
+  var search = Search { known }
+  search.price(gates, warns).0
+}
+
 test "the search prices a flood that's over, and evacuates the town only once" {
   known = Briefing {
     ledger: Ledger().run_until(6, steady_plan(1), burst(5, 6, side: 1_300)),
@@ -10,7 +15,7 @@ test "the search prices a flood that's over, and evacuates the town only once" {
   }
 
   // Every forecast has the 100 ML that flooded and the 1,200 that were released. Three add 50 ML.
-  expect price(known, steady_gates(0), false).0
+  expect total_cost(known, steady_gates(0), false)
     == 20 * (1_000_000 + 100 * 400 + 1_200 * 200) + 3 * 50 * 400
 }
 
@@ -25,7 +30,7 @@ test "polishing shuts the gates that aren't needed, apart from this watch's" {
 // average cost that it saw.
 fn annealed(known: Briefing, start: GatePlan, warns: Bool) -> Int {
   (tries, first) = (2_000, known.watch() + 1)
-  var rng = random.new(1), plan = copy start, cost = price(known, start, warns).0
+  var rng = random.new(1), plan = copy start, cost = total_cost(known, start, warns)
   var least = cost
   for tried in 0..tries {
     heat = 600_000.0 * (1.0 - F64(tried) / F64(tries)).pow(3.0)
@@ -35,7 +40,7 @@ fn annealed(known: Briefing, start: GatePlan, warns: Bool) -> Int {
       changed[watch] = Gates.of(changed[watch] + 2 * rng.below(2) - 1) else continue
     }
 
-    changed_cost = price(known, changed, warns).0
+    changed_cost = total_cost(known, changed, warns)
     if rng.float() < (F64(cost - changed_cost) / heat).exp() {
       (plan, cost) = (changed, changed_cost)
     }
