@@ -77,7 +77,6 @@ pub fn proposals(known: Briefing) -> List<Plan> {
 
     var is_settled = true
     for i, decision in open {
-      invariant every j, plan in plans { plan[known.watch()] == open[j].gates }
       invariant if is_settled {
         every done in 0..i {
           every rival in plans { is_no_worse(known, open[done], plans[done], rival) }
@@ -85,7 +84,6 @@ pub fn proposals(known: Briefing) -> List<Plan> {
       }
 
       for other in 0..open.size {
-        invariant every j, plan in plans { plan[known.watch()] == open[j].gates }
         invariant if is_settled {
           (every tried in 0..other { is_no_worse(known, decision, plans[i], plans[tried]) })
             and (every done in 0..i {
@@ -199,14 +197,8 @@ fn Search.polished(edit self, start: GatePlan, warns: Bool) -> GatePlan {
     invariant has_price(@known, best, warns, least) and least <= price(@known, start, warns)
 
     for watch in @known.watch() + 1..watch_count {
-      invariant has_price(@known, best, warns, least) and least <= price(@known, start, warns)
-
       for other in watch..min(watch + longest_move + 1, watch_count) {
-        invariant has_price(@known, best, warns, least) and least <= price(@known, start, warns)
-
         for step in [1, -1] {
-          invariant has_price(@known, best, warns, least) and least <= price(@known, start, warns)
-
           var changed = copy best
           changed[watch] = Gates.of(best[watch] + step) else continue
           if other != watch { changed[other] = Gates.of(best[other] - step) else continue }
@@ -352,7 +344,6 @@ fn outcomes(known: Briefing, gates: GatePlan) -> List<Outcome> {
   so_far = Outcome(known.ledger)
   var ends = List<Outcome>()
   for i, forecast in known.forecasts {
-    invariant ends.size == i
     invariant every warning: Watch? {
       if known.project(Plan { gates, warning }) returns shown {
         every j, outcome in ends { is_outcome(outcome, shown.futures[j].ledger.hours) }
