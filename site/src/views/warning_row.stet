@@ -17,6 +17,8 @@ pub view WarningRow(
   live is_open = can_warn and not is_locked
 
   fn drag(from: Watch, event: PointerEvent) {
+    // A disabled cell still hears the pointer.
+    if from < current { return }
     across = F64(from) + event.x / event.width
     to = across.floor().to_int_clamped(current, watch_count - 1)
     if to != from { @has_dragged = true }

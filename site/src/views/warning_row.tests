@@ -125,3 +125,34 @@ test "the replay shows the warning as it stood in each watch, even after a reloa
     expect warning(tab) == note and tab.count(css(".cell:disabled")) == 20
   }
 }
+
+test "a press on a committed watch places nothing" {
+  tab = open_tab("/")
+  commit(tab, 2)
+  tab.point_at(css(".warning-row"), across(tab, 0), 10.0)
+  tab.pointer_down()
+  tab.point_at(css(".warning-row"), across(tab, 0) + 2.0, 10.0)
+  tab.pointer_up()
+  expect warning(tab) == "Pick a watch to warn the town"
+}
+
+test "a press ends when it's let go, even if its watch was committed meanwhile" {
+  tab = open_tab("/")
+  tab.point_at(css(".warning-row"), across(tab, 0), 10.0)
+  tab.pointer_down()
+  tab.press("c")
+  tab.point_at(css(".warning-row"), across(tab, 0) + 2.0, 10.0)
+  tab.pointer_up()
+  for watch in [5, 6] { tab.point_at(css(".warning-row"), across(tab, watch), 10.0) }
+  expect tab.texts(css(".clock")) == ["Mon 06:00"]
+  expect warning(tab) == "Pick a watch to warn the town"
+}
+
+test "the keys still work once the control that has the focus is fixed" {
+  tab = open_tab("/")
+  tab.resize(1_280, 800)
+  tab.click(each("Warn the town now", "Warn on Mon 00:00"))
+  expect not tab.overflows_horizontally(css("html"))
+  for _ in 0..3 { tab.press("c") }
+  expect tab.texts(css(".clock")) == ["Mon 18:00"] and warning(tab) == "Given on Mon 00:00"
+}
