@@ -80,6 +80,13 @@ Checked as the page runs: a typed or saved storm number, and a saved plan and wa
 - The adviser plans the warning with the gates. At equal cost it prefers no warning, and then the earlier one. In the replay, her own bar has her own choice about warning, and each other opening's has the better one. In the review's comparisons, the adviser and hindsight may warn, and "Gates left shut" doesn't.
 - A warning is saved with its plan, and a planned one counts as unfinished work. A save from before there were warnings opens with none.
 
+## The adviser's plan in the replay
+
+- The switch "Show the adviser's plan" is just above the replay's planner. It's off whenever a review opens, and stays as it was set from one decision to the next. It isn't saved, and looking changes no drill, grade, save or logbook.
+- While it's on, the planner has the gates and the warning that the adviser proposed at that decision, whether or not it was asked. The forecast lines, their captions and readings, the risk and the average costs are for that plan, and the risk and costs are those that the adviser would have quoted.
+- The adviser starts from what she had really done. So the watches before the decision keep the gates that she committed, in gray, and a warning that she had given stays. Only the adviser's own gates are striped.
+- The white line, the verdict, the grades and the panel that judges the decision don't change with the switch.
+
 ## The code
 
 - site/src/rules has the water, the storms, the adviser and the judging, with no vars or views. Start with dam.stet, ledger.stet and briefing.stet.
