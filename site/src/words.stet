@@ -17,6 +17,15 @@ expect percent_full(119_999) == "99%" and percent_full(120_000) == "100%"
 
 pub fn gates(count: Int) -> Text { count.with_noun("gate", "gates") }
 
+pub fn series(items: [Text]) -> Text {
+  if items.size <= 2 { return items.join(" and ") }
+  last = items.size - 1
+  "{items[..last].join(", ")} and {items[last]}"
+}
+
+expect [series(["A"]), series(["A", "B"]), series(["A", "B", "C"])]
+  == ["A", "A and B", "A, B and C"]
+
 pub fn dollars(amount: Int) -> Text {
   require amount >= 0
 

@@ -178,5 +178,5 @@ fn trade(taken: Cost, best: Cost) -> Text {
     }
   }
 
-  parts.join(" and ")
+  words.series(parts)
 }

@@ -1,6 +1,7 @@
 import test_tabs { BrowserTab, css, open_tab }
 import ../driving { beat_the_adviser, commit, drawn, finish, planned }
 import ../rules/briefing { Briefing }
+import ../rules/drill { Drill }
 import ../rules/judgment { judge }
 import ../rules/ledger { Ledger, steady_plan }
 import ../rules/samples { burst, forecasts_with, warning_at }
@@ -194,4 +195,12 @@ test "a trade is told in flooding, water and false alarms" {
     Cost { flood: 5, water: 0, false_alarm: 0 },
     Cost { flood: 0, water: 0, false_alarm: 9_000 },
   ) == "$5 more flood damage and $9k less in false alarms"
+}
+
+test "a trade of all three costs has one comma and one and" {
+  var finn = Drill(35)
+  for _ in 0..9 { finn.commit(warning_at(8)) }
+  expect reasoning(finn.judgment(8)).ends_with(
+    "meant $685k more flood damage, $97k less lost water and $22k less in false alarms, on average."
+  )
 }
