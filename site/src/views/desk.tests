@@ -89,6 +89,23 @@ test "the first flood doesn't move the commit button from under the pointer" {
   expect tab.is_visible("$13.23M already done") and tab.bounding_box("Commit 6 hours") == before
 }
 
+test "what's already done is on one line, beside its figure and clear of the next" {
+  set_time_limit(8m)
+  tab = open_tab("/")
+  tab.resize(1_280, 800)
+  tab.click("Warn on Wed 12:00")
+  commit(tab, 12)
+  for done in ["$905k already done", "$12.73M already done"] {
+    expect tab.texts(css(".done")) == [done]
+    (box, figure) = (tab.bounding_box(css(".done")), tab.bounding_box(css(".expected .flood")))
+    expect box.height < 20.0 and box.y + box.height <= figure.y + figure.height
+    expect box.x + box.width < tab.bounding_box(css(".expected .summer")).x
+    expect not tab.overflows_horizontally(css(".done"))
+      and not tab.overflows_horizontally(css(".expected"))
+    commit(tab, 3)
+  }
+}
+
 test "a phone repeats the risk beside the gates" {
   tab = open_tab("/")
   tab.resize(360, 740)

@@ -98,15 +98,17 @@ view Ruling(now: Int, judgment: Judgment) {
       <b class="grade grade-{judgment.grade().name}">{judgment.grade().label}</b>
     </header>
     <p>{reasoning(judgment)}</p>
-    <CostBars title="Expected cost" bars={@bars}/>
-    if judgment.opposite is some(opposite) {
-      <div class="either-way">
-        <CostBars
-          title="With your {words.gates(judgment.taken.gates)}"
-          bars={warning_bars(judgment.taken, opposite)}
-        />
-      </div>
-    }
+    <div class="comparisons">
+      <CostBars title="Expected cost" bars={@bars}/>
+      if judgment.opposite is some(opposite) {
+        <div class="either-way">
+          <CostBars
+            title="With your {words.gates(judgment.taken.gates)}"
+            bars={warning_bars(judgment.taken, opposite)}
+          />
+        </div>
+      }
+    </div>
     <small class="faint">
       "Each bar is an average over that watch's forecasts, if the best plan that could be found came next."
     </small>

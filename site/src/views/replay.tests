@@ -182,6 +182,23 @@ test "the right gates with no warning are told apart from holding too much" {
   expect tab.count(css(".either-way")) == 0 and not tab.has_text(css(".ruling p"), "warn")
 }
 
+test "the bars for her gates line up with those above them" {
+  set_time_limit(8m)
+  tab = open_tab("/")
+  finish(tab)
+  for width in [1_280, 360] {
+    tab.resize(width, 800)
+
+    // The longer labels are below on Monday, and above on Wednesday.
+    for decision in [1, 11] {
+      tab.click(css("[role=tab]:nth-child({decision})"))
+      above = tab.bounding_box(css(".comparisons > figure .yours .track"))
+      below = tab.bounding_box(css(".either-way .yours .track"))
+      expect (below.x, below.width) == (above.x, above.width) and above.width > 100.0
+    }
+  }
+}
+
 test "a trade is told in flooding, water and false alarms" {
   expect trade(
     Cost { flood: 900_000, water: 0, false_alarm: 0 },

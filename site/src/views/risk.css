@@ -14,9 +14,10 @@
 
 /* In the sidebar it fits beside its figure, so that the controls below don't move when it appears. */
 @media (min-width: 60rem) {
-  .figures.expected dt { font-size: 0.75rem; white-space: nowrap; }
-  .expected dd { float: left; }
-  .expected .done { width: 7em; margin-left: 0.5rem; line-height: 1.05; }
+  .figures.expected dt { font-size: 0.75rem; }
+  .expected > div { white-space: nowrap; }
+  .expected dd { display: inline-block; }
+  .expected .done { margin-left: 0.4rem; }
 }
 
 @media (min-width: 60rem) and (max-height: 62rem) {
