@@ -6,7 +6,7 @@ import ./cost { over_the_banks }
 import ./dam { Hour }
 import ./judgment { Judgment, judge }
 import ./ledger { Ledger, Plan, continues }
-import ./schedule { hour_count, hours_per_watch, watch_count }
+import ./schedule { Watch, hour_count, hours_per_watch, watch_count }
 import ./storm { Storm, forecasts_ignore_the_future, look_alike }
 
 pub type StormNumber = Int where 1 <= it <= 9_999, "Storms are numbered from 1 to 9999."
@@ -152,6 +152,18 @@ pub fn Drill.judgment(self, watch: Int) -> Judgment {
   claim every choice in result.advice.choices { choice == weigh(@briefings[watch], choice.plan) }
 
   judge(@briefings[watch], @plans[watch])
+}
+
+// The plan that was advised at a committed watch. The adviser leaves the past blank, so the watches
+// before that one get the gates that were really opened.
+pub fn Drill.advised_plan(self, watch: Watch, advice: Advice) -> Plan {
+  require watch < @plans.size
+  claim every past in 0..watch { result.gates[past] == @plans[past].gates[past] }
+  claim every later in watch..watch_count { result.gates[later] == advice.best.plan.gates[later] }
+  claim result.warning == advice.best.plan.warning
+
+  Plan { gates, warning } = advice.best.plan
+  Plan { gates: @plans[watch].gates[..watch] + gates[watch..], warning }
 }
 
 // The same plan, drawn with the same past and the same beliefs, is judged the same in any two

@@ -1,3 +1,4 @@
+import ./cost { Cost }
 import ./dam { Gates }
 import ./ledger { steady_plan }
 import ./samples { warning_at }
@@ -71,6 +72,47 @@ test "every watch is judged by the briefing and the plan that the operator had" 
   }
 
   for watch, judgment in at_the_time { expect drill.judgment(watch) == judgment }
+}
+
+// What the replay has for the adviser at one watch, in a drill that kept to this plan all week.
+fn replayed(number: StormNumber, plan: Plan, watch: Watch) -> (Text, Watch?, Int, Cost) {
+  var drill = Drill(number)
+  while not drill.is_over() { drill.commit(plan) }
+  advised = drill.advised_plan(watch, drill.judgment(watch).advice)
+  projection = drill.briefings[watch].project(advised)
+  (advised.gates.map(it => "{it}").join(""), advised.warning, projection.risk, projection.cost)
+}
+
+test "the advised plan in Agnes, with the gates shut all week" {
+  monday = Cost { flood: 1_047_240, water: 736_250, false_alarm: 70_200 }
+  expect replayed(28, steady_plan(0), 0) == ("44444444420000000000", some(11), 7, monday)
+  tuesday = Cost { flood: 641_700, water: 362_390, false_alarm: 75_600 }
+  expect replayed(28, steady_plan(0), 6) == ("00000066663300000000", some(11), 6, tuesday)
+  expect replayed(28, steady_plan(0), 10)
+    is ("00000000006656500000", some(10), 20, Cost { flood: 8_693_720, .. })
+}
+
+test "the advised plan drops a warning that she gave then, and keeps one that she gave before" {
+  expect replayed(35, warning_at(15), 15) is (_, none, 0, Cost { false_alarm: 0, .. })
+  expect replayed(28, warning_at(11), 15)
+    is ("00000000000000000000", some(11), _, Cost { flood: 15_645_760, .. })
+}
+
+test "the advised plan follows the gates that she had opened, and costs what was quoted" {
+  set_time_limit(8m)
+  var drill = Drill(8), quotes = List<Advice>()
+  for watch in 0..20 {
+    quotes.push(drill.advice())
+    drill.commit(warning_at(9, gates: 1 + watch % 6))
+  }
+
+  for watch, quote in quotes {
+    advised = drill.advised_plan(watch, drill.judgment(watch).advice)
+    expect advised.gates[..watch] == List.filled_by(watch, past => 1 + past % 6)
+    expect advised.gates[watch..] == quote.best.plan.gates[watch..]
+    projection = drill.briefings[watch].project(advised)
+    expect (projection.risk, projection.cost) == (quote.best.risk, quote.best.cost)
+  }
 }
 
 // The side river's peak, the flooding that's put down to it, and all of the flooding.
