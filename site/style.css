@@ -9,6 +9,7 @@
   --summer: #f5c451;
   --gate: #5fe0bd;
   --siren: #cfa6ff;
+  --adviser: #ffa3d1;
 
   --background: #08111c;
   --panel: #101d2d;

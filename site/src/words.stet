@@ -17,6 +17,10 @@ expect percent_full(119_999) == "99%" and percent_full(120_000) == "100%"
 
 pub fn gates(count: Int) -> Text { count.with_noun("gate", "gates") }
 
+pub fn whose(is_advised: Bool) -> Text {
+  if is_advised { "the adviser's" } else { "your" }
+}
+
 pub fn series(items: [Text]) -> Text {
   if items.size <= 2 { return items.join(" and ") }
   last = items.size - 1

@@ -3,6 +3,9 @@
 .days { display: flex; color: var(--faint); font-size: 0.75rem; letter-spacing: 0.08em; text-transform: uppercase; }
 .days span { flex: 1; padding-left: 0.4rem; border-left: 1px solid var(--rule); }
 
+.toolbar { display: flex; }
+.toolbar:empty { display: none; }
+
 .chart { display: flex; flex: 3; flex-direction: column; margin: 0; min-height: 7.5rem; }
 .chart-side { flex: 1.6; min-height: 4.75rem; }
 .chart-town { flex: 3.4; min-height: 8.5rem; }

@@ -7,13 +7,15 @@ import ../words
 import ./gauge { Gauge, Scale, path }
 
 // The projection starts at the hour `now`. In the review, `measured` goes on beyond that. The
-// children are the gate plan, which goes between the weather and what comes of it.
+// children are the gate plan, which goes between the weather and what comes of it, below any
+// `toolbar`.
 pub view Charts(
   now: Int,
   measured: Ledger,
   projection: Projection,
   spotlight: Int?,
   children: view(),
+  toolbar: view() = view() {},
 ) {
   var pointed_at: Int? = none
   live on_axis = @pointed_at else max(now, 1)
@@ -22,6 +24,12 @@ pub view Charts(
     time = time_for_key(event.key, @on_axis) else return
     event.prevent_default()
     @pointed_at = time.clamp(1, hour_count)
+  }
+
+  // The toolbar isn't on the axis of time, so the captions sum up the week while it's being used.
+  fn point_at_no_hour(event: PointerEvent) {
+    event.stop_propagation()
+    @pointed_at = none
   }
 
   <div
@@ -47,7 +55,10 @@ pub view Charts(
       for hour in 0..hour_count by 24 { <span>{words.day(hour)}</span> }
     </div>
     for each in Gauge.all {
-      if each == :reservoir { children() }
+      if each == :reservoir {
+        <div class="toolbar" on.pointermove={point_at_no_hour(event)}>toolbar()</div>
+        children()
+      }
       <Chart
         gauge={each}
         now={now}

@@ -15,6 +15,12 @@
 .committed i { background: #ffffff08; }
 .committed i.open { background: #6d8096; }
 
+/* The adviser's gates are striped too, so that color isn't the only sign that they aren't hers. */
+.advised { --gate: var(--adviser); }
+.advised b { color: var(--adviser); }
+.advised .watch:not(.committed) { background: color-mix(in srgb, var(--adviser) 16%, transparent); }
+.advised .watch:not(.committed) i.open { background: repeating-linear-gradient(135deg, var(--adviser) 0 4px, color-mix(in srgb, var(--adviser) 45%, var(--panel)) 4px 7px); }
+
 .hint { position: absolute; top: 42%; left: 50%; padding: 0.35rem 0.9rem; border: 1px solid var(--gate); border-radius: 1rem; background: var(--panel); color: var(--gate); font-size: 0.85rem; white-space: nowrap; translate: -50% -50%; pointer-events: none; }
 
 @media (max-width: 40rem) {

@@ -13,6 +13,7 @@ pub view Planner(
   current: Watch,
   can_warn: Bool,
   is_locked: Bool = false,
+  is_advised: Bool = false,
   on.set: Setting,
   on.warn: Watch?,
 ) {
@@ -36,10 +37,16 @@ pub view Planner(
     on.set(Setting { watch, gates })
   }
 
-  <figure class="planner" class.locked={is_locked}>
+  <figure class="planner" class.locked={is_locked} class.advised={is_advised}>
     <figcaption>
       <b>
-        if is_locked { "Your gate plan, as it stood" } else { "Your gate plan" }
+        if is_advised {
+          "The adviser's gate plan"
+        } else if is_locked {
+          "Your gate plan, as it stood"
+        } else {
+          "Your gate plan"
+        }
       </b>
       <span>"Each open gate passes {flow_per_gate} ML/h"</span>
     </figcaption>

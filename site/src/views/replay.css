@@ -21,7 +21,14 @@
 /* The key to the colors is just above. */
 .either-way :global(figcaption > span) { display: none; }
 .then { flex: 1; }
+.whose { margin: 0.15rem 0 0; font-size: 0.88rem; font-weight: 600; }
 
 @media (max-width: 48rem) {
   .decisions { grid-template-columns: repeat(10, minmax(0, 1fr)); }
+}
+
+/* The risk has room for either wording, so that the switch below doesn't jump under a finger. */
+@media (max-width: 40rem) {
+  .then :global(.risk) { min-height: 3lh; }
+  .whose { padding-block: 0.5rem; }
 }

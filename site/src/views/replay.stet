@@ -16,8 +16,14 @@ const watches: List<Watch> = List.filled_by(watch_count, watch => watch)
 
 pub view Replay(judgments: List<Judgment>, edit watch: Watch) {
   var spotlight: Int? = none
+  var is_advised = false
   live now = @watch * hours_per_watch
-  live plan = session.drill.plans[@watch]
+  live plan = if @is_advised {
+    session.drill.advised_plan(@watch, judgments[@watch].advice)
+  } else {
+    session.drill.plans[@watch]
+  }
+
   live projection = session.drill.briefings[@watch].project(@plan)
 
   <header class="heading">
@@ -42,8 +48,13 @@ pub view Replay(judgments: List<Judgment>, edit watch: Watch) {
     <div class="sidebar">
       <Ruling now={@now} judgment={judgments[@watch]}/>
       <section class="panel then" aria-label="Risk">
-        <h2>"What your plan showed then"</h2>
-        <Risk now={@now} projection={@projection} spotlight={edit @spotlight}/>
+        <h2>"What {words.whose(@is_advised)} plan showed then"</h2>
+        <Risk
+          now={@now}
+          projection={@projection}
+          is_advised={@is_advised}
+          spotlight={edit @spotlight}
+        />
       </section>
     </div>
     <section class="panel" aria-label="Forecasts">
@@ -59,11 +70,18 @@ pub view Replay(judgments: List<Judgment>, edit watch: Watch) {
         projection={@projection}
         spotlight={@spotlight}
       >
+        view toolbar() {
+          <label class="whose">
+            <input type="checkbox" role="switch" checked={edit @is_advised}/>
+            "Show the adviser's plan"
+          </label>
+        }
         <Planner
           plan={@plan}
           current={@watch}
           can_warn={session.drill.briefings[@watch].ledger.can_warn()}
           is_locked={true}
+          is_advised={@is_advised}
         />
       </Charts>
     </section>

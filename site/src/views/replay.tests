@@ -1,5 +1,5 @@
-import test_tabs { BrowserTab, css, open_tab }
-import ../driving { beat_the_adviser, commit, drawn, finish, planned }
+import test_tabs { BrowserTab, css, open_blank_tab, open_tab }
+import ../driving { beat_the_adviser, commit, drawn, finish, planned, tab_until, warning }
 import ../rules/briefing { Briefing }
 import ../rules/drill { Drill }
 import ../rules/judgment { judge }
@@ -110,6 +110,172 @@ test "the operator's bar is the cheaper of her own plan and the adviser's sequel
     == List.filled(2, "{flood} of flooding, {water} of summer water and {alarms} of false alarms")
 }
 
+const switch = "Show the adviser's plan"
+
+fn go_to(tab: BrowserTab, watch: Watch) { tab.click(css("[role=tab]:nth-child({watch + 1})")) }
+fn figures(tab: BrowserTab) -> List<Text> { tab.texts(css(".risk strong, .expected dd")) }
+
+// All of the review that the switch must leave alone.
+fn record(tab: BrowserTab) -> (List<Text>, List<List<Int>>) {
+  lines = ["inflow", "side", "reservoir", "town"].map(name => drawn(tab, ".chart-{name} .measured"))
+  (tab.texts(css(".summary, .decisions, .ruling")), lines)
+}
+
+test "the switch shows the adviser's plan, and stays on from one decision to the next" {
+  set_time_limit(8m)
+  tab = open_tab("/")
+  expect not tab.is_visible(switch)
+  finish(tab)
+  go_to(tab, 0)
+  names = css(".planner b, .then h2, .risk span")
+  expect not tab.is_checked(switch) and figures(tab) == ["18 of 20", "$8.34M", "$0", "$0"]
+  expect tab.texts(names) == [
+    "What your plan showed then",
+    "forecasts flood the town from here on, under your plan",
+    "Your gate plan, as it stood",
+  ]
+
+  before = record(tab)
+  tab.click(switch)
+  expect (planned(tab), warning(tab)) == ("44444444420000000000", "Planned for Wed 18:00")
+  expect figures(tab) == ["7 of 20", "$1.05M", "$736k", "$70k"]
+  expect tab.count(css(".peak.floods")) == 7 and tab.count(css(".chart-town .floods")) == 7
+  expect tab.texts(names) == [
+    "What the adviser's plan showed then",
+    "forecasts flood the town from here on, under the adviser's plan",
+    "The adviser's gate plan",
+  ]
+  expect record(tab) == before
+
+  go_to(tab, 6)
+  expect tab.is_checked(switch) and tab.texts(css(".ruling .grade")) == ["Held too much"]
+  expect (planned(tab), warning(tab)) == ("00000066663300000000", "Planned for Wed 18:00")
+  expect figures(tab) == ["6 of 20", "$642k", "$362k", "$76k"]
+  tab.click(switch)
+  expect (planned(tab), warning(tab)) == ("0".repeat(20), "No warning planned")
+  expect figures(tab)[..2] == ["17 of 20", "$5.85M"]
+
+  go_to(tab, 10)
+  expect not tab.is_checked(switch)
+  tab.click(switch)
+  expect (planned(tab), warning(tab)) == ("00000000006656500000", "Planned for Wed 12:00")
+  expect figures(tab)[..2] == ["20 of 20", "$8.69M"]
+  expect tab.texts(css(".ruling dt"))[6] == "6 gates, warning"
+  expect tab.texts(css(".ruling .track"))[6].starts_with("$8.69M of flooding")
+}
+
+fn saves(tab: BrowserTab) -> [Text?; 3] {
+  [tab.stored(:session, "drill"), tab.stored(:local, "latest_drill"), tab.stored(:local, "logbook")]
+}
+
+test "looking at the adviser's plan changes nothing, and each review opens with the switch off" {
+  set_time_limit(8m)
+  tab = open_tab("/")
+  finish(tab)
+  (hers, before, saved) = (on_show(tab), record(tab), saves(tab))
+  expect saved.all(it => it is not none) and (saved[2] else "").contains("15747200")
+
+  tab.click(switch)
+  advised = on_show(tab)
+  for row in [css(".watches"), css(".warning-row")] {
+    width = tab.bounding_box(row).width
+    tab.point_at(row, width * 0.52, 10.0)
+    tab.pointer_down()
+    tab.point_at(row, width * 0.95, 10.0)
+    tab.pointer_up()
+  }
+
+  tab.hover(css("h1"))
+  for key in ["3", "w", "c", "r"] { tab.press(key) }
+  expect on_show(tab) == advised and advised != hers and warning(tab) == "Planned for Wed 12:00"
+  expect tab.count(css(".cell:enabled, .watch[tabindex]")) == 0
+  expect record(tab) == before and saves(tab) == saved
+
+  tab.reload()
+  finish(tab)
+  expect not tab.is_checked(switch) and on_show(tab) == hers and record(tab) == before
+
+  tab.click(switch)
+  tab.click("Choose a storm")
+  expect tab.texts(css(".storm small"))[0] == "First run $15.75M"
+  tab.click(css(".storm:nth-child(2)"))
+  expect (planned(tab), warning(tab)) == ("0".repeat(20), "Pick a watch to warn the town")
+  finish(tab)
+  expect not tab.is_checked(switch)
+}
+
+test "at every decision, the adviser's plan looks as it would have if she had used it" {
+  set_time_limit(8m)
+  tab = open_tab("/")
+  tab.click("Ask the adviser")
+  var seen = List<((Text, List<Text>, List<Int>), Text)>()
+  for watch in 0..20 {
+    tab.click("Use its plan")
+    seen.push((on_show(tab), warning(tab)))
+    tab.press("{watch % 3}")
+    commit(tab, 1)
+  }
+
+  finish(tab)
+  tab.click(switch)
+  for watch, (shown, note) in seen {
+    go_to(tab, watch)
+    expect on_show(tab) == shown
+    expect warning(tab) == note.replace("Pick a watch to warn the town", "No warning planned")
+  }
+}
+
+test "the adviser's plan keeps a warning that she had given, and the damage that was done" {
+  set_time_limit(8m)
+  tab = open_tab("/")
+  tab.click("Warn on Wed 18:00")
+  finish(tab)
+  go_to(tab, 15)
+  hers = figures(tab)
+  tab.click(switch)
+  expect (planned(tab), warning(tab)) == ("0".repeat(20), "Given on Wed 18:00")
+  expect figures(tab) == hers and hers[1..3] == ["$15.65M", "$13.03M already done"]
+}
+
+test "the switch works by pointer, keyboard and touch, and stays put just above the planner" {
+  set_time_limit(8m)
+  tab = open_blank_tab()
+  tab.add_touch_screen()
+  tab.visit("/")
+  tab.resize(1_280, 800)
+  finish(tab)
+  go_to(tab, 0)
+  planner = tab.bounding_box(css(".planner"))
+  expect tab.bounding_box(switch).y >= 0.0 and planner.y + planner.height <= 800.0
+
+  // The pointer reads an hour on its way to the switch, but not once it's there.
+  tab.hover(css(".chart-side"))
+  expect tab.texts(css(".readout"))[2] == "Wed 12:00: 100% full, really 100%"
+  tab.click(switch)
+  expect tab.texts(css(".readout"))[2].starts_with("Ends: ")
+  tab.hover(css(".chart-side"))
+  expect tab.texts(css(".readout"))[2] == "Wed 12:00: 62% to 66% full, really 100%"
+
+  go_to(tab, 0)
+  expect tab_until(tab, () => tab.is_focused(switch))
+  tab.press("space")
+  expect not tab.is_checked(switch) and tab.count(css(".planner.advised")) == 0
+
+  for width in [1_280, 390, 360] {
+    tab.resize(width, 800)
+    var offsets = Set<Int>()
+    for is_on in [true, false] {
+      tab.tap(switch)
+      expect tab.is_checked(switch) == is_on and (tab.count(css(".planner.advised")) == 1) == is_on
+      (top, below) = (tab.bounding_box(switch).y, tab.bounding_box(css(".planner")).y)
+      expect 0.0 < below - top < 48.0 and not tab.overflows_horizontally(css("html"))
+      offsets.add((top - tab.bounding_box(css("h1")).y).round().to_int() else panic("it's finite"))
+    }
+
+    expect offsets.size == 1
+  }
+}
+
 // The town has already flooded, so even the best choice has a cost.
 fn reasoning_after(rain: Int, gates: Int) -> Text {
   known = Briefing {
@@ -158,6 +324,10 @@ test "a needless warning is priced beside the same gates without it" {
   expect tab.texts(css(".either-way dt, .either-way .total"))
     == ["Warning then", "$60k", "No warning then", "$0"]
   expect tab.texts(css(".ruling .yours dt")) == ["0 gates, warning", "Warning then"]
+
+  expect warning(tab) == "Planned for Thu 18:00" and figures(tab) == ["0 of 20", "$0", "$0", "$60k"]
+  tab.click(switch)
+  expect warning(tab) == "No warning planned" and figures(tab) == ["0 of 20", "$0", "$0", "$0"]
 
   // After that there was no choice to make.
   tab.click(css("[role=tab]:nth-child(17)"))

@@ -5,12 +5,12 @@ import ../words
 import ./gauge { Gauge }
 
 // The `spotlight` is the forecast that's being pointed at, which the charts pick out.
-pub view Risk(now: Int, projection: Projection, edit spotlight: Int?) {
+pub view Risk(now: Int, projection: Projection, edit spotlight: Int?, is_advised: Bool = false) {
   <div class="risk" class.clear={projection.risk == 0} role="status">
     <strong>"{projection.risk} of {forecast_count}"</strong>
     <span>
       if projection.risk == 1 { " forecasts floods" } else { " forecasts flood" }
-      " the town from here on, under your plan"
+      " the town from here on, under {words.whose(is_advised)} plan"
     </span>
   </div>
   <div class="peaks" on.pointerleave={@spotlight = none}>
