@@ -23,6 +23,12 @@ test "the help gives the warning's prices" {
   expect tab.has_text(css(".help"), "costs $2,000 for each hour from the warning to the end")
 }
 
+test "the help tells of the replay's switch" {
+  tab = open_tab("/")
+  tab.click("How it works")
+  expect tab.has_text(css(".help"), "Show the adviser's plan")
+}
+
 test "nothing happens behind the help" {
   tab = open_tab("/")
   tab.click("Let it run")

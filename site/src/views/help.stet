@@ -38,7 +38,8 @@ pub view Help(on.close) {
         </li>
         <li>
           <b>"Face the review. "</b>
-          "Each decision is judged by the forecasts that you had then, and not by your luck."
+          "Each decision is judged by the forecasts that you had then, and not by your luck. "
+          "Switch on “Show the adviser's plan” to see what it would have done in your place."
         </li>
       </ol>
       <p>
