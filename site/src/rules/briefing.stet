@@ -2,7 +2,7 @@
 import ./cost { Cost, cost_of, false_alarm_bill, flood_bill, water_bill }
 import ./dam { Gates, bank_limit }
 import ./ledger { Ledger, Plan, Weather, continues, same_gates_same_water }
-import ./schedule { Watch, hour_count, hours_per_watch }
+import ./schedule { Watch, hour_count, hours_per_watch, watch_count }
 
 pub const forecast_count = 20
 
@@ -84,6 +84,31 @@ pub proof fn warning_moves_no_water(known: Briefing, plan: Plan, other: Plan) {
         known.forecasts[i],
         hour_count,
       )
+    }
+  }
+}
+
+// What a plan says of the watches that have passed plays no part in its risk or its cost.
+pub proof fn past_gates_change_nothing(known: Briefing, plan: Plan, other: Plan) {
+  require plan.warning == other.warning
+  require every watch in known.watch()..watch_count { plan.gates[watch] == other.gates[watch] }
+  claim if known.project(plan) returns a and known.project(other) returns b {
+    a.risk == b.risk and a.cost == b.cost
+  }
+
+  if known.project(plan) returns a and known.project(other) returns b {
+    prove every i in 0..forecast_count { a.futures[i] == b.futures[i] } by {
+      (first, second) = (a.futures[i].ledger, b.futures[i].ledger)
+      same_gates_same_water(
+        first,
+        second,
+        known.ledger,
+        plan,
+        other,
+        known.forecasts[i],
+        hour_count,
+      )
+      prove first.hours == second.hours
     }
   }
 }

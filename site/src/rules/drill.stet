@@ -1,7 +1,7 @@
 // One run through one storm. The storm is private to this file, so the rest of the page learns of
 // it only from the hours that have passed and the forecasts that have been issued.
 import ./adviser { Advice, advise, weigh }
-import ./briefing { Briefing }
+import ./briefing { Briefing, past_gates_change_nothing }
 import ./cost { over_the_banks }
 import ./dam { Hour }
 import ./judgment { Judgment, judge }
@@ -164,6 +164,22 @@ pub fn Drill.advised_plan(self, watch: Watch, advice: Advice) -> Plan {
 
   Plan { gates, warning } = advice.best.plan
   Plan { gates: @plans[watch].gates[..watch] + gates[watch..], warning }
+}
+
+// The replay gives the adviser's plan the risk and costs that it would have quoted in that watch.
+// `then` is the drill as it stood at the time.
+pub proof fn replay_shows_what_was_quoted(drill: Drill, then: Drill, watch: Watch) {
+  require watch < drill.plans.size and identical(then.latest_briefing(), drill.briefings[watch])
+  claim if then.advice() returns quote
+      and drill.judgment(watch) returns judged
+      and drill.briefings[watch].project(drill.advised_plan(watch, judged.advice)) returns shown {
+    judged.advice == quote and shown.risk == quote.best.risk and shown.cost == quote.best.cost
+  }
+
+  if drill.judgment(watch) returns judged {
+    plan = drill.advised_plan(watch, judged.advice)
+    past_gates_change_nothing(drill.briefings[watch], plan, judged.advice.best.plan)
+  }
 }
 
 // The same plan, drawn with the same past and the same beliefs, is judged the same in any two

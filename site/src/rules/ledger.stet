@@ -131,7 +131,7 @@ pub fn Ledger.run_until(self, end: Int, plan: Plan, weather: Weather) -> Ledger 
   Ledger { hours, stored, warning }
 }
 
-// With the same gates, every hour's level and flows are the same whatever the warning.
+// With the same gates from here on, every hour's level and flows are the same whatever the warning.
 pub proof fn same_gates_same_water(
   a: Ledger,
   b: Ledger,
@@ -141,7 +141,11 @@ pub proof fn same_gates_same_water(
   weather: Weather,
   until: Int,
 ) {
-  require plan.gates == other.gates and 0 <= until <= a.hours.size and a.hours.size == b.hours.size
+  require every watch in earlier.hours.size / hours_per_watch..watch_count {
+    plan.gates[watch] == other.gates[watch]
+  }
+
+  require 0 <= until <= a.hours.size and a.hours.size == b.hours.size
   require continues(a, earlier, plan, weather) and continues(b, earlier, other, weather)
   claim every at in 0..until { a.hours[at] == b.hours[at] }
 
