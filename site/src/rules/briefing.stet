@@ -108,7 +108,6 @@ pub proof fn past_gates_change_nothing(known: Briefing, plan: Plan, other: Plan)
         known.forecasts[i],
         hour_count,
       )
-      prove first.hours == second.hours
     }
   }
 }

@@ -131,6 +131,7 @@ pub proof fn no_plan_beats_the_side_river(drill: Drill, plan: Plan) {
   spec other = Ledger().run_until(hour_count, plan, drill.storm.truth())
   claim drill.ledger.side_floodwater() <= over_the_banks(other.hours)
 
+  // Both runs have the same side river, so they can be compared an hour at a time.
   the_dam_only_adds(drill.ledger.hours, other.hours)
 }
 
