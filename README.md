@@ -4,7 +4,7 @@ A flood console for a trainee dam operator. The reservoir is 95% full, there's a
 
 1. Drag across the gate plan. The page runs it through twenty forecasts, adds the side river, and counts those that flood the town. Pick a watch in the row under the gates to plan a warning to the town.
 2. Commit six hours at a time, or let the clock run until the risk rises. Each commit brings new forecasts, which narrow as the rain nears. There's an adviser, if you want one.
-3. After five days, the review weighs flooding against lost water and false alarms, and replays each decision beside the forecasts that you had then. Sound calls can end badly, and poor ones can get lucky. If the side river topped the banks by itself, the review says that no gate plan could have kept the town dry.
+3. After five days, the review weighs flooding against lost water and false alarms, and replays each decision beside the forecasts that you had then. A switch shows the adviser's plan in place of yours. Sound calls can end badly, and poor ones can get lucky. If the side river topped the banks by itself, the review says that no gate plan could have kept the town dry.
 
 The keys 0 to 6 set the gates, W sets or clears this watch's warning, C commits, and R runs or pauses. In the warning's row, a click or Enter places or removes it, and a drag or the arrow keys move it. Point at the charts to read an hour, or Tab to the row of days and use the arrow keys. There are 9,999 numbered storms, and six of them have names. Each tab keeps its own drill across a reload, and a new tab takes up the drill that was last changed, even if that one's tab has been closed. The browser also keeps each finished storm's first and best cost.
 
@@ -34,6 +34,8 @@ The proofs are about the code in site/src/rules, and about calls that return. Th
 **A decision is judged by what was known at the time.** It's proved that the same plan and warning, with the same past and the same guess and fan, gets the same judgment in any two drills, whatever came later, and that the decision and its rivals are priced from that watch's reservoir and forecasts. That the review shows each judgment beside its own watch is only tested, for all twenty.
 
 **The gates shown for a committed watch are those that were committed.** It's proved that every plan that a drill keeps agrees with the commits before it. If a save's plans disagree, the commits win and the rest of each plan is kept. That the planner and the replay show those gates is only tested, with random saves.
+
+**The replay gives the adviser's plan the risk and costs that it would have quoted.** It's proved that a decision's advice is what the adviser gave in that watch, that the replay's plan has its warning and its gates from that watch on, after the gates that were committed, and that running this plan through that watch's forecasts gives the very risk and three costs that were quoted. That the switch shows that plan and those figures is only tested, for all twenty decisions. So is the rule that looking changes no drill, grade, save or logbook.
 
 **A warning moves no water.** It's proved that two plans with the same gates have the same levels and flows in every hour, real or forecast, and the same risk.
 
@@ -84,7 +86,7 @@ Checked as the page runs: a typed or saved storm number, and a saved plan and wa
 
 - The switch "Show the adviser's plan" is just above the replay's planner. It's off whenever a review opens, and stays as it was set from one decision to the next. It isn't saved, and looking changes no drill, grade, save or logbook.
 - While it's on, the planner has the gates and the warning that the adviser proposed at that decision, whether or not it was asked. The forecast lines, their captions and readings, the risk and the average costs are for that plan, and the risk and costs are those that the adviser would have quoted.
-- The adviser starts from what she had really done. So the watches before the decision keep the gates that she committed, in gray, and a warning that she had given stays. Only the adviser's own gates are striped.
+- The adviser starts from what she had really done. So the watches before the decision keep the gates that she committed, in gray, and a warning that she had given stays. The adviser's own gates are pink and striped.
 - The white line, the verdict, the grades and the panel that judges the decision don't change with the switch.
 
 ## The code
