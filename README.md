@@ -23,40 +23,47 @@ It's written in Stet, whose pages are experimental, and has been tried only in C
 
 ## The rules that it keeps
 
-The proofs are about the code in site/src/rules, and about calls that return. That the screen shows their results is only tested.
+The proofs cover the calculations, which are in site/src/rules. They don't say that a calculation always finishes. Everything between those calculations and the trainee is only tested: the controls, the clock, saving, and that each screen shows the right figures for the right moment.
 
-**Stored water is the starting amount, plus inflow, minus everything released or spilled.** This is proved of every ledger, real or projected, in whole megaliters. It's also proved that the gates pass just what was asked unless the reservoir runs dry, and that only a full reservoir spills.
+A *watch* is six hours, and a drill has twenty. Water is counted in whole megaliters (ML). The prices and the verdict's table are in the next two sections.
 
-**The stated risk is the exact count of forecasts that flood the town.** It's proved that each of the twenty is run through the plan, starting from what has really happened, and that the risk counts just those in which release, spill and side river together top the banks in an hour that's still to come.
+These are proved, except where they say otherwise.
 
-**Advice, on the gates and on the warning, uses only the forecasts issued so far, and never the true storm.** A storm has a hidden truth, and the forecasters' guess for each watch. It's proved that a watch's forecasts can't be changed by the truth or by any other watch's guess, apart from the hours that have been measured. So two drills with the same past, and the same guess and fan around it, get the same advice. It's also proved that a drill holds no forecasts for a watch that hasn't begun, and that a commit never rewrites earlier ones. The compiler lets only drill.stet use the storm's module, and only the session and the debrief run a drill forward. The proof stops at the guesses and the fan: that they're drawn without peeking at the truth is only tested.
+**The water**
 
-**A decision is judged by what was known at the time.** It's proved that the same plan and warning, with the same past and the same guess and fan, gets the same judgment in any two drills, whatever came later, and that the decision and its rivals are priced from that watch's reservoir and forecasts. That the review shows each judgment beside its own watch is only tested, for all twenty.
+- **Stored water is the starting amount, plus inflow, minus everything released or spilled,** in the real storm and in every forecast. The gates pass just what was asked unless the reservoir runs dry, and only a full reservoir spills.
+- **The stated risk is the exact count of forecasts that flood the town.** Each of the twenty is run through the plan, starting from what has really happened. It counts if release, spill and side river together top the banks in an hour that's still to come.
+- **A committed watch keeps the gates that were committed.** If a save says otherwise, the commits win, and the rest of its plan is kept.
+- **The side river is never blamed for more flooding than any gate plan would have caused in that storm.** Its share is all of its real flow above 1,400 ML/h. That nothing tells of this before the review is only tested.
 
-**The gates shown for a committed watch are those that were committed.** It's proved that every plan that a drill keeps agrees with the commits before it. If a save's plans disagree, the commits win and the rest of each plan is kept. That the planner and the replay show those gates is only tested, with random saves.
+**The costs and the warning**
 
-**The replay gives the adviser's plan the risk and costs that it would have quoted.** It's proved that a decision's advice is what the adviser gave in that watch, that the replay's plan has its warning and its gates from that watch on, after the gates that were committed, and that running this plan through that watch's forecasts gives the very risk and three costs that were quoted. That the switch shows that plan and those figures is only tested, for all twenty decisions. So is the rule that looking changes no drill, grade, save or logbook.
+- **Costs follow the prices.** A plan's cost is the exact average over its forecasts, with its warning. The damage that's "already done" is the cost of the flooding so far.
+- **A warning moves no water.** With the same gates, the levels, the flows and the risk are the same.
+- **Warning, or warning earlier, never makes a flood dearer.**
+- **Committing its watch gives a warning,** unless the town has already been warned or flooded. No later commit moves it or calls it off. One that it's too late to give is dropped.
 
-**A warning moves no water.** It's proved that two plans with the same gates have the same levels and flows in every hour, real or forecast, and the same risk.
+**The adviser**
 
-**Warning, or warning earlier, never makes a flood dearer.** This is proved of the price of any one flood. It's also proved that committing its watch gives a warning unless the town has been warned or flooded, that no commit moves one or calls one off, and that each plan that a drill keeps has the warning that had been given, or one that still could be. That the controls keep to this, and that a save brings the warning back, is only tested.
+- **Advice uses only the forecasts issued so far, and never the true storm.** Two drills with the same past, whose forecasters now believe the same, get the same advice however their storms turn out. No forecast is issued early, or rewritten later. That the forecasters' made-up beliefs don't give the true storm away is only tested.
+- **The adviser's risk and cost are those that the trainee would get with its plan.** They come from the real reservoir and the latest forecasts.
+- **It advises the cheapest plan on its shortlist.** That has a plan for each number of gates to open now, with and without warning now if the town can still be warned. None would be cheaper with another's later gates. That the shortlist is a good one is only tested.
+- **No other warning would make the advised gates cheaper.** At equal cost, the advice is no warning, or else the earlier one.
 
-**The flooding that's put down to the side river is never more than any gate plan would have caused in that storm.** It's proved that the figure is the sum, over the hours, of the real side river's flow above 1,400 ML/h, and that every plan floods the town by at least that much. The compiler lets no screen but the debrief ask for it. That the review gives it just when it's above zero, and that nothing tells of it before the drill is over, is only tested.
+**The review**
 
-Also proved, with the figures that are given in the next two sections:
+- **A decision is judged by what was known at the time.** The same plan, with the same past and the same forecasters' beliefs, gets the same grade whatever came later.
+- **A decision is sound just when it adds at most $50k to the average cost.** That compares the adviser's plan with the best that was found to follow the decision. So doing what was advised is always sound, and so is a plan that's as cheap.
+- **A marked-down decision is blamed for what she really did.** It's blamed on the warning just when the opposite choice, with the same gates, comes within that $50k. It "shouldn't have warned" only if she warned then, and "should have warned" only if she could have and didn't. It "held too much" only if she opened fewer gates than the adviser, and "released too much" only if she opened more.
+- **The headline says "Sound calls" exactly when no decision was marked down.** The verdict follows its table, and a flood never counts as ending well, however early the warning. The rest of each headline's wording is only tested.
+- **The replay gives the adviser's plan the gates, warning, risk and costs that it would have quoted at that decision,** after the gates that she had committed. That looking at it changes no drill, grade, save or logbook is only tested.
 
-- A drill's cost follows the three prices, and a plan's cost is the exact average over its forecasts, with the warning as planned or given. The damage that's already done is the flood cost of the hours that have passed, including the $1M, less what the notice saved.
-- The adviser's search prices each plan just as the operator's projection does. The risk and cost that the adviser quotes are those of its plan, from the real reservoir and the latest forecasts, and it picks the cheapest of the plans that it weighed. The search gives one plan for each opening, and a second that warns now while the town can be warned, and none would be cheaper with another's later watches. No other warning would make the advised gates cheaper, and if one costs the same, the advice is no warning or the earlier one.
-- A decision is sound just when it adds at most $50k. So it's sound if it made the advised choice of gates and warning, or if its plan was as cheap as the adviser's. One that's marked down is blamed on the warning just when the opposite choice, with the same gates, would have been sound. It "shouldn't have warned" only if it did warn, and "should have warned" only if it could have and didn't. One that "held too much" opened fewer gates than the adviser, and one that "released too much" opened more.
-- The verdict follows its rule, for the judgments and the ledger that it's given. Its headline says "Sound calls" exactly when no decision was marked down, whatever the storm did, and a flood never counts as ending well, however early the warning. The rest of each headline's wording is only tested.
+Also only tested:
 
-Only tested:
-
-- The forecasts narrow from day to day. In every watch, the guesses miss the truth by about as much as the fan's width suggests, no forecast's place in the fan is a clue to the truth, and the true inflow falls in each third of the fan about as often.
+- The forecasts are honest. They narrow from day to day, they miss the true storm by about as much as their spread suggests, and none of the twenty is a better clue to it than another.
 - The six named storms, and the last numbered one, stay the same from one version to the next.
-- The adviser's plans are good ones. In some made-up endings of three watches, they're as cheap as the best of all plans. In 36 briefings from the named storms, a much longer search changes no grade.
-- The review's comparisons with the adviser's own run, with shut gates and with hindsight, and its sentence on the warning.
-- The controls, the clock, saving, and the charts and figures, which page tests read back.
+- The adviser's plans are good, and every grade depends on that. In some made-up endings of three watches, they're as cheap as the best of all plans. In 36 watches from the named storms, a much longer search changes no grade.
+- The review's sentence on the warning, and its comparisons with the adviser's own run, with shut gates and with hindsight. Hindsight uses the adviser's search, so in a few storms it misses the cheapest plan.
 
 Checked as the page runs: a typed or saved storm number, and a saved plan and warning, have to be in range. A save that isn't gives a fresh drill.
 
@@ -92,6 +99,7 @@ Checked as the page runs: a typed or saved storm number, and a saved plan and wa
 ## The code
 
 - site/src/rules has the water, the storms, the adviser and the judging, with no vars or views. Start with dam.stet, ledger.stet and briefing.stet.
+- package.stet has the compiler keep the storm hidden. Only drill.stet may use the storm's module, only the session and the debrief may run a drill forward, and only the debrief may ask for the side river's share of a flood.
 - site/src/session.stet has the drill in progress, and saving.stet what's kept in the browser.
 - site/src/views has the screens, with their styles and tests beside them.
 
