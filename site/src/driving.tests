@@ -29,13 +29,17 @@ pub fn percent(tab: BrowserTab, selector: Str) -> Int? {
   (try (try style.cut(':').1).cut('%').0.trim().to_float()).round().to_int()
 }
 
+pub fn use_advice(tab: BrowserTab) {
+  tab.click("Ask the adviser")
+  tab.click("Use its plan")
+}
+
 // This starts Storm Cora, and on Wednesday draws a plan that's $3,500 cheaper than the adviser's.
 pub fn beat_the_adviser(tab: BrowserTab) {
   tab.click("Choose a storm")
   tab.click(css(".storm:nth-child(3)"))
   commit(tab, 10)
-  tab.click("Ask the adviser")
-  tab.click("Use its plan")
+  use_advice(tab)
   for _ in 0..5 { tab.press_in("Gates from Thu 18:00", "up") }
 }
 
@@ -47,6 +51,16 @@ pub fn tab_until(tab: BrowserTab, is_shown: fn() -> Bool) -> Bool {
   }
 
   false
+}
+
+// Brings the pointer or Tab to an element.
+pub fn reach(tab: BrowserTab, target: Str, by_keyboard: Bool) {
+  if by_keyboard {
+    tab.press_in(target, "shift+tab")
+    tab.press("tab")
+  } else {
+    tab.hover(target)
+  }
 }
 
 pub fn tooltip(tab: BrowserTab) -> Text {
