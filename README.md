@@ -96,6 +96,10 @@ Checked as the page runs: a typed or saved storm number, and a saved plan and wa
 - The adviser starts from what she had really done. So the watches before the decision keep the gates that she committed, in gray, and a warning that she had given stays. The adviser's own gates are pink and striped.
 - The white line, the verdict, the grades and the panel that judges the decision don't change with the switch.
 
+## The controls and what they show
+
+- A tooltip goes away when the forecasts or the plan on the screen change. It comes back, with what's true now, when the pointer or Tab comes to its bar again.
+
 ## The code
 
 - site/src/rules has the water, the storms, the adviser and the judging, with no vars or views. Start with dam.stet, ledger.stet and briefing.stet.

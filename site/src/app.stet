@@ -1,7 +1,6 @@
 import icons { Icon }
 import widgets/shortcuts
 import widgets/toasts
-import widgets/tooltips
 import ./commands
 import ./rules/ledger { starting_amount }
 import ./session
@@ -36,7 +35,6 @@ view Page() {
     if @overlay is some(:help) { <Help on.close={@overlay = none}/> }
     if @overlay is some(:storms) { <StormPicker on.close={@overlay = none}/> }
     <toasts.ToastList/>
-    <tooltips.Tooltips/>
   </div>
 }
 

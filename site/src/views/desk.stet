@@ -1,5 +1,6 @@
 // The screen on which a drill is run.
 import icons { Icon }
+import widgets/tooltips
 import ../rules/briefing { forecast_count }
 import ../rules/dam { flow_per_gate, gate_count }
 import ../rules/schedule { hours_per_watch }
@@ -45,6 +46,10 @@ pub view Desk() {
       <Account ledger={session.known.ledger}/>
     </section>
   </main>
+
+  // A tooltip keeps the words that it opened with, so it goes when the forecasts or the plan
+  // change.
+  <tooltips.Tooltips key={(session.drill.number, @now, session.plan)}/>
 }
 
 view Controls() {

@@ -1,5 +1,6 @@
 // Goes back to one decision, and shows it beside the forecasts that the operator had then.
 import widgets/tabs
+import widgets/tooltips
 import ../rules/adviser { Choice }
 import ../rules/cost { Cost }
 import ../rules/dam { Gates, gate_count }
@@ -86,6 +87,9 @@ pub view Replay(judgments: List<Judgment>, edit watch: Watch) {
       </Charts>
     </section>
   </tabs.Panel>
+
+  // A tooltip keeps the words that it opened with, so it goes when another plan is shown.
+  <tooltips.Tooltips key={(@watch, @is_advised)}/>
 }
 
 table symbol(grade: Grade) -> Str {
