@@ -67,3 +67,11 @@ pub fn tooltip(tab: BrowserTab) -> Text {
   wait(500ms)
   tab.texts(css("[role=tooltip]")).join("")
 }
+
+// How many pixels of the page are above the window.
+pub fn scrolled(tab: BrowserTab) -> F64 { -tab.bounding_box(css(".app")).y }
+
+// Scrolls the page until an element is this far from the top of the window, if it goes that far.
+pub fn scroll_to(tab: BrowserTab, target: Str, top: F64) {
+  tab.scroll_by(css(".controls"), 0.0, tab.bounding_box(target).y - top)
+}
