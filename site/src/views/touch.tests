@@ -1,3 +1,4 @@
+import random { Rng }
 import test_tabs { BrowserTab, css, open_blank_tab }
 import ../driving { planned, scroll_to, scrolled, use_advice, warning }
 
@@ -6,8 +7,8 @@ with test_tabs
 const gates = css(".watches")
 const warnings = css(".warning-row")
 
-fn open_phone() -> BrowserTab {
-  tab = open_blank_tab()
+fn open_phone(name: Str = "phone") -> BrowserTab {
+  tab = open_blank_tab(browser: name)
   tab.add_touch_screen()
   tab.resize(390, 800)
   tab.visit("/")
@@ -60,4 +61,117 @@ test "a finger draws sideways and taps, and a mouse draws straight up too" {
   tab.point_at(gates, foot.0, -30.0)
   tab.pointer_up()
   expect planned(tab) == "44444444420000600000"
+}
+
+fn drawing(tab: BrowserTab) -> (Text, Text) { (planned(tab), warning(tab)) }
+
+type Start = sideways | upright | diagonal
+
+// The first leg of a stroke. The shortest end before the browser has chosen whether to scroll.
+fn first_leg(start: Start, edit rng: Rng) -> (F64, F64) {
+  degrees = match start {
+    :sideways => rng.below(31)
+    :diagonal => 41 + rng.below(9)
+    :upright => 60 + rng.below(31)
+  }
+
+  (angle, length) = (F64(degrees) * 3.14159 / 180.0, [12.0, 14.0, 20.0, 60.0][rng.below(4)])
+  (
+    length * angle.cos() * [-1.0, 1.0][rng.below(2)],
+    length * angle.sin() * [-1.0, 1.0][rng.below(2)],
+  )
+}
+
+// This takes eight moves to each point, as a finger does.
+fn draw_by_mouse(tab: BrowserTab, target: Str, path: [(F64, F64)]) {
+  tab.point_at(target, path[0].0, path[0].1)
+  tab.pointer_down()
+  for leg in 1..path.size {
+    (from, to) = (path[leg - 1], path[leg])
+    for step in 1..=8 {
+      part = F64(step) / 8.0
+      tab.point_at(target, from.0 + (to.0 - from.0) * part, from.1 + (to.1 - from.1) * part)
+    }
+  }
+
+  tab.pointer_up()
+}
+
+test "how a finger sets off decides whether it scrolls or draws, and it never does both" {
+  set_time_limit(8m)
+  (target, start) = (each(gates, warnings), each(Start.all))
+  (tab, by_mouse) = (open_phone(), open_phone(name: "mouse"))
+  scroll_to(by_mouse, target, 350.0)
+  var rng = random.new(Int(start))
+  for _ in 0..8 {
+    scroll_to(tab, target, 350.0)
+    (x, y) = cell(tab, target, 4 + rng.below(12), row: rng.below(7))
+    (dx, dy) = first_leg(start, edit rng)
+
+    // It then goes far up or down, and anywhere across.
+    last = (F64(rng.below(300)), y + [-200.0, 200.0][rng.below(2)])
+    path = [(x, y), (x + dx, y + dy), last]
+    (before, top) = (drawing(tab), scrolled(tab))
+    tab.finger_down(target, x, y)
+    for (across, down) in path[1..] { tab.finger_move(target, across, down) }
+    if rng.below(4) == 0 { tab.cancel_touch() } else { tab.finger_up() }
+
+    (has_drawn, has_scrolled) = (drawing(tab) != before, scrolled(tab) != top)
+    match start {
+      :sideways => {
+        draw_by_mouse(by_mouse, target, path)
+        expect drawing(tab) == drawing(by_mouse) and not has_scrolled
+      }
+      :upright => { expect has_scrolled and not has_drawn }
+      :diagonal => { expect not (has_drawn and has_scrolled) }
+    }
+  }
+}
+
+test "a shaky tap counts once it lifts, unless it's interrupted or has set off up or down" {
+  (tab, target) = (open_phone(), each(gates, warnings))
+  scroll_to(tab, target, 350.0)
+  ((x, y), blank) = (cell(tab, target, 5, row: 3), drawing(tab))
+  tab.finger_down(target, x, y)
+  tab.cancel_touch()
+  expect drawing(tab) == blank
+
+  tab.finger_down(target, x, y)
+  tab.finger_move(target, x, y - 12.0)
+  tab.finger_up()
+  expect drawing(tab) == blank
+
+  tab.finger_down(target, x, y)
+  tab.finger_move(target, x + 4.0, y - 2.0)
+  expect drawing(tab) == blank
+  tab.finger_up()
+  expect drawing(tab)
+    == if target == gates {
+      ("00000300000000000000", blank.1)
+    } else {
+      (blank.0, "Planned for Tue 06:00")
+    }
+}
+
+test "a swipe up still scrolls if it begins with a shake across a cell's edge" {
+  (tab, target) = (open_phone(), each(gates, warnings))
+  scroll_to(tab, target, 350.0)
+  ((x, y), blank, top) = (cell(tab, target, 5, row: 3), drawing(tab), scrolled(tab))
+  tab.finger_down(target, x + 5.0, y)
+  tab.finger_move(target, x + 11.0, y)
+  tab.finger_move(target, x + 11.0, y - 200.0)
+  tab.finger_up()
+  expect drawing(tab) == blank and scrolled(tab) > top + 150.0
+}
+
+test "a finger that drags the siren itself off its cell doesn't go on to scroll" {
+  tab = open_phone()
+  scroll_to(tab, warnings, 350.0)
+  tab.tap("Warn on Tue 06:00")
+  ((x, y), top) = (cell(tab, warnings, 5), scrolled(tab))
+  tab.finger_down(warnings, x, y)
+  tab.finger_move(warnings, x + 11.0, y)
+  tab.finger_move(warnings, x + 11.0, y - 200.0)
+  tab.finger_up()
+  expect warning(tab) == "Planned for Tue 12:00" and scrolled(tab) == top
 }
