@@ -1,4 +1,4 @@
-.watches { position: relative; display: flex; height: 7rem; cursor: crosshair; touch-action: none; user-select: none; }
+.watches { position: relative; display: flex; height: 7rem; cursor: crosshair; touch-action: pan-y; user-select: none; }
 .locked .watches { height: 5.5rem; cursor: default; touch-action: auto; }
 
 .watch { display: flex; flex: 1; flex-direction: column-reverse; gap: 2px; min-width: 0; padding: 2px; border-radius: 4px; }

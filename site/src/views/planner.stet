@@ -3,9 +3,13 @@ import ../rules/dam { Gates, flow_per_gate, gate_count }
 import ../rules/ledger { Plan }
 import ../rules/schedule { Watch, hours_per_watch, watch_count }
 import ../words
+import ./stroke { Stroke }
 import ./warning_row { WarningRow }
 
 pub data Setting { watch: Watch, gates: Gates }
+
+// `cell` is where the stroke landed, and then where it last painted.
+data Brush { stroke: Stroke, cell: Setting }
 
 // The watches before `current` have been committed. A locked plan is only for looking at.
 pub view Planner(
@@ -17,18 +21,32 @@ pub view Planner(
   on.set: Setting,
   on.warn: Watch?,
 ) {
-  // This has the watch that each pointer was last over, by its id, while it's held down.
-  var brushes = Map<Int, Watch>()
+  // This has a brush for each pointer, by its id, while it's held down.
+  var brushes = Map<Int, Brush>()
 
-  // A quick stroke can jump several watches, so this fills in those between.
+  fn land(event: PointerEvent) {
+    @brushes[event.id] = Brush { stroke: Stroke(event), cell: setting_under(event) }
+    paint(event)
+  }
+
   fn paint(event: PointerEvent) {
-    to = setting_under(event)
-    from = @brushes.get(event.id) else to.watch
-    for watch in min(from, to.watch)..=max(from, to.watch) {
-      if watch != from or watch == to.watch { on.set(Setting { watch, gates: to.gates }) }
-    }
+    Brush { stroke: before, cell: from } = @brushes.get(event.id) else return
+    (stroke, to) = (before.moved(event), setting_under(event))
+    @brushes[event.id] = Brush { stroke, cell: if stroke.gesture == :drag { to } else { from } }
+    if stroke.gesture != :drag { return }
 
-    @brushes[event.id] = to.watch
+    // A finger paints the cell that it landed on only now that it has set off.
+    if before.gesture == :tap { on.set(from) }
+
+    // A quick stroke can jump several watches, so this fills in those between.
+    for watch in min(from.watch, to.watch)..=max(from.watch, to.watch) {
+      if watch != from.watch or watch == to.watch { on.set(Setting { watch, gates: to.gates }) }
+    }
+  }
+
+  fn lift(event: PointerEvent) {
+    brush = @brushes.swap_remove(event.id) else return
+    if brush.stroke.gesture == :tap { on.set(brush.cell) }
   }
 
   fn press(watch: Watch, event: KeyEvent) {
@@ -52,10 +70,13 @@ pub view Planner(
     </figcaption>
     <div
       class="watches"
-      on.pointerdown={if event.button == 0 { paint(event) }}
-      on.pointermove={if @brushes.has(event.id) { paint(event) }}
-      on.pointerup={_ = @brushes.swap_remove(event.id)}
+      on.pointerdown={if event.button == 0 and not is_locked { land(event) }}
+      on.pointermove={paint(event)}
+      on.pointerup={lift(event)}
       on.pointercancel={_ = @brushes.swap_remove(event.id)}
+      on.touchmove={
+        if @brushes.any((_, brush) => brush.stroke.gesture == :drag) { event.prevent_default() }
+      }
     >
       for watch, gates in plan.gates key watch {
         is_fixed = is_locked or watch < current

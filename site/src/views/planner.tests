@@ -42,7 +42,8 @@ test "a touch that's interrupted isn't joined to the next" {
   tab.visit("/")
   for watch in [2, 6] {
     (x, y) = cell(tab, watch, 3)
-    tab.finger_down(css(".watches"), x, y)
+    tab.finger_down(css(".watches"), x - 6.0, y)
+    tab.finger_move(css(".watches"), x + 6.0, y)
     tab.cancel_touch()
   }
 
@@ -66,13 +67,14 @@ test "a second finger doesn't paint over the plan between the two" {
     tab.finger_down(css(".watches"), x, y, finger: i + 1)
   }
 
+  for finger in [1, 2] { tab.finger_up(finger: finger) }
   expect planned(tab) == "00300000000000003000"
 }
 
 test "however many fingers are down, each sets just the watches that it crosses" {
   set_time_limit(8m)
   tab = open_tab("/")
-  var rng = random.new(each(1, 2)), touching = Map<Int, Int>()
+  var rng = random.new(each(1, 2)), touching = Map<Int, Int>(), drawing = Set<Int>()
   for _ in 0..30 {
     // Each finger keeps to its own row, so its number is also the gates that it sets.
     (finger, to) = (1 + rng.below(3), rng.below(20))
@@ -80,24 +82,28 @@ test "however many fingers are down, each sets just the watches that it crosses"
     (before, from) = (planned(tab), touching.get(finger) else to)
     if not touching.has(finger) {
       tab.finger_down(css(".watches"), x, y, finger: finger)
+      touching[finger] = to
+      expect planned(tab) == before
     } else if from != to and rng.below(3) > 0 {
       tab.finger_move(css(".watches"), x, y, finger: finger)
+      for watch, digit in planned(tab).bytes {
+        (is_kept, is_set) = (digit == before[watch], digit.to_digit(10) == finger)
+        if watch == from and drawing.has(finger) {
+          // A quick finger leaves its first watch before the page hears that it has moved.
+          expect is_kept or is_set
+        } else {
+          expect if min(from, to) <= watch <= max(from, to) { is_set } else { is_kept }
+        }
+      }
+
+      touching[finger] = to
+      drawing.add(finger)
     } else {
       tab.finger_up(finger: finger)
+      tapped = "{before[..from]}{finger}{before[from + 1..]}"
+      expect planned(tab) == if drawing.has(finger) { before } else { tapped }
       _ = touching.swap_remove(finger)
-      expect planned(tab) == before
-      continue
-    }
-
-    touching[finger] = to
-    for watch, digit in planned(tab).bytes {
-      (is_kept, is_set) = (digit == before[watch], digit.to_digit(10) == finger)
-      if watch == from and from != to {
-        // A quick finger leaves its first watch before the page hears that it has moved.
-        expect is_kept or is_set
-      } else {
-        expect if min(from, to) <= watch <= max(from, to) { is_set } else { is_kept }
-      }
+      _ = drawing.swap_remove(finger)
     }
   }
 }

@@ -1,5 +1,5 @@
 .warning-row { position: relative; display: flex; height: 1.5rem; margin-top: 2px; font-size: 0.72rem; user-select: none; }
-.open { touch-action: none; }
+.open { touch-action: pan-y; }
 
 .name { position: absolute; right: calc(100% + 0.3rem); align-self: center; color: var(--siren); }
 
@@ -7,7 +7,9 @@
 .cell:disabled { background-color: #ffffff08; cursor: default; }
 .cell:enabled:hover { background-color: color-mix(in srgb, var(--siren) 35%, var(--panel)); }
 .warning-row .cell[aria-pressed="true"] { background-color: var(--siren); color: var(--background); }
-.cell svg { width: 1rem; max-width: 100%; height: 1rem; }
+
+/* A drag removes the icon, and the cell wouldn't hear the rest of a touch that began on it. */
+.cell :global(svg) { pointer-events: none; }
 
 /* It keeps to whichever end is further from the warning. */
 .note { position: absolute; right: 0.4rem; align-self: center; color: var(--siren); text-shadow: 0 0 4px var(--panel); pointer-events: none; }

@@ -2,6 +2,7 @@
 import icons { Icon }
 import ../rules/schedule { Watch, watch_count }
 import ../words
+import ./stroke { Stroke }
 
 // `can_warn` is false once the town has been warned or flooded.
 pub view WarningRow(
@@ -11,23 +12,28 @@ pub view WarningRow(
   is_locked: Bool,
   on.warn: Watch?,
 ) {
-  // This is the pointer that's held down, and whether it has left the cell where it began.
-  var held: Int? = none
-  var has_dragged = false
+  // This is the pointer that's held down, and whether it has scrolled or left its first cell.
+  var held: Stroke? = none
+  var has_strayed = false
   live is_open = can_warn and not is_locked
 
   fn drag(from: Watch, event: PointerEvent) {
+    stroke = (@held else return).moved(event)
+    @held = stroke
+    if stroke.gesture == :scroll { @has_strayed = true }
+
     // A disabled cell still hears the pointer.
-    if from < current { return }
+    if stroke.gesture != :drag or from < current { return }
     across = F64(from) + event.x / event.width
     to = across.floor().to_int_clamped(current, watch_count - 1)
-    if to != from { @has_dragged = true }
-    if @has_dragged { on.warn(to) }
+    if to != from { @has_strayed = true }
+    if @has_strayed { on.warn(to) }
   }
 
   fn click(watch: Watch, event: PointerEvent) {
-    // A drag ends in a click on its first cell. A key's click has no count.
-    if @has_dragged and event.click_count > 0 { return }
+    // A drag ends in a click on its first cell, and so does a very short scroll. A key's click has
+    // no count.
+    if @has_strayed and event.click_count > 0 { return }
     on.warn(if warning == watch { none } else { watch })
   }
 
@@ -49,10 +55,11 @@ pub view WarningRow(
         aria-pressed={warning == watch}
         disabled={not @is_open or watch < current}
         tabindex={if watch == (warning else current) { 0 } else { -1 }}
-        on.pointerdown={if event.button == 0 { (@held, @has_dragged) = (event.id, false) }}
-        on.pointermove={if @held == event.id { drag(watch, event) }}
+        on.pointerdown={if event.button == 0 { (@held, @has_strayed) = (Stroke(event), false) }}
+        on.pointermove={if @held?.id == event.id { drag(watch, event) }}
         on.pointerup={@held = none}
         on.pointercancel={@held = none}
+        on.touchmove={if @is_open and @held?.gesture is some(:drag) { event.prevent_default() }}
         on.click={click(watch, event)}
         on.keydown={press(watch, event)}
       >
