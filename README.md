@@ -102,7 +102,7 @@ Checked as the page runs: a typed or saved storm number, and a saved plan and wa
 - On the planner and in the warning's row, the way that a finger or a pen sets off decides what it does. Scrolling never changes the plan or the warning.
   - If it sets off up or down, it scrolls the page, and changes nothing.
   - If it sets off sideways, it draws, or drags the warning, wherever it goes next. A diagonal start may go either way, but never both.
-  - Until it has gone ten pixels, it's a tap, which counts once the finger lifts. If it's interrupted by then, it changes nothing.
+  - Until it has gone ten pixels, it's a tap, which counts once the finger lifts. If it's interrupted by then, it changes nothing. Nor does one that only stops the page from coasting after a swipe.
   - Two fingers never paint the watches between them. A mouse draws as soon as it's pressed, in any direction.
 
 ## The code

@@ -1,4 +1,5 @@
 // The gate plan, drawn as a column of gates for each watch on the charts' axis of time.
+import browser
 import ../rules/dam { Gates, flow_per_gate, gate_count }
 import ../rules/ledger { Plan }
 import ../rules/schedule { Watch, hours_per_watch, watch_count }
@@ -24,8 +25,13 @@ pub view Planner(
   // This has a brush for each pointer, by its id, while it's held down.
   var brushes = Map<Int, Brush>()
 
+  // A finger that lands while the page is still coasting is there to stop it, and isn't a tap.
+  // The browser shows that by a touchstart that can't be canceled.
+  var was_coasting = false
+
   fn land(event: PointerEvent) {
     @brushes[event.id] = Brush { stroke: Stroke(event), cell: setting_under(event) }
+    @was_coasting = false
     paint(event)
   }
 
@@ -46,7 +52,7 @@ pub view Planner(
 
   fn lift(event: PointerEvent) {
     brush = @brushes.swap_remove(event.id) else return
-    if brush.stroke.gesture == :tap { on.set(brush.cell) }
+    if brush.stroke.gesture == :tap and not @was_coasting { on.set(brush.cell) }
   }
 
   fn press(watch: Watch, event: KeyEvent) {
@@ -74,6 +80,7 @@ pub view Planner(
       on.pointermove={paint(event)}
       on.pointerup={lift(event)}
       on.pointercancel={_ = @brushes.swap_remove(event.id)}
+      on.touchstart={@was_coasting = browser.event_of(event.handle)?.cancelable == false}
       on.touchmove={
         if @brushes.any((_, brush) => brush.stroke.gesture == :drag) { event.prevent_default() }
       }

@@ -175,3 +175,18 @@ test "a finger that drags the siren itself off its cell doesn't go on to scroll"
   tab.finger_up()
   expect warning(tab) == "Planned for Tue 12:00" and scrolled(tab) == top
 }
+
+test "a finger that lands while another is scrolling isn't a tap" {
+  tab = open_phone()
+  scroll_to(tab, gates, 350.0)
+  ((x, y), top) = (cell(tab, gates, 5, row: 3), scrolled(tab))
+  tab.finger_down(css(".chart-side"), 20.0, 60.0)
+  tab.finger_move(css(".chart-side"), 20.0, 0.0)
+  tab.finger_down(gates, x, y, finger: 2)
+  for finger in [2, 1] { tab.finger_up(finger: finger) }
+  expect planned(tab) == "00000000000000000000" and scrolled(tab) > top
+
+  tab.finger_down(gates, x, y)
+  tab.finger_up()
+  expect planned(tab) == "00000300000000000000"
+}
