@@ -20,6 +20,13 @@ pub fn drawn(tab: BrowserTab, selector: Str) -> List<Int> {
 // The plan as a digit for each watch.
 pub fn planned(tab: BrowserTab) -> Text { tab.texts(css(".watch")).join("") }
 
+// Draws such a plan with the keys, over shut gates.
+pub fn draw(tab: BrowserTab, plan: Str) {
+  for watch, digit in plan.bytes {
+    for _ in '0'..digit { tab.press_in(css(".watch:nth-child({watch + 1})"), "up") }
+  }
+}
+
 // What the planner says of the warning.
 pub fn warning(tab: BrowserTab) -> Text { tab.texts(css(".warning-row .note")).join("") }
 

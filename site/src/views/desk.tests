@@ -1,5 +1,5 @@
 import test_tabs { BrowserTab, becomes_true, css, open_tab, wait }
-import ../driving { commit, drawn, percent, planned }
+import ../driving { commit, draw, drawn, percent, planned }
 import ../words
 
 with test_tabs
@@ -180,6 +180,24 @@ test "a commit by hand doesn't rush the running clock" {
   commit(tab, 1)
   wait(1400ms)
   expect tab.texts(css(".clock")) == ["Mon 06:00"]
+}
+
+test "a commit by hand that raises the risk pauses the clock, and only then gives a notice" {
+  (tab, is_running, by_key) = (open_tab("/"), each(true, false), each(true, false))
+  draw(tab, "44444444400000000000")
+  commit(tab, 6)
+  expect tab.texts(css(".clock, .risk strong")) == ["Tue 12:00", "4 of 20"]
+  if is_running { tab.press("r") }
+  tab.press("c")
+  expect tab.texts(css(".clock, .risk strong")) == ["Tue 18:00", "4 of 20"]
+  expect tab.is_visible("Pause") == is_running
+
+  if by_key { tab.press("c") } else { commit(tab, 1) }
+  expect tab.is_visible("Let it run")
+  expect tab.is_visible("Paused, as the risk rose from 4 to 12.") == is_running
+  expect tab.count(css(".toast")) == if is_running { 1 } else { 0 }
+  wait(10s)
+  expect tab.texts(css(".clock, .risk strong")) == ["Wed 00:00", "12 of 20"]
 }
 
 test "the button and W set and clear this watch's warning, until it's given" {
