@@ -1,3 +1,4 @@
+import random
 import test_tabs { BrowserTab, becomes_true, css, open_tab, wait }
 import ../driving { commit, draw, drawn, percent, planned }
 import ../words
@@ -198,6 +199,51 @@ test "a commit by hand that raises the risk pauses the clock, and only then give
   expect tab.count(css(".toast")) == if is_running { 1 } else { 0 }
   wait(10s)
   expect tab.texts(css(".clock, .risk strong")) == ["Wed 00:00", "12 of 20"]
+}
+
+fn stated_risk(tab: BrowserTab) -> Int {
+  tab.texts(css(".risk strong"))[0].cut(' ').0.to_int() else panic("it starts with a number")
+}
+
+test "whatever makes a commit, the running clock pauses just when that raises the risk" {
+  set_time_limit(8m)
+  (tab, seed) = (open_tab("/"), each(1, 2, 3))
+  draw(tab, "44444444400000000000")
+  var rng = random.new(seed), is_running = false, watch = 0, pauses = 0
+  while watch < 19 {
+    if not is_running and rng.below(4) > 0 {
+      tab.press("r")
+      is_running = true
+    }
+
+    // Redrawing may raise the risk too, but it's no reason to pause.
+    if rng.below(2) == 0 { tab.press("{rng.below(7)}") }
+    expect tab.is_visible("Pause") == is_running
+
+    before = stated_risk(tab)
+    match rng.below(if is_running { 3 } else { 2 }) {
+      0 => tab.press("c")
+      1 => commit(tab, 1)
+      else => wait(1510ms)
+    }
+
+    watch += 1
+    after = stated_risk(tab)
+    should_pause = is_running and after > before
+    is_running = is_running and not should_pause
+    expect tab.is_visible("Pause") == is_running
+    expect tab.count(css(".toast")) == if should_pause { 1 } else { 0 }
+    if should_pause {
+      expect tab.is_visible("Paused, as the risk rose from {before} to {after}.")
+      pauses += 1
+      tab.hover(css("h1"))
+      wait(10s)
+    }
+
+    expect tab.texts(css(".clock")) == [words.watch(watch)]
+  }
+
+  expect pauses > 0
 }
 
 test "the button and W set and clear this watch's warning, until it's given" {
