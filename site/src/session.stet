@@ -66,6 +66,7 @@ pub fn adopt(advised: Plan) {
 
 pub fn commit() {
   if @drill.is_over() { return }
+  before = @projection.risk
   @drill.commit(@plan)
 
   // A flood drops a warning that was only planned.
@@ -74,23 +75,21 @@ pub fn commit() {
   if @drill.is_over() {
     pause()
     saving.log(@drill.number, cost_of(@drill.ledger).total())
+  } else if @is_running and @projection.risk > before {
+    pause()
+    toasts.show("Paused, as the risk rose from {before} to {@projection.risk}.", kind: :warning)
   }
 }
 
 pub fn run_or_pause() { @is_running = not @is_running and not @drill.is_over() }
 pub fn pause() { @is_running = false }
 
-// Commits the plan a watch at a time, and stops when new forecasts raise the risk. Each watch gets
-// its full time on the screen, even if the one before was committed by hand.
+// Commits the plan a watch at a time. Each watch gets its full time on the screen, even if the one
+// before was committed by hand.
 task run_the_clock {
   run while @is_running
   restart on @drill.plans.size
 
   await sleep(time_per_watch)
-  before = @projection.risk
   commit()
-  if @projection.risk > before {
-    pause()
-    toasts.show("Paused, as the risk rose from {before} to {@projection.risk}.", kind: :warning)
-  }
 }
