@@ -1,6 +1,6 @@
 import random
 import test_tabs { BrowserTab, becomes_true, css, open_tab, wait }
-import ../driving { commit, draw, drawn, percent, planned }
+import ../driving { commit, draw, drawn, percent, planned, scroll_to, tab_until }
 import ../words
 
 with test_tabs
@@ -111,6 +111,38 @@ test "a phone repeats the risk beside the gates" {
   tab = open_tab("/")
   tab.resize(360, 740)
   expect tab.texts(css(".controls .narrow-only")) == ["Risk {check_figures(tab, 0)} of 20"]
+}
+
+fn is_on_screen(tab: BrowserTab, target: Str, height: Int) -> Bool {
+  box = tab.bounding_box(target)
+  box.y >= -1.0 and box.y + box.height <= F64(height) + 1.0
+}
+
+fn is_clear_of_controls(tab: BrowserTab, target: Str) -> Bool {
+  (box, controls) = (tab.bounding_box(target), tab.bounding_box(css(".controls")))
+  box.y + box.height <= controls.y
+    or box.y >= controls.y + controls.height
+    or box.x >= controls.x + controls.width
+}
+
+const repeated_risk = css(".controls header b")
+
+test "a middling window repeats the risk beside the gates too, and it follows the plan" {
+  (tab, (width, height)) = (open_tab("/"), each((800, 600), (950, 700), (844, 390)))
+  tab.resize(width, height)
+  expect tab.texts(repeated_risk) == ["Risk 18 of 20"] and is_on_screen(tab, repeated_risk, height)
+  scroll_to(tab, css(".planner"), 20.0)
+  expect is_clear_of_controls(tab, css(".planner"))
+  expect tab.texts(repeated_risk) == ["Risk 18 of 20"] and is_on_screen(tab, repeated_risk, height)
+  draw(tab, "44444444400000000000")
+  expect tab.texts(repeated_risk) == ["Risk 8 of 20"] and is_on_screen(tab, repeated_risk, height)
+}
+
+test "Tab brings the first of the risk's bars out from under the controls" {
+  (tab, bar) = (open_tab("/"), css(".peak:first-child"))
+  tab.resize(800, 600)
+  expect tab_until(tab, () => tab.is_focused(bar))
+  expect is_on_screen(tab, bar, 600) and is_clear_of_controls(tab, bar)
 }
 
 test "a commit releases what the buttons say, and the account adds up" {
