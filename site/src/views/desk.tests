@@ -1,6 +1,6 @@
 import random
-import test_tabs { BrowserTab, becomes_true, css, open_tab, wait }
-import ../driving { commit, draw, drawn, percent, planned, scroll_to, tab_until }
+import test_tabs { BrowserTab, becomes_true, css, open_blank_tab, open_tab, wait }
+import ../driving { commit, draw, drawn, percent, planned, scroll_to, scrolled, tab_until }
 import ../words
 
 with test_tabs
@@ -107,10 +107,12 @@ test "what's already done is on one line, beside its figure and clear of the nex
   }
 }
 
+const repeated_risk = css(".controls header b")
+
 test "a phone repeats the risk beside the gates" {
   tab = open_tab("/")
   tab.resize(360, 740)
-  expect tab.texts(css(".controls .narrow-only")) == ["Risk {check_figures(tab, 0)} of 20"]
+  expect tab.texts(repeated_risk) == ["Risk {check_figures(tab, 0)} of 20"]
 }
 
 fn is_on_screen(tab: BrowserTab, target: Str, height: Int) -> Bool {
@@ -118,21 +120,20 @@ fn is_on_screen(tab: BrowserTab, target: Str, height: Int) -> Bool {
   box.y >= -1.0 and box.y + box.height <= F64(height) + 1.0
 }
 
-fn is_clear_of_controls(tab: BrowserTab, target: Str) -> Bool {
-  (box, controls) = (tab.bounding_box(target), tab.bounding_box(css(".controls")))
-  box.y + box.height <= controls.y
-    or box.y >= controls.y + controls.height
-    or box.x >= controls.x + controls.width
+fn is_clear_of(tab: BrowserTab, target: Str, panel: Str) -> Bool {
+  (box, other) = (tab.bounding_box(target), tab.bounding_box(css(panel)))
+  box.y + box.height <= other.y
+    or box.y >= other.y + other.height
+    or box.x + box.width <= other.x
+    or box.x >= other.x + other.width
 }
-
-const repeated_risk = css(".controls header b")
 
 test "a middling window repeats the risk beside the gates too, and it follows the plan" {
   (tab, (width, height)) = (open_tab("/"), each((800, 600), (950, 700), (844, 390)))
   tab.resize(width, height)
   expect tab.texts(repeated_risk) == ["Risk 18 of 20"] and is_on_screen(tab, repeated_risk, height)
   scroll_to(tab, css(".planner"), 20.0)
-  expect is_clear_of_controls(tab, css(".planner"))
+  expect is_clear_of(tab, css(".planner"), ".controls")
   expect tab.texts(repeated_risk) == ["Risk 18 of 20"] and is_on_screen(tab, repeated_risk, height)
   draw(tab, "44444444400000000000")
   expect tab.texts(repeated_risk) == ["Risk 8 of 20"] and is_on_screen(tab, repeated_risk, height)
@@ -142,7 +143,52 @@ test "Tab brings the first of the risk's bars out from under the controls" {
   (tab, bar) = (open_tab("/"), css(".peak:first-child"))
   tab.resize(800, 600)
   expect tab_until(tab, () => tab.is_focused(bar))
-  expect is_on_screen(tab, bar, 600) and is_clear_of_controls(tab, bar)
+  expect is_on_screen(tab, bar, 600) and is_clear_of(tab, bar, ".controls")
+}
+
+test "at any width, the controls show the risk just when they ride over the page" {
+  set_time_limit(8m)
+  tab = open_tab("/")
+  for width in [320, 390, 480, 639, 640, 641, 767, 768, 769, 959, 960, 961, 1_280] {
+    tab.resize(width, 400)
+    (controls, charts) = (tab.bounding_box(css(".controls")), tab.bounding_box(css(".forecasts")))
+    if controls.x + controls.width > charts.x {
+      expect tab.texts(repeated_risk) == ["Risk 18 of 20"] and is_on_screen(tab, repeated_risk, 400)
+    } else {
+      expect tab.texts(repeated_risk).is_empty()
+    }
+  }
+}
+
+test "in any window, whatever Tab reaches is in view, and nothing rides over it" {
+  set_time_limit(8m)
+  (width, height) = each((320, 568), (568, 320), (800, 600), (960, 700), (961, 700))
+  tab = open_blank_tab()
+
+  // A touch screen has the tallest controls.
+  if min(width, height) < 400 { tab.add_touch_screen() }
+  tab.resize(width, height)
+  tab.visit("/")
+  tab.focus("How it works")
+  for key in ["tab", "shift+tab"] {
+    loop {
+      before = scrolled(tab)
+      tab.press(key)
+      if tab.is_focused("How it works") { break }
+
+      // Between the last stop and the first, the focus is outside the page.
+      if tab.count(css(".app :focus")) == 0 { continue }
+      expect is_on_screen(tab, css(":focus"), height)
+      if tab.count(css(".controls :focus")) == 1 {
+        // The controls are always in view, so she keeps her place on the page.
+        expect width > 960 or scrolled(tab) == before
+      } else {
+        expect is_clear_of(tab, css(":focus"), ".controls")
+        expect tab.count(css(".forecasts :focus")) == 1
+          or is_clear_of(tab, css(":focus"), ".forecasts")
+      }
+    }
+  }
 }
 
 test "a commit releases what the buttons say, and the account adds up" {
