@@ -60,7 +60,7 @@ view Controls() {
     <header>
       <h2>"Gates open until {words.moment(session.known.now() + hours_per_watch)}"</h2>
       <span class="faint wide-only">"{(@open * flow_per_gate).with_commas()} ML/h"</span>
-      <b class="narrow-only" class.flood={session.projection.risk > 0}>
+      <b class="repeated-risk" class.flood={session.projection.risk > 0}>
         "Risk {session.projection.risk} of {forecast_count}"
       </b>
     </header>
