@@ -1,5 +1,5 @@
-import test_tabs { css, open_tab }
-import ../driving { commit, drawn, percent, tab_until }
+import test_tabs { BrowserTab, css, open_tab }
+import ../driving { commit, drawn, finish, percent, tab_until }
 import ../rules/drill { Drill }
 
 with test_tabs
@@ -65,4 +65,27 @@ test "the marks and the present are in their places on the scales" {
   expect tab.attribute(css(".chart-reservoir svg"), "viewBox") == "0 -132000 120 72000"
   expect percent(tab, ".banks") == 47 and percent(tab, ".chart-town .past") == 10
   expect percent(tab, ".crest") == 83 and percent(tab, ".mark.summer") == 75
+}
+
+const days = "Hour to read the charts at"
+
+fn distance_below_days(tab: BrowserTab, selector: Str) -> F64 {
+  (tab.bounding_box(css(selector)).y - tab.bounding_box(days).y).round()
+}
+
+test "the narrowest phone shows all of a reading in the replay" {
+  set_time_limit(8m)
+  tab = open_tab("/")
+  tab.resize(320, 700)
+  finish(tab)
+  before = distance_below_days(tab, ".planner")
+  tab.focus(days)
+  for _ in 0..18 { tab.press("right") }
+  expect tab.texts(css(":is(.chart-inflow, .chart-town) .readout")) == [
+    "Thu 06:00: 2,496 to 5,603 ML/h, really 4,103",
+    "Thu 06:00: 2,875 to 6,319 ML/h, really 4,457",
+  ]
+  expect not tab.overflows_horizontally(css(".readout"))
+  expect distance_below_days(tab, ".planner") == before
+  expect not tab.overflows_horizontally(css("html"))
 }
