@@ -89,3 +89,44 @@ test "the narrowest phone shows all of a reading in the replay" {
   expect distance_below_days(tab, ".planner") == before
   expect not tab.overflows_horizontally(css("html"))
 }
+
+// No part of a caption is cut off, runs out of its caption or lies over what's below it.
+fn check_captions_are_whole(tab: BrowserTab) {
+  expect not tab.overflows_horizontally(css("html, figcaption, figcaption > *"))
+  plots = tab.bounding_boxes(css(".plot"))
+  for i, reading in tab.bounding_boxes(css(".readout")) {
+    expect reading.y + reading.height <= plots[i].y and plots[i].height >= 16.0
+  }
+}
+
+// These are on both sides of each width where the captions or the columns are rearranged.
+const widths = [320, 360, 384, 385, 640, 641, 960, 961]
+
+fn check_readings(tab: BrowserTab, steady: [Str]) {
+  var at_rest = List<List<F64>>()
+  tab.focus("How it works")
+  for width in widths {
+    tab.resize(width, 700)
+    check_captions_are_whole(tab)
+    at_rest.push(steady.map(selector => distance_below_days(tab, selector)))
+  }
+
+  // The readings are shortest on Monday, and longest as the storm peaks.
+  tab.press_in(days, "home")
+  for hours in [0, 70, 7, 12] {
+    for _ in 0..hours { tab.press("right") }
+    for i, width in widths {
+      tab.resize(width, 700)
+      check_captions_are_whole(tab)
+      expect steady.map(selector => distance_below_days(tab, selector)) == at_rest[i]
+    }
+  }
+}
+
+test "on both screens and at any width, each caption is whole, and a reading moves no control" {
+  set_time_limit(8m)
+  tab = open_tab("/")
+  check_readings(tab, [".watches"])
+  finish(tab)
+  check_readings(tab, [".whose", ".watches"])
+}
