@@ -106,6 +106,7 @@ Checked as the page runs: a typed or saved storm number, and a saved plan and wa
   - Two fingers never paint the watches between them. A mouse draws as soon as it's pressed, in any direction.
 - While the clock runs, a commit that raises the risk pauses it with a notice, whether the clock, the button or C made it. Any other commit leaves it running, and so does redrawing the plan. With the clock paused, a commit gives no notice.
 - In a window up to 960 pixels wide, the controls ride over the page, and repeat the risk beside the gates. Whatever Tab reaches comes into view above them.
+- From 320 pixels up, every chart's caption and reading shows whole, on two lines if need be. The planner and the replay's switch stay put when a reading changes.
 
 ## The code
 

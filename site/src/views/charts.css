@@ -48,9 +48,10 @@ svg:has(.spotlit) .spotlit { stroke-width: 2.6; opacity: 1; }
   .chart-side { min-height: 3.5rem; }
 }
 
-/* A readout gets its own line, so that the plan doesn't jump under a finger when one grows. */
+/* A readout gets its own line. If it needs a second, that comes out of its plot and not the page,
+   so the plan doesn't jump under a finger. */
 @media (max-width: 40rem) {
-  .readout { width: 100%; overflow: hidden; white-space: nowrap; }
+  .readout { width: 100%; }
   .chart { min-height: 9rem; }
   .chart-side { min-height: 6rem; }
 }

@@ -32,3 +32,10 @@
   .then :global(.risk) { min-height: 3lh; }
   .whose { padding-block: 0.5rem; }
 }
+
+/* Here a reading that says what really happened often takes two lines, so each has room for them. */
+@media (max-width: 24rem) {
+  .replay :global(.readout) { min-height: 2lh; }
+  .replay :global(.chart) { min-height: 10.25rem; }
+  .replay :global(.chart-side) { min-height: 7.25rem; }
+}
