@@ -19,6 +19,8 @@ It's written in Stet, whose pages are experimental, and has been tried only in C
 
 - A storm's first run is the first that was finished, since the logbook is the trainee's own record. So someone can watch the storm until Friday, start again, and log a perfect first run.
 - Nothing more is kept or undone. "Use its plan" replaces a drawn plan with no undo. Starting a storm drops a finished review, apart from its cost. If several tabs are closed, only the drill that was last changed comes back.
+- Any scroll hides a tooltip. So if Tab has to scroll the page to reach a bar, that bar's tooltip waits until Tab comes to it again.
+- A phone's window that's under 320 pixels high has no room for a whole column of the planner above the controls.
 - The adviser's search isn't exhaustive, so you can sometimes beat it, and it says so. For the same reason a grade can be wrong, as 6 of 27,531 were when measured against a longer search in forty other storms.
 
 ## The rules that it keeps
@@ -98,6 +100,8 @@ Checked as the page runs: a typed or saved storm number, and a saved plan and wa
 
 ## The controls and what they show
 
+It's proved that once a stroke has been judged a drag or a scroll, it stays so. Judging it, acting on it and the rest of these rules are only tested. A test can't use a pen or make the page coast, so a coasting page was tried by hand, and a pen wasn't tried.
+
 - A tooltip goes away when the forecasts or the plan on the screen change. It comes back, with what's true now, when the pointer or Tab comes to its bar again.
 - On the planner and in the warning's row, the way that a finger or a pen sets off decides what it does. Scrolling never changes the plan or the warning.
   - If it sets off up or down, it scrolls the page, and changes nothing.
@@ -113,6 +117,6 @@ Checked as the page runs: a typed or saved storm number, and a saved plan and wa
 - site/src/rules has the water, the storms, the adviser and the judging, with no vars or views. Start with dam.stet, ledger.stet and briefing.stet.
 - package.stet has the compiler keep the storm hidden. Only drill.stet may use the storm's module, only the session and the debrief may run a drill forward, and only the debrief may ask for the side river's share of a flood.
 - site/src/session.stet has the drill in progress, and saving.stet what's kept in the browser.
-- site/src/views has the screens, with their styles and tests beside them.
+- site/src/views has the screens, with their styles and tests beside them. stroke.stet there tells a finger that draws from one that scrolls.
 
 The page uses Stet's look, icons, dialog, tabs, toasts, tooltips and shortcuts. It leaves out extra/data_table, since the decisions and costs read better as a timeline and bars than as a table; extra/panes and zoomable, since the charts share one fixed axis of time; and extra/undo, since a release can't be called back. The warning's row is plain buttons, since it can hold no warning at all, which a slider can't. The charts are plain SVG.
