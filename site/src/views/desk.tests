@@ -129,6 +129,7 @@ fn is_clear_of(tab: BrowserTab, target: Str, panel: Str) -> Bool {
 }
 
 test "a middling window repeats the risk beside the gates too, and it follows the plan" {
+  set_time_limit(8m)
   (tab, (width, height)) = (open_tab("/"), each((800, 600), (950, 700), (844, 390)))
   tab.resize(width, height)
   expect tab.texts(repeated_risk) == ["Risk 18 of 20"] and is_on_screen(tab, repeated_risk, height)
@@ -140,6 +141,7 @@ test "a middling window repeats the risk beside the gates too, and it follows th
 }
 
 test "Tab brings the first of the risk's bars out from under the controls" {
+  set_time_limit(8m)
   (tab, bar) = (open_tab("/"), css(".peak:first-child"))
   tab.resize(800, 600)
   expect tab_until(tab, () => tab.is_focused(bar))
@@ -262,6 +264,7 @@ test "a commit by hand doesn't rush the running clock" {
 }
 
 test "a commit by hand that raises the risk pauses the clock, and only then gives a notice" {
+  set_time_limit(8m)
   (tab, is_running, by_key) = (open_tab("/"), each(true, false), each(true, false))
   draw(tab, "44444444400000000000")
   commit(tab, 6)

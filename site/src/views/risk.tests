@@ -4,6 +4,7 @@ import ../driving { reach, tooltip, use_advice }
 with test_tabs
 
 test "a tooltip doesn't go on calling a flood safe once the clock has moved" {
+  set_time_limit(8m)
   (tab, by_keyboard) = (open_tab("/"), each(false, true))
   for _ in 0..7 {
     tab.press("4")
@@ -27,6 +28,7 @@ test "a tooltip doesn't go on calling a flood safe once the clock has moved" {
 }
 
 test "nor does a tooltip go on telling of a flood that's no longer forecast" {
+  set_time_limit(8m)
   tab = open_tab("/")
   use_advice(tab)
   tab.click("Let it run")

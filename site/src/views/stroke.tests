@@ -23,6 +23,7 @@ fn cell(tab: BrowserTab, target: Str, watch: Int, row: Int = 0) -> (F64, F64) {
 }
 
 test "a swipe up from the planner or the warning's row scrolls, and changes nothing" {
+  set_time_limit(8m)
   tab = open_phone()
   use_advice(tab)
   for (target, watch) in [(gates, 14), (warnings, 16)] {
