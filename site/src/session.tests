@@ -101,3 +101,20 @@ test "the replay of each watch shows the gates that were committed, whatever the
     expect planned(tab) == digits(expected(save, watch, plan))
   }
 }
+
+// A save of Cora, in which P stands for a plan that opens five gates in the first two watches.
+fn cora_with(commits: Str) -> Text {
+  (`{"number":23,` + commits + `,"plan":P,"warning":0}`).replace("P", "[5,5{",0".repeat(18)}]")
+}
+
+test "a save that's written out opens, and the next one has the same form" {
+  tab = open_tab("/")
+  tab.store(:session, "drill", cora_with(`"committed":[P],"committed_warnings":[0]`))
+  tab.reload()
+  expect tab.texts(css(".storm-name, .clock")) == ["Storm Cora", "Mon 06:00"]
+  expect tab.texts(css(".account b"))[4] == "108,600" and warning(tab) == "Given on Mon 00:00"
+  expect tab.texts(css(".risk strong, .expected dd")) == ["17 of 20", "$7.51M", "$0", "$36k"]
+
+  driving.commit(tab, 1)
+  expect tab.stored(:session, "drill") == cora_with(`"committed":[P,P],"committed_warnings":[0,0]`)
+}

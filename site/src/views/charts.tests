@@ -130,3 +130,10 @@ test "on both screens and at any width, each caption is whole, and a reading mov
   finish(tab)
   check_readings(tab, [".whose", ".watches"])
 }
+
+test "up and down move along the row of days too" {
+  tab = open_tab("/")
+  tab.focus(days)
+  for key in ["up", "up", "up", "down"] { tab.press(key) }
+  expect tab.texts(css(".readout"))[0] == "Mon 03:00: 100 ML/h"
+}

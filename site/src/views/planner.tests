@@ -107,3 +107,12 @@ test "however many fingers are down, each sets just the watches that it crosses"
     }
   }
 }
+
+test "right and left set a watch too, and the hint shows just while every gate is shut" {
+  (tab, hint) = (open_tab("/"), "Drag across here to plan your releases")
+  tab.focus("Gates from Mon 06:00")
+  for key in ["right", "right", "right", "left"] { tab.press(key) }
+  expect planned(tab) == "02000000000000000000" and not tab.is_visible(hint)
+  tab.press("home")
+  expect planned(tab) == "00000000000000000000" and tab.is_visible(hint)
+}

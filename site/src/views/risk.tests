@@ -1,5 +1,5 @@
 import test_tabs { becomes_true, css, open_tab }
-import ../driving { reach, tooltip, use_advice }
+import ../driving { draw, reach, tooltip, use_advice }
 
 with test_tabs
 
@@ -41,4 +41,15 @@ test "nor does a tooltip go on telling of a flood that's no longer forecast" {
   tab.hover(css("h1"))
   tab.hover(css(".peak:nth-child(14)"))
   expect tooltip(tab).contains("stays in its banks at 1,036 ML/h")
+}
+
+test "one forecast floods the town, and four flood it" {
+  set_time_limit(8m)
+  tab = open_tab("/")
+  draw(tab, "66666666600000000000")
+  expect tab.texts(css(".risk > *"))
+    == ["1 of 20", "forecasts floods the town from here on, under your plan"]
+  tab.press_in("Gates from Wed 06:00", "end")
+  expect tab.texts(css(".risk > *"))
+    == ["4 of 20", "forecasts flood the town from here on, under your plan"]
 }

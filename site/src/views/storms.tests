@@ -186,3 +186,23 @@ test "a new storm can be started while the review is still being written" {
   wait(10s)
   expect tab.is_visible("Gates open until Mon 06:00") and tab.count(css(".verdict")) == 0
 }
+
+test "a storm that was run by its number joins the list, and a named storm's number has its name" {
+  set_time_limit(8m)
+  tab = open_tab("/")
+  tab.click("Choose a storm")
+  tab.type(css("dialog input"), "118")
+  tab.click("Start")
+  finish(tab)
+  tab.click("Choose a storm")
+  expect tab.texts(css(".storm b"))
+    == ["Agnes", "Bram", "Cora", "Dev", "Edda", "Finn", "118"].map(name => "Storm {name}")
+  expect tab.texts(css(".storm small"))
+    == List<Text>.filled(6, "Not run yet") + ["First run $6.88M"]
+  expect tab.stored(:local, "logbook")
+    == `[{"number":118,"first_cost":6876000,"least_cost":6876000}]`
+
+  tab.type(css("dialog input"), "28")
+  tab.click("Start")
+  expect tab.texts(css(".storm-name")) == ["Storm Agnes"]
+}

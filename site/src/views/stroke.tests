@@ -1,5 +1,5 @@
 import random { Rng }
-import test_tabs { BrowserTab, css, open_blank_tab }
+import test_tabs { BrowserTab, css, open_blank_tab, open_tab }
 import ../driving { planned, scroll_to, scrolled, use_advice, warning }
 
 with test_tabs
@@ -190,4 +190,18 @@ test "a finger that lands while another is scrolling isn't a tap" {
   tab.finger_down(gates, x, y)
   tab.finger_up()
   expect planned(tab) == "00000300000000000000"
+}
+
+test "a right click starts no stroke, on the planner or in the warning's row" {
+  tab = open_tab("/")
+  tab.resize(1_280, 800)
+  for (clicked, target) in [(gates, gates), ("Warn on Tue 00:00", warnings)] {
+    tab.right_click(clicked)
+    for watch in [4, 10, 16] {
+      (x, y) = cell(tab, target, watch, row: 3)
+      tab.point_at(target, x, y)
+    }
+  }
+
+  expect drawing(tab) == ("00000000000000000000", "Pick a watch to warn the town")
 }

@@ -156,3 +156,26 @@ test "the keys still work once the control that has the focus is fixed" {
   for _ in 0..3 { tab.press("c") }
   expect tab.texts(css(".clock")) == ["Mon 18:00"] and warning(tab) == "Given on Mon 00:00"
 }
+
+test "up and down leave the warning where it is" {
+  tab = open_tab("/")
+  tab.click("Warn on Tue 00:00")
+  for key in ["up", "down"] {
+    tab.press_in("Warn on Tue 00:00", key)
+    expect warning(tab) == "Planned for Tue 00:00"
+  }
+}
+
+test "a drag that comes back to where it began leaves the warning, and a click then removes it" {
+  tab = open_tab("/")
+  tab.click("Warn on Tue 00:00")
+  tab.point_at(css(".warning-row"), across(tab, 4), 10.0)
+  tab.pointer_down()
+  tab.point_at(css(".warning-row"), across(tab, 8), 10.0)
+  expect warning(tab) == "Planned for Wed 00:00"
+  tab.point_at(css(".warning-row"), across(tab, 4), 10.0)
+  tab.pointer_up()
+  expect warning(tab) == "Planned for Tue 00:00"
+  tab.click("Warn on Tue 00:00")
+  expect warning(tab) == "Pick a watch to warn the town"
+}
