@@ -3,6 +3,7 @@ import ./briefing { Briefing }
 import ./cost { Cost }
 import ./dam { Gates, gate_count }
 import ./ledger { Plan }
+import ./pricing { is_as_cheap, priced_as_shown, warning_rank }
 import ./schedule { Watch, hours_per_watch }
 import ./search
 
@@ -64,10 +65,10 @@ pub proof fn advised_warning_is_best(known: Briefing, warning: Watch?) {
   if advise(known) returns advice {
     other = Plan { ..advice.best.plan, warning }
     rival = advice.choice(advice.best.gates, known.decision(other).warns)
-    search.priced_as_shown(known, other)
-    search.priced_as_shown(known, rival.plan)
+    priced_as_shown(known, other)
+    priced_as_shown(known, rival.plan)
     prove search.opening_with(rival.gates, known, other.gates) == other.gates
-    prove search.price_of(known, rival.plan) <= search.price_of(known, other)
+    prove is_as_cheap(known, rival.plan, other)
   }
 }
 
@@ -76,7 +77,7 @@ pub proof fn advised_warning_is_best(known: Briefing, warning: Watch?) {
 // when the next forecasts come.
 fn preference(choice: Choice) -> (Int, Int, Int, Int, Int) {
   Plan { gates, warning } = choice.plan
-  (choice.cost.total(), search.rank(warning), gates.max() else 0, gates.sum(), -choice.gates)
+  (choice.cost.total(), warning_rank(warning), gates.max() else 0, gates.sum(), -choice.gates)
 }
 
 pub fn weigh(known: Briefing, plan: Plan) -> Choice {

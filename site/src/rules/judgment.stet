@@ -2,7 +2,7 @@
 import ./adviser { Advice, Choice, advise, weigh }
 import ./briefing { Briefing }
 import ./ledger { GatePlan, Plan }
-import ./search { priced_as_shown, with_best_warning }
+import ./pricing { priced_as_shown, with_best_warning }
 
 // Twenty forecasts can't tell apart choices that are within this many dollars.
 pub const tolerance = 50_000

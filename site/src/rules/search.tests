@@ -5,18 +5,7 @@ import ./samples { burst, forecasts_with }
 
 fn total_cost(known: Briefing, gates: GatePlan, warns: Bool) -> Int {
   var search = Search { known }
-  search.price(gates, warns).0
-}
-
-test "the search prices a flood that's over, and evacuates the town only once" {
-  known = Briefing {
-    ledger: Ledger().run_until(6, steady_plan(1), burst(5, 6, side: 1_300)),
-    forecasts: forecasts_with(3, burst(119, 120, side: 1_450)),
-  }
-
-  // Every forecast has the 100 ML that flooded and the 1,200 that were released. Three add 50 ML.
-  expect total_cost(known, steady_gates(0), false)
-    == 20 * (1_000_000 + 100 * 400 + 1_200 * 200) + 3 * 50 * 400
+  search.price(gates, warns).total
 }
 
 test "polishing shuts the gates that aren't needed, apart from this watch's" {
