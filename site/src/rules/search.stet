@@ -47,52 +47,91 @@ pub fn proposals(known: Briefing) -> List<Plan> {
     }
   }
 
-  wettest_first = known.forecasts.sorted_by(forecast => -forecast.sum(it => it.inflow + it.side))
+  open = decisions(known)
+  var search = Search { known }
+  var plans = search.first_plans(open)
+  search.trade_sequels(open, edit plans)
+  List.filled_by(open.size, i => with_best_warning(known, plans[i], open[i].warns))
+}
+
+// Finds a gate plan for each decision by itself.
+fn Search.first_plans(edit self, open: [Decision]) -> List<GatePlan> {
+  claim follow_decisions(@known, open, result)
+
+  wettest_first = @known.forecasts.sorted_by(forecast => -forecast.sum(it => it.inflow + it.side))
   rooms =
     [0, 1, 2, 4, 7, 12, forecast_count].map(given_up => room_beside(wettest_first[given_up..]))
-  open = decisions(known)
-  var search = Search { known }, plans = List<GatePlan>()
+  var plans = List<GatePlan>()
   for i, decision in open {
-    invariant plans.size == i and (every j, plan in plans { plan[known.watch()] == open[j].gates })
+    invariant follow_decisions(@known, open[..i], plans)
 
-    outlines = rooms.map(room => search.rough_outline(room, decision.warns))
-    start = search.best_starting_with(decision, outlines)
-    plans.push(search.polished(start, decision.warns))
+    outlines = rooms.map(room => @rough_outline(room, decision.warns))
+    start = @best_starting_with(decision, outlines)
+    plans.push(@polished(start, decision.warns))
   }
 
-  // Polishing can get stuck, so each decision also tries what was found for the others.
+  plans
+}
+
+// Polishing can get stuck, so each decision also tries what was found for the others, until none of
+// them gains by it.
+fn Search.trade_sequels(edit self, open: [Decision], edit plans: List<GatePlan>) {
+  proved require follow_decisions(@known, open, plans)
+  claim follow_decisions(@known, open, plans)
+  claim every i, decision in open { is_unbeaten(@known, decision, plans[i], plans) }
+
   loop {
-    invariant every j, plan in plans { plan[known.watch()] == open[j].gates }
+    invariant follow_decisions(@known, open, plans)
 
     var is_settled = true
-    for i, decision in open {
+    for i in 0..open.size {
+      invariant follow_decisions(@known, open, plans)
       invariant if is_settled {
-        every done in 0..i {
-          every rival in plans { is_no_worse(known, open[done], plans[done], rival) }
-        }
+        every done in 0..i { is_unbeaten(@known, open[done], plans[done], plans) }
       }
 
-      for other in 0..open.size {
-        invariant if is_settled {
-          (every tried in 0..other { is_no_worse(known, decision, plans[i], plans[tried]) })
-            and (every done in 0..i {
-              every rival in plans { is_no_worse(known, open[done], plans[done], rival) }
-            })
-        }
-
-        plan = search.polished(opening_with(decision.gates, known, plans[other]), decision.warns)
-        if search.price(plan, decision.warns).rank()
-            < search.price(plans[i], decision.warns).rank() {
-          plans[i] = plan
-          is_settled = false
-        }
-      }
+      if @try_sequels(open, edit plans, i) { is_settled = false }
     }
 
-    if is_settled {
-      return List.filled_by(open.size, i => with_best_warning(known, plans[i], open[i].warns))
+    if is_settled { return }
+  }
+}
+
+// Follows the decision at `own` with each of the plans in turn, and keeps any that's better than
+// the one that it has. Returns whether one was.
+fn Search.try_sequels(edit self, open: [Decision], edit plans: List<GatePlan>, own: Int) -> Bool {
+  proved require 0 <= own < open.size and follow_decisions(@known, open, plans)
+  claim follow_decisions(@known, open, plans)
+  claim result or (plans == old plans and is_unbeaten(@known, open[own], plans[own], plans))
+
+  Decision { gates, warns } = open[own]
+  var has_gained = false
+  for other in 0..open.size {
+    invariant follow_decisions(@known, open, plans)
+    invariant has_gained
+      or (plans == old plans and is_unbeaten(@known, open[own], plans[own], plans[..other]))
+
+    plan = @polished(opening_with(gates, @known, plans[other]), warns)
+    if @price(plan, warns).rank() < @price(plans[own], warns).rank() {
+      plans[own] = plan
+      has_gained = true
     }
   }
+
+  has_gained
+}
+
+spec fn follow_decisions(known: Briefing, open: [Decision], plans: [GatePlan]) -> Bool {
+  plans.size == open.size and (every i, plan in plans { plan[known.watch()] == open[i].gates })
+}
+
+spec fn is_unbeaten(
+  known: Briefing,
+  decision: Decision,
+  plan: GatePlan,
+  sequels: [GatePlan],
+) -> Bool {
+  every sequel in sequels { is_no_worse(known, decision, plan, sequel) }
 }
 
 spec fn is_no_worse(known: Briefing, decision: Decision, plan: GatePlan, sequel: GatePlan) -> Bool {
