@@ -1,36 +1,32 @@
 // Advice on the next watch. It's worked out from a briefing, and from nothing else.
 import ./briefing { Briefing }
 import ./cost { Cost }
-import ./dam { Gates, gate_count }
+import ./dam { Gates }
+import ./decision { Decision, place, shortlist_size }
 import ./ledger { Plan }
-import ./pricing { is_as_cheap, priced_as_shown, warning_rank }
-import ./schedule { Watch, hours_per_watch }
+import ./pricing { has_best_warning, is_as_cheap, priced_as_shown, warning_rank }
+import ./schedule { Watch }
 import ./search
 
-// Opening this many gates now, and warning now or not, as the start of this plan, and how that
-// fares in the forecasts.
-pub data Choice { gates: Gates, warns: Bool, plan: Plan, risk: Int, cost: Cost }
+// A decision as the start of this plan, and how that fares in the forecasts.
+pub data Choice { decision: Decision, plan: Plan, risk: Int, cost: Cost }
 
-// There's a choice for each number of gates, and a second that warns now if the town can still be
-// warned. `best` is the one to take.
+// There's a choice for each decision on the shortlist, and `best` is the one to take.
 pub type Advice { pub readonly choices: List<Choice>, pub readonly best: Choice }
-  claim @choices.size == gate_count + 1 or @choices.size == 2 * (gate_count + 1)
-  claim @choices.get(place(@best.gates, @best.warns)) == @best
-  claim every i, choice in @choices { place(choice.gates, choice.warns) == i }
+  claim @choices.size == shortlist_size(false) or @choices.size == shortlist_size(true)
+  claim @choices.get(place(@best.decision)) == @best
+  claim every i, choice in @choices { place(choice.decision) == i }
   claim every choice in @choices { @best.cost.total() <= choice.cost.total() }
 
-fn place(gates: Gates, warns: Bool) -> Int {
-  if warns { gate_count + 1 + gates } else { gates }
-}
+pub fn Advice.choice(self, decision: Decision) -> read Choice {
+  claim result.decision == decision and result == @choices[place(decision)]
 
-pub fn Advice.choice(self, gates: Gates, warns: Bool) -> read Choice {
-  claim result.gates == gates and result.warns == warns
-
-  @choices[place(gates, warns)]
+  @choices.first_where(choice => choice.decision == decision) else panic("it's on the shortlist")
 }
 
 pub fn Advice.best_opening(self, gates: Gates) -> Choice {
-  @choices.filter(choice => choice.gates == gates).min_by(preference) else panic("there's a choice")
+  @choices.filter(choice => choice.decision.gates == gates).min_by(preference)
+    else panic("there's a choice")
 }
 
 pub fn advise(known: Briefing) -> Advice {
@@ -40,7 +36,7 @@ pub fn advise(known: Briefing) -> Advice {
     choice.plan.warning == known.ledger.standing_warning(choice.plan.warning)
   }
 
-  claim result.choices.size == if known.ledger.can_warn() { 14 } else { 7 }
+  claim result.choices.size == shortlist_size(known.ledger.can_warn())
 
   choices = search.proposals(known).map(plan => weigh(known, plan))
   Advice { best: choices.min_by(preference) else panic("there are choices"), choices }
@@ -64,10 +60,14 @@ pub proof fn advised_warning_is_best(known: Briefing, warning: Watch?) {
 
   if advise(known) returns advice {
     other = Plan { ..advice.best.plan, warning }
-    rival = advice.choice(advice.best.gates, known.decision(other).warns)
+    made = known.decision(other)
+    rival = advice.choices[place(made)]
     priced_as_shown(known, other)
     priced_as_shown(known, rival.plan)
-    prove search.opening_with(rival.gates, known, other.gates) == other.gates
+    prove rival.decision == made
+    prove search.opening_with(made.gates, known, other.gates) == other.gates
+    prove has_best_warning(known, advice.best.plan) and has_best_warning(known, rival.plan)
+    prove search.is_no_worse(known, made, rival.plan.gates, other.gates)
     prove is_as_cheap(known, rival.plan, other)
   }
 }
@@ -77,22 +77,20 @@ pub proof fn advised_warning_is_best(known: Briefing, warning: Watch?) {
 // when the next forecasts come.
 fn preference(choice: Choice) -> (Int, Int, Int, Int, Int) {
   Plan { gates, warning } = choice.plan
-  (choice.cost.total(), warning_rank(warning), gates.max() else 0, gates.sum(), -choice.gates)
+  (
+    choice.cost.total(),
+    warning_rank(warning),
+    gates.max() else 0,
+    gates.sum(),
+    -choice.decision.gates,
+  )
 }
 
 pub fn weigh(known: Briefing, plan: Plan) -> Choice {
   // Other claims lean on this function, so it says what it quotes.
-  claim result.plan == plan
-    and result.gates == plan.gates[known.ledger.hours.size / hours_per_watch]
-  claim result.warns == known.decision(plan).warns
+  claim result.plan == plan and result.decision == known.decision(plan)
   claim result.risk == known.project(plan).risk and result.cost == known.project(plan).cost
 
-  (decision, projection) = (known.decision(plan), known.project(plan))
-  Choice {
-    gates: decision.gates,
-    warns: decision.warns,
-    plan,
-    risk: projection.risk,
-    cost: projection.cost,
-  }
+  projection = known.project(plan)
+  Choice { decision: known.decision(plan), plan, risk: projection.risk, cost: projection.cost }
 }

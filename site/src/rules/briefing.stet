@@ -1,6 +1,7 @@
 // What's known when the gates are set, and what a plan does in each of the forecasts.
 import ./cost { Cost, cost_of, false_alarm_bill, flood_bill, water_bill }
-import ./dam { Gates, bank_limit }
+import ./dam { bank_limit }
+import ./decision { Decision }
 import ./ledger { Ledger, Plan, Weather, continues, same_gates_same_water }
 import ./schedule { Watch, hour_count, hours_per_watch, watch_count }
 
@@ -15,9 +16,7 @@ pub data Briefing { ledger: Ledger, forecasts: Forecasts }
 pub fn Briefing.now(self) -> Int { @ledger.hours.size }
 pub fn Briefing.watch(self) -> Watch { @now() / hours_per_watch }
 
-// What one watch settles: its gates, and whether the town is warned in it.
-pub data Decision { gates: Gates, warns: Bool }
-
+// What this plan does in the watch that has come.
 pub fn Briefing.decision(self, plan: Plan) -> Decision {
   // Other claims lean on this function, so it says what it reads from the plan.
   spec watch = @ledger.hours.size / 6

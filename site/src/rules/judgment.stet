@@ -23,34 +23,32 @@ pub data Judgment { planned: Choice, taken: Choice, opposite: Choice?, advice: A
 pub fn judge(known: Briefing, plan: Plan) -> Judgment {
   spec made = known.decision(plan)
   claim result.advice == advise(known) and result.planned == weigh(known, plan)
-  claim result.taken.gates == made.gates and result.taken.warns == made.warns
+  claim result.taken.decision == made
   claim result.taken == weigh(known, result.taken.plan)
   claim result.taken.cost.total() == min(
     weigh(known, with_best_warning(known, plan.gates, made.warns)).cost.total(),
-    result.advice.choice(made.gates, made.warns).cost.total(),
+    result.advice.choice(made).cost.total(),
   )
   claim result.taken.cost.total() <= result.planned.cost.total()
 
   claim (result.opposite is not none) == known.ledger.can_warn()
   claim if result.opposite is some(other) {
-    other.gates == made.gates
-      and other.warns != made.warns
+    other.decision.gates == made.gates
+      and other.decision.warns != made.warns
       and other == weigh(known, other.plan)
-      and other.cost.total() <= result.advice.choice(made.gates, other.warns).cost.total()
+      and other.cost.total() <= result.advice.choice(other.decision).cost.total()
   }
 
   // Nobody is marked down for doing what was advised, or for a plan that's as cheap.
-  claim if made.gates == result.advice.best.gates and made.warns == result.advice.best.warns {
-    result.grade() == :sound
-  }
+  claim if made == result.advice.best.decision { result.grade() == :sound }
 
   claim if result.planned.cost.total() <= result.advice.best.cost.total() {
     result.grade() == :sound
   }
 
   // Nobody is told that they held too much, or released too much, unless they did.
-  claim if result.grade() == :held { made.gates < result.advice.best.gates }
-  claim if result.grade() == :released { made.gates > result.advice.best.gates }
+  claim if result.grade() == :held { made.gates < result.advice.best.decision.gates }
+  claim if result.grade() == :released { made.gates > result.advice.best.decision.gates }
 
   // Nobody is blamed for a warning that they didn't give then, or for lacking one that they
   // couldn't give.
@@ -58,11 +56,12 @@ pub fn judge(known: Briefing, plan: Plan) -> Judgment {
   claim if result.grade() == :silent { known.ledger.can_warn() and plan.warning != known.watch() }
 
   (planned, advice) = (weigh(known, plan), advise(known))
-  taken = followed_up(known, plan.gates, planned.warns, advice)
+  warns = planned.decision.warns
+  taken = followed_up(known, plan.gates, warns, advice)
   proof priced_as_shown(known, plan)
-  proof priced_as_shown(known, with_best_warning(known, plan.gates, planned.warns))
+  proof priced_as_shown(known, with_best_warning(known, plan.gates, warns))
   opposite = if known.ledger.can_warn() {
-    some(followed_up(known, plan.gates, not planned.warns, advice))
+    some(followed_up(known, plan.gates, not warns, advice))
   } else {
     none
   }
@@ -74,7 +73,7 @@ pub fn judge(known: Briefing, plan: Plan) -> Judgment {
 // later, so a warning that she had only planned isn't held against her.
 fn followed_up(known: Briefing, gates: GatePlan, warns: Bool, advice: Advice) -> Choice {
   own = weigh(known, with_best_warning(known, gates, warns))
-  salvaged = advice.choice(own.gates, warns)
+  salvaged = advice.choice(own.decision)
   if own.cost.total() < salvaged.cost.total() { own } else { salvaged }
 }
 
@@ -90,14 +89,14 @@ pub fn Judgment.grade(self) -> Grade {
   claim (result == :sound) == (added_cost(self) <= 50_000)
   claim (result is :silent | :alarmist)
     == (added_cost(self) > 50_000 and @opposite is some(other) and excess(other, @advice) <= 50_000)
-  claim if result is :silent | :alarmist { (result == :alarmist) == @taken.warns }
+  claim if result is :silent | :alarmist { (result == :alarmist) == @taken.decision.warns }
 
   if @regret() <= tolerance { return :sound }
   if @opposite is some(other) and other.cost.total() - @advice.best.cost.total() <= tolerance {
-    return if @taken.warns { :alarmist } else { :silent }
+    return if @taken.decision.warns { :alarmist } else { :silent }
   }
 
-  if @taken.gates < @advice.best.gates { :held } else { :released }
+  if @taken.decision.gates < @advice.best.decision.gates { :held } else { :released }
 }
 
 pub spec fn added_cost(judgment: Judgment) -> Int { excess(judgment.taken, judgment.advice) }

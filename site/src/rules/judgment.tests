@@ -1,3 +1,4 @@
+import ./decision { Decision }
 import ./drill { Drill }
 import ./ledger { Ledger, steady_plan }
 import ./samples { burst, forecasts_with, warning_at }
@@ -65,7 +66,7 @@ fn after_shut_gates(number: Int, watches: Int) -> Briefing {
 
 test "in Agnes on Wednesday, the warning is blamed only if the gates were right" {
   known = after_shut_gates(28, 10)
-  expect advise(known).best is Choice { gates: 6, warns: true, .. }
+  expect advise(known).best.decision == Decision { gates: 6, warns: true }
   expect judge(known, warning_at(10, gates: 6)).grade() == :sound
   expect judge(known, warning_at(none, gates: 6)).grade().label == "Should have warned"
   expect judge(known, warning_at(10)).grade() == :held

@@ -6,8 +6,9 @@
 //
 // A warning moves no water, so the search is over gates alone. Each set of gates that it tries is
 // priced with the warning that suits it best.
-import ./briefing { Briefing, Decision, forecast_count }
+import ./briefing { Briefing, forecast_count }
 import ./dam { Gates, bank_limit, flow_per_gate, gate_count }
+import ./decision { Decision, shortlist }
 import ./ledger { GatePlan, Plan, Weather, steady_gates }
 import ./pricing { BestPrices, Price, best_prices, has_best_warning, with_best_warning }
 import ./schedule { hours_per_watch, watch_count }
@@ -32,22 +33,21 @@ type Search {
     best_prices(@known, gates) returns _ and both == best_prices(@known, gates)
   }
 
-// Returns a plan for each decision that could be made in this watch.
+// Returns a plan for each decision on this watch's shortlist.
 pub fn proposals(known: Briefing) -> List<Plan> {
-  claim result.size == decisions(known).size
-  claim every i, plan in result { known.decision(plan) == decisions(known)[i] }
+  spec listed = shortlist(known.ledger.can_warn())
+  claim result.size == listed.size
+  claim every i, plan in result { known.decision(plan) == listed[i] }
   claim every plan in result { plan.warning == known.ledger.standing_warning(plan.warning) }
   claim every plan in result { has_best_warning(known, plan) }
 
   // Decisions are judged by comparing these plans, so none may look dear for want of a sequel that
   // was found for another.
   claim every i, plan in result {
-    every rival in result {
-      is_no_worse(known, decisions(known)[i], plan.gates, rival.gates)
-    }
+    every rival in result { is_no_worse(known, listed[i], plan.gates, rival.gates) }
   }
 
-  open = decisions(known)
+  open = shortlist(known.ledger.can_warn())
   var search = Search { known }
   var plans = search.first_plans(open)
   search.trade_sequels(open, edit plans)
@@ -134,25 +134,18 @@ spec fn is_unbeaten(
   every sequel in sequels { is_no_worse(known, decision, plan, sequel) }
 }
 
-spec fn is_no_worse(known: Briefing, decision: Decision, plan: GatePlan, sequel: GatePlan) -> Bool {
+pub spec fn is_no_worse(
+  known: Briefing,
+  decision: Decision,
+  plan: GatePlan,
+  sequel: GatePlan,
+) -> Bool {
   rival = opening_with(decision.gates, known, sequel)
   best_rank(known, plan, decision.warns) <= best_rank(known, rival, decision.warns)
 }
 
 spec fn best_rank(known: Briefing, gates: GatePlan, warns: Bool) -> (Int, Int) {
   best_prices(known, gates).when(warns).rank()
-}
-
-// Each number of gates without a warning in this watch, and then with one, if it can be given.
-pub fn decisions(known: Briefing) -> List<Decision> {
-  claim result.size == if known.ledger.can_warn() { 14 } else { 7 }
-  claim every i, each in result {
-    i == each.gates + if each.warns { 7 } else { 0 }
-  }
-
-  ways = gate_count + 1
-  count = if known.ledger.can_warn() { 2 * ways } else { ways }
-  List.filled_by(count, i => Decision { gates: i % ways, warns: i >= ways })
 }
 
 pub fn opening_with(gates: Gates, known: Briefing, sequel: GatePlan) -> GatePlan {

@@ -51,6 +51,8 @@ test "in the named storms, a much longer search changes no grade" {
   for _ in 0..watch { drill.commit(steady_plan(gates)) }
   choices = drill.advice().choices
   expect sound_openings(choices.map(choice => choice.cost.total())) == sound_openings(
-    choices.map(choice => annealed(drill.latest_briefing(), choice.plan.gates, choice.warns))
+    choices.map(
+      choice => annealed(drill.latest_briefing(), choice.plan.gates, choice.decision.warns)
+    )
   )
 }

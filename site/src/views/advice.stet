@@ -26,10 +26,10 @@ view Suggestion() {
 
   <p>
     <b>
-      if @best.gates == 0 {
+      if @best.decision.gates == 0 {
         "Shut every gate for now. "
       } else {
-        "Open {words.gates(@best.gates)} now. "
+        "Open {words.gates(@best.decision.gates)} now. "
       }
     </b>
     <b class="on-warning">"{on_warning(@best, session.known.ledger)} "</b>
@@ -49,7 +49,7 @@ view Suggestion() {
 fn on_warning(best: Choice, so_far: Ledger) -> Text {
   if so_far.warning is not none { return "The town has been warned." }
   if not so_far.can_warn() { return "It's too late to warn." }
-  if best.warns { return "Warn the town now." }
+  if best.decision.warns { return "Warn the town now." }
   watch = best.plan.warning else return "Don't warn the town."
   "Warn the town on {words.watch(watch)}."
 }

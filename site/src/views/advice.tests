@@ -43,7 +43,9 @@ test "in every watch, the advice on the screen is that of the latest briefing" {
     best = advise(drill.latest_briefing()).best
     saving = drill.latest_briefing().project(steady_plan(0)).cost.total() - best.cost.total()
     quote = tab.texts(css(".advice p"))[0]
-    expect quote.starts_with(if best.gates == 0 { "Shut every gate" } else { "Open {best.gates} " })
+    expect quote.starts_with(
+      if best.decision.gates == 0 { "Shut every gate" } else { "Open {best.decision.gates} " }
+    )
     expect quote.contains("in {best.risk} of 20, and costs {words.dollars(best.cost.total())} on")
     expect quote.ends_with(
       if saving == 0 { "the same." } else { " {words.dollars(saving)} less than yours." }

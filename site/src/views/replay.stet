@@ -114,8 +114,8 @@ view Ruling(now: Int, judgment: Judgment) {
   <section class="panel ruling" aria-label="Judgment">
     <header>
       <h2>
-        "{words.moment(now)}: you opened {words.gates(judgment.taken.gates)}"
-        if judgment.taken.warns { " and warned" }
+        "{words.moment(now)}: you opened {words.gates(judgment.taken.decision.gates)}"
+        if judgment.taken.decision.warns { " and warned" }
       </h2>
       <b class="grade grade-{judgment.grade().name}">{judgment.grade().label}</b>
     </header>
@@ -125,7 +125,7 @@ view Ruling(now: Int, judgment: Judgment) {
       if judgment.opposite is some(opposite) {
         <div class="either-way">
           <CostBars
-            title="With your {words.gates(judgment.taken.gates)}"
+            title="With your {words.gates(judgment.taken.decision.gates)}"
             bars={warning_bars(judgment.taken, opposite)}
           />
         </div>
@@ -139,22 +139,26 @@ view Ruling(now: Int, judgment: Judgment) {
 
 // Her own gates go with her own choice about warning, and the others with the better one.
 fn bar_for(gates: Gates, judgment: Judgment) -> Bar {
-  is_yours = gates == judgment.taken.gates
+  is_yours = gates == judgment.taken.decision.gates
   choice = if is_yours { judgment.taken } else { judgment.advice.best_opening(gates) }
   label = words.gates(gates)
-  Bar { label: if choice.warns { "{label}, warning" } else { label }, cost: choice.cost, is_yours }
+  Bar {
+    label: if choice.decision.warns { "{label}, warning" } else { label },
+    cost: choice.cost,
+    is_yours,
+  }
 }
 
 fn warning_bars(taken: Choice, opposite: Choice) -> List<Bar> {
-  (warned, quiet) = if taken.warns {
+  (warned, quiet) = if taken.decision.warns {
     (taken.cost, opposite.cost)
   } else {
     (opposite.cost, taken.cost)
   }
 
   [
-    Bar { label: "Warning then", cost: warned, is_yours: taken.warns },
-    Bar { label: "No warning then", cost: quiet, is_yours: not taken.warns },
+    Bar { label: "Warning then", cost: warned, is_yours: taken.decision.warns },
+    Bar { label: "No warning then", cost: quiet, is_yours: not taken.decision.warns },
   ]
 }
 
@@ -163,13 +167,13 @@ fn reasoning(judgment: Judgment) -> Text {
 
   // Once the town was warned or flooded, there was nothing to say about warning it.
   on_warning: Text = if judgment.opposite is none { "" } else { " and {warning_by(best)}" }
-  if taken.gates == best.gates and taken.warns == best.warns {
+  if taken.decision == best.decision {
     same = "That's just what the adviser would have done."
-    if judgment.opposite is none or best.warns { return same }
+    if judgment.opposite is none or best.decision.warns { return same }
     return "{same} It would have {warning_by(best)}."
   }
 
-  instead = "The adviser would have opened {words.gates(best.gates)}{on_warning}"
+  instead = "The adviser would have opened {words.gates(best.decision.gates)}{on_warning}"
   if judgment.regret() == 0 {
     return "{instead}, but by these forecasts yours was as good."
   }
@@ -183,7 +187,7 @@ fn reasoning(judgment: Judgment) -> Text {
 }
 
 fn warning_by(best: Choice) -> Text {
-  if best.warns { return "warned the town then" }
+  if best.decision.warns { return "warned the town then" }
   watch = best.plan.warning else return "planned no warning"
   "planned a warning for {words.watch(watch)}"
 }
