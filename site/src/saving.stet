@@ -21,10 +21,10 @@ pub data Progress {
 pub Progress is Json
 
 pub fn Progress.committed_plan(self, watch: Int) -> Plan {
-  Plan { gates: @committed[watch], warning: @committed_warnings.get(watch) else none }
+  Plan { openings: @committed[watch], warning: @committed_warnings.get(watch) else none }
 }
 
-pub fn Progress.drawn_plan(self) -> Plan { Plan { gates: @plan, warning: @warning } }
+pub fn Progress.drawn_plan(self) -> Plan { Plan { openings: @plan, warning: @warning } }
 
 // The first attempt is the one that counts, since after it the storm is no longer a secret.
 pub data Entry { number: StormNumber, first_cost: Size, least_cost: Size }

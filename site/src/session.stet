@@ -26,9 +26,9 @@ fn restored(progress: Progress) -> Drill {
 fn save() {
   saving.keep(Progress {
     number: @drill.number,
-    committed: @drill.plans.map(each => each.gates),
+    committed: @drill.plans.map(each => each.openings),
     committed_warnings: @drill.plans.map(each => each.warning),
-    plan: @plan.gates,
+    plan: @plan.openings,
     warning: @plan.warning,
   })
 }
@@ -42,8 +42,8 @@ pub fn start(number: StormNumber) {
 
 // A watch that has been committed stays as it was.
 pub fn set_gates(watch: Watch, gates: Gates) {
-  if watch < @drill.plans.size or @plan.gates[watch] == gates { return }
-  @plan.gates[watch] = gates
+  if watch < @drill.plans.size or @plan.openings[watch] == gates { return }
+  @plan.openings[watch] = gates
   save()
 }
 
@@ -60,7 +60,7 @@ pub fn toggle_warning_now() {
 }
 
 pub fn adopt(advised: Plan) {
-  for watch, gates in advised.gates { set_gates(watch, gates) }
+  for watch, gates in advised.openings { set_gates(watch, gates) }
   set_warning(advised.warning)
 }
 

@@ -31,9 +31,13 @@ test "nor can a later plan, in the replay" {
 }
 
 test "a save from before there were warnings opens with none, and one can be placed" {
-  gates = "[3{",0".repeat(19)}]"
+  openings = "[3{",0".repeat(19)}]"
   tab = open_tab("/")
-  tab.store(:session, "drill", `{"number":28,"committed":[` + gates + `],"plan":` + gates + "}")
+  tab.store(
+    :session,
+    "drill",
+    `{"number":28,"committed":[` + openings + `],"plan":` + openings + "}",
+  )
   tab.reload()
   expect tab.texts(css(".clock")) == ["Mon 06:00"] and tab.texts(css(".account b"))[2] == "3,600"
   expect warning(tab) == "Pick a watch to warn the town" and tab.is_disabled("Warn on Mon 00:00")
@@ -56,9 +60,9 @@ test "a save can't move a warning that was given, or give one in the past or aft
 }
 
 fn any_plan(edit rng: Rng) -> GatePlan {
-  var gates = List<Gates>()
-  for _ in 0..20 { gates.push(rng.below(7)) }
-  gates
+  var openings = List<Gates>()
+  for _ in 0..20 { openings.push(rng.below(7)) }
+  openings
 }
 
 // No two of its plans need agree about anything.
@@ -73,21 +77,21 @@ fn expected(save: Progress, watch: Int, plan: GatePlan) -> List<Int> {
   List.filled_by(20, at => if at < watch { save.committed[at][at] } else { plan[at] })
 }
 
-fn digits(gates: [Int]) -> Text { gates.map(it => "{it}").join("") }
+fn digits(openings: [Int]) -> Text { openings.map(it => "{it}").join("") }
 
 test "any save shows the gates that were committed, and keeps the rest of its plan" {
   set_time_limit(8m)
   watches = each(0, 1, 2, 9, 18)
   var rng = random.new(watches)
   save = any_save(watches, edit rng)
-  gates = expected(save, watches, save.plan)
+  openings = expected(save, watches, save.plan)
   tab = open_save(save)
-  expect planned(tab) == digits(gates)
+  expect planned(tab) == digits(openings)
 
   driving.commit(tab, 1)
-  expect planned(tab) == digits(gates)
-  expect tab.texts(css(".account b"))[2] == (1_200 * gates[..=watches].sum()).with_commas()
-  expect planned(open_tab("/")) == digits(gates)
+  expect planned(tab) == digits(openings)
+  expect tab.texts(css(".account b"))[2] == (1_200 * openings[..=watches].sum()).with_commas()
+  expect planned(open_tab("/")) == digits(openings)
 }
 
 test "the replay of each watch shows the gates that were committed, whatever the save" {

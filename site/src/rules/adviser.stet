@@ -65,9 +65,9 @@ pub proof fn advised_warning_is_best(known: Briefing, warning: Watch?) {
     priced_as_shown(known, other)
     priced_as_shown(known, rival.plan)
     prove rival.decision == made
-    prove search.opening_with(made.gates, known, other.gates) == other.gates
+    prove search.with_gates_now(made.gates, known, other.openings) == other.openings
     prove has_best_warning(known, advice.best.plan) and has_best_warning(known, rival.plan)
-    prove search.is_no_worse(known, made, rival.plan.gates, other.gates)
+    prove search.is_no_worse(known, made, rival.plan.openings, other.openings)
     prove is_as_cheap(known, rival.plan, other)
   }
 }
@@ -76,12 +76,12 @@ pub proof fn advised_warning_is_best(known: Briefing, warning: Watch?) {
 // gentlest pace, releases least, and starts soonest. That leaves room to change course either way
 // when the next forecasts come.
 fn preference(choice: Choice) -> (Int, Int, Int, Int, Int) {
-  Plan { gates, warning } = choice.plan
+  Plan { openings, warning } = choice.plan
   (
     choice.cost.total(),
     warning_rank(warning),
-    gates.max() else 0,
-    gates.sum(),
+    openings.max() else 0,
+    openings.sum(),
     -choice.decision.gates,
   )
 }

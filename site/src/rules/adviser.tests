@@ -18,7 +18,7 @@ test "a certain storm is met with no flood and no water lost" {
 test "the gates make way for the side river" {
   best = advise(at_start(forecasts_with(20, burst(12, 24, inflow: 1_800, side: 1_000)))).best
   expect best.risk == 0
-  expect best.plan.gates[0] >= 5 and best.plan.gates[2] <= 2 and best.plan.gates[3] <= 2
+  expect best.plan.openings[0] >= 5 and best.plan.openings[2] <= 2 and best.plan.openings[3] <= 2
 }
 
 test "one wet forecast isn't worth the summer's water, but ten are" {
@@ -43,7 +43,7 @@ test "the advice is no worse than any steady plan, up to the last watch" {
 
 test "a small opening is followed by as much as it takes to catch up" {
   advice = advise(at_start(forecasts_with(20, burst(6, 12, inflow: 2_400))))
-  expect advice.choices[1].plan.gates[..3] == [1, 6, 0]
+  expect advice.choices[1].plan.openings[..3] == [1, 6, 0]
   expect advice.choices.map(choice => choice.risk) == [20, 0, 0, 0, 0, 0, 0, 20, 0, 0, 0, 0, 0, 0]
 }
 
@@ -54,7 +54,7 @@ test "no single gate would improve the advice to someone who has left it late" {
   choice = advise(known).choices[0]
   for watch in 9..20 {
     var plan = copy choice.plan
-    plan.gates[watch] = min(plan.gates[watch] + 1, 6)
+    plan.openings[watch] = min(plan.openings[watch] + 1, 6)
     expect known.project(plan).cost.total() >= choice.cost.total()
   }
 }
@@ -77,7 +77,7 @@ test "with three watches left, the advice is the cheapest of all 343 gate plans,
 
   costs = List.filled_by(4 * 343, n => {
     var plan = warning_at(Watch.of(17 + n / 343))
-    (plan.gates[17], plan.gates[18], plan.gates[19]) = (n / 49 % 7, n / 7 % 7, n % 7)
+    (plan.openings[17], plan.openings[18], plan.openings[19]) = (n / 49 % 7, n / 7 % 7, n % 7)
     known.project(plan).cost.total()
   })
 
@@ -87,7 +87,7 @@ test "with three watches left, the advice is the cheapest of all 343 gate plans,
 test "of plans that cost the same, the advice is the gentlest that starts now" {
   advice = advise(at_start(forecasts_with(20, burst(72, 84, inflow: 3_000))))
   expect advice.choices[..7].all(choice => choice.cost.total() == 0)
-  expect advice.best.plan.gates == List.filled_by(20, watch => if watch < 12 { 2 } else { 0 })
+  expect advice.best.plan.openings == List.filled_by(20, watch => if watch < 12 { 2 } else { 0 })
 }
 
 // The side river floods the town in this hour of some forecasts, whatever the gates do.

@@ -20,10 +20,13 @@ pub fn Briefing.watch(self) -> Watch { @now() / hours_per_watch }
 pub fn Briefing.decision(self, plan: Plan) -> Decision {
   // Other claims lean on this function, so it says what it reads from the plan.
   spec watch = @ledger.hours.size / 6
-  claim result.gates == plan.gates[watch]
+  claim result.gates == plan.openings[watch]
   claim result.warns == (@ledger.can_warn() and plan.warning == watch)
 
-  Decision { gates: plan.gates[@watch()], warns: @ledger.can_warn() and plan.warning == @watch() }
+  Decision {
+    gates: plan.openings[@watch()],
+    warns: @ledger.can_warn() and plan.warning == @watch(),
+  }
 }
 
 // One way that the drill could end. `floods` is about the hours that are still to come.
@@ -63,7 +66,7 @@ pub fn Briefing.project(self, plan: Plan) -> Projection {
 // A warning moves no water. With the same gates, each forecast has the same levels and flows, and
 // the risk is the same.
 pub proof fn warning_moves_no_water(known: Briefing, plan: Plan, other: Plan) {
-  require plan.gates == other.gates
+  require plan.openings == other.openings
   claim if known.project(plan) returns a and known.project(other) returns b {
     a.risk == b.risk
       and (every i in 0..forecast_count { a.futures[i].ledger.hours == b.futures[i].ledger.hours })
@@ -90,7 +93,10 @@ pub proof fn warning_moves_no_water(known: Briefing, plan: Plan, other: Plan) {
 // What a plan says of the watches that have passed plays no part in its risk or its cost.
 pub proof fn past_gates_change_nothing(known: Briefing, plan: Plan, other: Plan) {
   require plan.warning == other.warning
-  require every watch in known.watch()..watch_count { plan.gates[watch] == other.gates[watch] }
+  require every watch in known.watch()..watch_count {
+    plan.openings[watch] == other.openings[watch]
+  }
+
   claim if known.project(plan) returns a and known.project(other) returns b {
     a.risk == b.risk and a.cost == b.cost
   }

@@ -23,9 +23,9 @@ test "making room removes the risk, and gives water away where no storm comes" {
 test "a release can flood the town by meeting the side river, even in the last hour" {
   known = at_start(forecasts_with(3, burst(119, 120, side: 400)))
   var plan = steady_plan(0)
-  plan.gates[19] = 5
+  plan.openings[19] = 5
   expect known.project(plan).risk == 0
-  plan.gates[19] = 6
+  plan.openings[19] = 6
   expect known.project(plan).risk == 3
 }
 

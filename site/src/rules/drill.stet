@@ -22,7 +22,7 @@ pub type Drill {
   claim @plans.size <= watch_count and @ledger.hours.size == @plans.size * hours_per_watch
   // Every plan gives the watches before its own the gates that were committed for them.
   claim every watch, plan in @plans {
-    every past in 0..watch { plan.gates[past] == @plans[past].gates[past] }
+    every past in 0..watch { plan.openings[past] == @plans[past].openings[past] }
   }
   // Every plan has the warning that had been given by its time, or else one that still could be.
   claim every watch, plan in @plans {
@@ -87,12 +87,12 @@ pub proof fn advice_ignores_the_future(a: Drill, b: Drill) {
 // This plan, but with the gates that were really opened in each watch that has been committed, and
 // with the warning that was really given. It loses a warning that it's too late to give.
 pub fn Drill.with_real_past(self, plan: Plan) -> Plan {
-  claim every watch, committed in @plans { result.gates[watch] == committed.gates[watch] }
-  claim every watch in @plans.size..watch_count { result.gates[watch] == plan.gates[watch] }
+  claim every watch, committed in @plans { result.openings[watch] == committed.openings[watch] }
+  claim every watch in @plans.size..watch_count { result.openings[watch] == plan.openings[watch] }
   claim result.warning == @ledger.standing_warning(plan.warning)
 
   Plan {
-    gates: List.filled_by(watch_count, watch => (@plans.get(watch) else plan).gates[watch]),
+    openings: List.filled_by(watch_count, watch => (@plans.get(watch) else plan).openings[watch]),
     warning: @ledger.standing_warning(plan.warning),
   }
 }
@@ -159,12 +159,15 @@ pub fn Drill.judgment(self, watch: Int) -> Judgment {
 // before that one get the gates that were really opened.
 pub fn Drill.advised_plan(self, watch: Watch, advice: Advice) -> Plan {
   require watch < @plans.size
-  claim every past in 0..watch { result.gates[past] == @plans[past].gates[past] }
-  claim every later in watch..watch_count { result.gates[later] == advice.best.plan.gates[later] }
+  claim every past in 0..watch { result.openings[past] == @plans[past].openings[past] }
+  claim every later in watch..watch_count {
+    result.openings[later] == advice.best.plan.openings[later]
+  }
+
   claim result.warning == advice.best.plan.warning
 
-  Plan { gates, warning } = advice.best.plan
-  Plan { gates: @plans[watch].gates[..watch] + gates[watch..], warning }
+  Plan { openings, warning } = advice.best.plan
+  Plan { openings: @plans[watch].openings[..watch] + openings[watch..], warning }
 }
 
 // The replay gives the adviser's plan the risk and costs that it would have quoted in that watch.

@@ -5,7 +5,7 @@ import ./samples { warning_at }
 
 test "a commit runs one watch, whatever the plan says about later ones" {
   var drill = Drill(28), plan = steady_plan(6)
-  plan.gates[0] = 2
+  plan.openings[0] = 2
   drill.commit(plan)
   expect (drill.ledger.hours.size, drill.ledger.stored) == (6, 114_000 + 600 - 2_400)
   expect drill.latest_briefing().ledger == drill.ledger
@@ -62,10 +62,10 @@ test "every watch is judged by the briefing and the plan that the operator had" 
   set_time_limit(8m)
   var drill = Drill(8), at_the_time = List<Judgment>()
   for watch in 0..20 {
-    plan = Plan { gates: List.filled_by(20, at => (watch + 2 * at) % 7), warning: max(watch, 9) }
+    plan = Plan { openings: List.filled_by(20, at => (watch + 2 * at) % 7), warning: max(watch, 9) }
 
     // The earlier watches are kept as they were committed, which changes no price.
-    kept = Plan { gates: List.filled_by(20, at => (min(at, watch) + 2 * at) % 7), warning: 9 }
+    kept = Plan { openings: List.filled_by(20, at => (min(at, watch) + 2 * at) % 7), warning: 9 }
     at_the_time.push(judge(drill.latest_briefing(), kept))
     expect at_the_time[watch].planned.cost == drill.latest_briefing().project(plan).cost
     drill.commit(plan)
@@ -80,7 +80,7 @@ fn replayed(number: StormNumber, plan: Plan, watch: Watch) -> (Text, Watch?, Int
   while not drill.is_over() { drill.commit(plan) }
   advised = drill.advised_plan(watch, drill.judgment(watch).advice)
   projection = drill.briefings[watch].project(advised)
-  (advised.gates.map(it => "{it}").join(""), advised.warning, projection.risk, projection.cost)
+  (advised.openings.map(it => "{it}").join(""), advised.warning, projection.risk, projection.cost)
 }
 
 test "the advised plan in Agnes, with the gates shut all week" {
@@ -108,8 +108,8 @@ test "the advised plan follows the gates that she had opened, and costs what was
 
   for watch, quote in quotes {
     advised = drill.advised_plan(watch, drill.judgment(watch).advice)
-    expect advised.gates[..watch] == List.filled_by(watch, past => 1 + past % 6)
-    expect advised.gates[watch..] == quote.best.plan.gates[watch..]
+    expect advised.openings[..watch] == List.filled_by(watch, past => 1 + past % 6)
+    expect advised.openings[watch..] == quote.best.plan.openings[watch..]
     projection = drill.briefings[watch].project(advised)
     expect (projection.risk, projection.cost) == (quote.best.risk, quote.best.cost)
   }

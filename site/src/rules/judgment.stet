@@ -26,7 +26,7 @@ pub fn judge(known: Briefing, plan: Plan) -> Judgment {
   claim result.taken.decision == made
   claim result.taken == weigh(known, result.taken.plan)
   claim result.taken.cost.total() == min(
-    weigh(known, with_best_warning(known, plan.gates, made.warns)).cost.total(),
+    weigh(known, with_best_warning(known, plan.openings, made.warns)).cost.total(),
     result.advice.choice(made).cost.total(),
   )
   claim result.taken.cost.total() <= result.planned.cost.total()
@@ -57,11 +57,11 @@ pub fn judge(known: Briefing, plan: Plan) -> Judgment {
 
   (planned, advice) = (weigh(known, plan), advise(known))
   warns = planned.decision.warns
-  taken = followed_up(known, plan.gates, warns, advice)
+  taken = followed_up(known, plan.openings, warns, advice)
   proof priced_as_shown(known, plan)
-  proof priced_as_shown(known, with_best_warning(known, plan.gates, warns))
+  proof priced_as_shown(known, with_best_warning(known, plan.openings, warns))
   opposite = if known.ledger.can_warn() {
-    some(followed_up(known, plan.gates, not warns, advice))
+    some(followed_up(known, plan.openings, not warns, advice))
   } else {
     none
   }
@@ -71,8 +71,8 @@ pub fn judge(known: Briefing, plan: Plan) -> Judgment {
 
 // What comes next is the operator's gates or the adviser's, whichever are cheaper. Either may warn
 // later, so a warning that she had only planned isn't held against her.
-fn followed_up(known: Briefing, gates: GatePlan, warns: Bool, advice: Advice) -> Choice {
-  own = weigh(known, with_best_warning(known, gates, warns))
+fn followed_up(known: Briefing, openings: GatePlan, warns: Bool, advice: Advice) -> Choice {
+  own = weigh(known, with_best_warning(known, openings, warns))
   salvaged = advice.choice(own.decision)
   if own.cost.total() < salvaged.cost.total() { own } else { salvaged }
 }

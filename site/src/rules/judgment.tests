@@ -44,7 +44,7 @@ test "a plan that beats the adviser's is judged as it was drawn, with no regret"
   var drill = Drill(23)
   for _ in 0..10 { drill.commit(steady_plan(0)) }
   var plan = drill.advice().best.plan
-  plan.gates[15] = 5
+  plan.openings[15] = 5
   judgment = judge(drill.latest_briefing(), plan)
   expect judgment.planned.cost.total() < judgment.advice.best.cost.total()
   expect (judgment.taken, judgment.regret(), judgment.grade()) == (judgment.planned, 0, :sound)
@@ -53,7 +53,7 @@ test "a plan that beats the adviser's is judged as it was drawn, with no regret"
 test "a sound opening isn't marked down for want of the plan that should follow it" {
   var drill = Drill(36)
   for _ in 0..5 { drill.commit(steady_plan(2)) }
-  thought_out = Plan { gates: [2, 2, 2, 2, 2, 5, 6, 6, 6, 6, 2, 1, 2, 3, 0, 0, 0, 0, 0, 0] }
+  thought_out = Plan { openings: [2, 2, 2, 2, 2, 5, 6, 6, 6, 6, 2, 1, 2, 3, 0, 0, 0, 0, 0, 0] }
   expect judge(drill.latest_briefing(), thought_out).grade() == :sound
   expect judge(drill.latest_briefing(), steady_plan(5)).grade() == :sound
 }

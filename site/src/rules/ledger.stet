@@ -5,17 +5,18 @@ import ./schedule { Watch, hour_count, hours_per_watch, watch_count }
 
 pub const starting_amount = 114_000
 
-// How many gates are open in each watch of the drill.
+// How many gates are open in each watch of the drill. Such a list is called `openings`, and `gates`
+// is always the number for one watch.
 pub type GatePlan = List<Gates> where it.size == watch_count
 
 // `warning` is the watch at whose start the town is to be warned.
-pub data Plan { gates: GatePlan, warning: Watch? = none }
+pub data Plan { openings: GatePlan, warning: Watch? = none }
 
 // What the rivers do in each hour of the drill.
 pub type Weather = List<Rivers> where it.size == hour_count
 
 pub fn steady_gates(gates: Gates) -> GatePlan { List.filled(watch_count, gates) }
-pub fn steady_plan(gates: Gates) -> Plan { Plan { gates: steady_gates(gates) } }
+pub fn steady_plan(gates: Gates) -> Plan { Plan { openings: steady_gates(gates) } }
 
 // `warning` is the one that has been given, and never one that's only planned.
 pub type Ledger {
@@ -95,8 +96,11 @@ pub spec fn continues(later: Ledger, earlier: Ledger, plan: Plan, weather: Weath
   earlier.hours.size <= later.hours.size <= hour_count
     and (every at in 0..earlier.hours.size { later.hours[at] == earlier.hours[at] })
     and (every at in earlier.hours.size..later.hours.size {
-      later.hours[at]
-        == run_hour(stored_before(later.hours, at), plan.gates[at / hours_per_watch], weather[at])
+      later.hours[at] == run_hour(
+        stored_before(later.hours, at),
+        plan.openings[at / hours_per_watch],
+        weather[at],
+      )
     })
     and later.warning == warning_given(earlier, plan, later.hours)
 }
@@ -117,7 +121,7 @@ pub fn Ledger.run_until(self, end: Int, plan: Plan, weather: Weather) -> Ledger 
 
   var hours = copy @hours, stored = @stored
   for at in @hours.size..end {
-    hour = run_hour(stored, plan.gates[at / hours_per_watch], weather[at])
+    hour = run_hour(stored, plan.openings[at / hours_per_watch], weather[at])
     stored = hour.stored
     hours.push(hour)
   }
@@ -142,7 +146,7 @@ pub proof fn same_gates_same_water(
   until: Int,
 ) {
   require every watch in earlier.hours.size / hours_per_watch..watch_count {
-    plan.gates[watch] == other.gates[watch]
+    plan.openings[watch] == other.openings[watch]
   }
 
   require 0 <= until <= a.hours.size and a.hours.size == b.hours.size

@@ -6,7 +6,7 @@ fn steady_weather(inflow: Int, side: Int) -> Weather {
 
 test "each watch's gates stay open for its six hours" {
   var plan = steady_plan(0)
-  plan.gates[1] = 2
+  plan.openings[1] = 2
   ledger = Ledger().run_until(13, plan, steady_weather(100, 0))
   expect ledger.hours.map(hour => hour.released)
     == [0, 0, 0, 0, 0, 0, 400, 400, 400, 400, 400, 400, 0]

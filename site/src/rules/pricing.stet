@@ -33,13 +33,13 @@ pub fn BestPrices.when(self, warns: Bool) -> Price {
   if warns { @warned } else { @quiet }
 }
 
-pub fn best_prices(known: Briefing, gates: GatePlan) -> BestPrices {
-  spec best = Plan { gates, warning: result.quiet.warning }
+pub fn best_prices(known: Briefing, openings: GatePlan) -> BestPrices {
+  spec best = Plan { openings, warning: result.quiet.warning }
   claim best.warning == known.ledger.standing_warning(best.warning)
     and not known.decision(best).warns
   claim is_price_of(result.quiet, known, best)
   claim every warning: Watch? {
-    other = Plan { gates, warning }
+    other = Plan { openings, warning }
     if known.decision(other).warns {
       is_price_of(result.warned, known, other)
     } else {
@@ -47,7 +47,7 @@ pub fn best_prices(known: Briefing, gates: GatePlan) -> BestPrices {
     }
   }
 
-  ends = outcomes(known, gates)
+  ends = outcomes(known, openings)
   var quiet = Price(ends, known.ledger.warning)
   if not known.ledger.can_warn() { return BestPrices { quiet, warned: quiet } }
   for watch in known.watch() + 1..watch_count {
@@ -68,28 +68,28 @@ pub fn best_prices(known: Briefing, gates: GatePlan) -> BestPrices {
 }
 
 // This gate plan with a warning in this watch, or else with the best of the warnings that are left.
-pub fn with_best_warning(known: Briefing, gates: GatePlan, warns: Bool) -> Plan {
+pub fn with_best_warning(known: Briefing, openings: GatePlan, warns: Bool) -> Plan {
   require known.ledger.can_warn() or not warns
-  claim result.gates == gates and known.decision(result).warns == warns
+  claim result.openings == openings and known.decision(result).warns == warns
   claim result.warning == known.ledger.standing_warning(result.warning)
   claim has_best_warning(known, result)
   claim every warning: Watch? {
-    other = Plan { gates, warning }
+    other = Plan { openings, warning }
     if known.decision(other).warns == warns { is_as_cheap(known, result, other) }
   }
 
-  Plan { gates, warning: best_prices(known, gates).when(warns).warning }
+  Plan { openings, warning: best_prices(known, openings).when(warns).warning }
 }
 
 // Says that the plan has the best price for its gates, given its choice about warning now.
 pub spec fn has_best_warning(known: Briefing, plan: Plan) -> Bool {
-  best_prices(known, plan.gates) returns _
-    and is_price_of(best_prices(known, plan.gates).when(known.decision(plan).warns), known, plan)
+  best_prices(known, plan.openings) returns _
+    and is_price_of(best_prices(known, plan.openings).when(known.decision(plan).warns), known, plan)
 }
 
 // This also says that the plan was run through the forecasts with no overflow.
 spec fn is_price_of(price: Price, known: Briefing, plan: Plan) -> Bool {
-  outcomes(known, plan.gates) returns _
+  outcomes(known, plan.openings) returns _
     and price.total == total_bill(known, plan)
     and price.warning == known.ledger.standing_warning(plan.warning)
 }
@@ -101,7 +101,7 @@ pub spec fn is_as_cheap(known: Briefing, plan: Plan, other: Plan) -> Bool {
 }
 
 spec fn total_bill(known: Briefing, plan: Plan) -> Int {
-  sum_of_bills(outcomes(known, plan.gates), known.ledger.standing_warning(plan.warning))
+  sum_of_bills(outcomes(known, plan.openings), known.ledger.standing_warning(plan.warning))
 }
 
 spec fn sum_of_bills(ends: [Outcome], warning: Watch?) -> Int { ends.sum(it => bill(it, warning)) }
@@ -115,7 +115,7 @@ pub proof fn priced_as_shown(known: Briefing, plan: Plan) {
 
   if known.project(plan) returns shown {
     same_bills(
-      outcomes(known, plan.gates),
+      outcomes(known, plan.openings),
       known.ledger.standing_warning(plan.warning),
       shown.futures,
     )
@@ -141,10 +141,10 @@ proof fn same_bills(ends: [Outcome], warning: Watch?, futures: [Future]) {
 }
 
 // How each forecast ends. This runs thousands of times a watch, so it keeps no ledger.
-fn outcomes(known: Briefing, gates: GatePlan) -> List<Outcome> {
+fn outcomes(known: Briefing, openings: GatePlan) -> List<Outcome> {
   claim result.size == forecast_count
   claim every warning: Watch? {
-    if known.project(Plan { gates, warning }) returns shown {
+    if known.project(Plan { openings, warning }) returns shown {
       every i, outcome in result { is_outcome(outcome, shown.futures[i].ledger.hours) }
     }
   }
@@ -153,7 +153,7 @@ fn outcomes(known: Briefing, gates: GatePlan) -> List<Outcome> {
   var ends = List<Outcome>()
   for i, forecast in known.forecasts {
     invariant every warning: Watch? {
-      if known.project(Plan { gates, warning }) returns shown {
+      if known.project(Plan { openings, warning }) returns shown {
         every j, outcome in ends { is_outcome(outcome, shown.futures[j].ledger.hours) }
       }
     }
@@ -161,12 +161,12 @@ fn outcomes(known: Briefing, gates: GatePlan) -> List<Outcome> {
     var stored = so_far.stored, floodwater = so_far.floodwater, dry_hours = so_far.dry_hours
     for at in known.now()..hour_count {
       invariant every warning: Watch? {
-        if known.project(Plan { gates, warning }) returns shown {
+        if known.project(Plan { openings, warning }) returns shown {
           is_outcome(Outcome { floodwater, dry_hours, stored }, shown.futures[i].ledger.hours[..at])
         }
       }
 
-      hour = run_hour(stored, gates[at / hours_per_watch], forecast[at])
+      hour = run_hour(stored, openings[at / hours_per_watch], forecast[at])
       stored = hour.stored
       floodwater += hour.floodwater()
       if floodwater == 0 { dry_hours += 1 }

@@ -46,7 +46,7 @@ test "in Agnes, one slip from the advice floods the town, and isn't called hard 
   expect summary(review_of_advice(28)) == (20, "$0", 120_000, "Sound calls, and they paid off")
   slipped = review_of(28, drill => {
     var plan = drill.advice().best.plan
-    if words.moment(drill.ledger.hours.size) == "Wed 18:00" { plan.gates[drill.plans.size] = 2 }
+    if words.moment(drill.ledger.hours.size) == "Wed 18:00" { plan.openings[drill.plans.size] = 2 }
     plan
   })
 
@@ -92,7 +92,7 @@ test "the same gamble is lucky or costly, as the storm falls" {
 fn release(gates: Int, rain: Int) -> (Judgment, Ledger) {
   weather = burst(0, 1, inflow: rain)
   var plan = steady_plan(0)
-  plan.gates[0] = gates
+  plan.openings[0] = gates
   known = Briefing { ledger: Ledger(), forecasts: forecasts_with(20, weather) }
   (judge(known, plan), Ledger().run_until(hour_count, plan, weather))
 }
@@ -179,7 +179,7 @@ test "a false alarm can spoil the ending" {
   // Two gates lose $480,000 of water, and a warning on Fri 12:00 adds $24,000.
   (watch, verdict) = each((19, Verdict.earned), (18, Verdict.unlucky))
   var plan = warning_at(watch)
-  plan.gates[0] = 2
+  plan.openings[0] = 2
   ledger = Ledger().run_until(hour_count, plan, burst(0, 0))
   expect Review([release(0, 0).0], ledger, ledger).verdict() == verdict
 }

@@ -19,5 +19,5 @@ pub fn forecasts_with(count: Int, weather: Weather) -> Forecasts {
 }
 
 pub fn warning_at(watch: Watch?, gates: Gates = 0) -> Plan {
-  Plan { gates: steady_gates(gates), warning: watch }
+  Plan { openings: steady_gates(gates), warning: watch }
 }

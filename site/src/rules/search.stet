@@ -4,7 +4,7 @@
 // for it. So a good plan comes down to how much to release in all, and how many of the wettest
 // forecasts to give up on. That leaves thousands of plans to try, out of 7 to the power of 20.
 //
-// A warning moves no water, so the search is over gates alone. Each set of gates that it tries is
+// A warning moves no water, so the search is over gate plans alone. Each one that it tries is
 // priced with the warning that suits it best.
 import ./briefing { Briefing, forecast_count }
 import ./dam { Gates, bank_limit, flow_per_gate, gate_count }
@@ -29,8 +29,8 @@ type Search {
   prices: Map<GatePlan, BestPrices> = Map(),
   seen: Set<(GatePlan, Bool)> = Set(),
 }
-  claim every gates, both in @prices {
-    best_prices(@known, gates) returns _ and both == best_prices(@known, gates)
+  claim every openings, both in @prices {
+    best_prices(@known, openings) returns _ and both == best_prices(@known, openings)
   }
 
 // Returns a plan for each decision on this watch's shortlist.
@@ -44,26 +44,26 @@ pub fn proposals(known: Briefing) -> List<Plan> {
   // Decisions are judged by comparing these plans, so none may look dear for want of a sequel that
   // was found for another.
   claim every i, plan in result {
-    every rival in result { is_no_worse(known, listed[i], plan.gates, rival.gates) }
+    every rival in result { is_no_worse(known, listed[i], plan.openings, rival.openings) }
   }
 
-  open = shortlist(known.ledger.can_warn())
+  decisions = shortlist(known.ledger.can_warn())
   var search = Search { known }
-  var plans = search.first_plans(open)
-  search.trade_sequels(open, edit plans)
-  List.filled_by(open.size, i => with_best_warning(known, plans[i], open[i].warns))
+  var plans = search.first_plans(decisions)
+  search.trade_sequels(decisions, edit plans)
+  List.filled_by(decisions.size, i => with_best_warning(known, plans[i], decisions[i].warns))
 }
 
 // Finds a gate plan for each decision by itself.
-fn Search.first_plans(edit self, open: [Decision]) -> List<GatePlan> {
-  claim follow_decisions(@known, open, result)
+fn Search.first_plans(edit self, decisions: [Decision]) -> List<GatePlan> {
+  claim start_as_decided(@known, decisions, result)
 
   wettest_first = @known.forecasts.sorted_by(forecast => -forecast.sum(it => it.inflow + it.side))
   rooms =
     [0, 1, 2, 4, 7, 12, forecast_count].map(given_up => room_beside(wettest_first[given_up..]))
   var plans = List<GatePlan>()
-  for i, decision in open {
-    invariant follow_decisions(@known, open[..i], plans)
+  for i, decision in decisions {
+    invariant start_as_decided(@known, decisions[..i], plans)
 
     outlines = rooms.map(room => @rough_outline(room, decision.warns))
     start = @best_starting_with(decision, outlines)
@@ -75,22 +75,22 @@ fn Search.first_plans(edit self, open: [Decision]) -> List<GatePlan> {
 
 // Polishing can get stuck, so each decision also tries what was found for the others, until none of
 // them gains by it.
-fn Search.trade_sequels(edit self, open: [Decision], edit plans: List<GatePlan>) {
-  proved require follow_decisions(@known, open, plans)
-  claim follow_decisions(@known, open, plans)
-  claim every i, decision in open { is_unbeaten(@known, decision, plans[i], plans) }
+fn Search.trade_sequels(edit self, decisions: [Decision], edit plans: List<GatePlan>) {
+  proved require start_as_decided(@known, decisions, plans)
+  claim start_as_decided(@known, decisions, plans)
+  claim every i, decision in decisions { is_unbeaten(@known, decision, plans[i], plans) }
 
   loop {
-    invariant follow_decisions(@known, open, plans)
+    invariant start_as_decided(@known, decisions, plans)
 
     var is_settled = true
-    for i in 0..open.size {
-      invariant follow_decisions(@known, open, plans)
+    for i in 0..decisions.size {
+      invariant start_as_decided(@known, decisions, plans)
       invariant if is_settled {
-        every done in 0..i { is_unbeaten(@known, open[done], plans[done], plans) }
+        every done in 0..i { is_unbeaten(@known, decisions[done], plans[done], plans) }
       }
 
-      if @try_sequels(open, edit plans, i) { is_settled = false }
+      if @try_sequels(decisions, edit plans, i) { is_settled = false }
     }
 
     if is_settled { return }
@@ -99,19 +99,24 @@ fn Search.trade_sequels(edit self, open: [Decision], edit plans: List<GatePlan>)
 
 // Follows the decision at `own` with each of the plans in turn, and keeps any that's better than
 // the one that it has. Returns whether one was.
-fn Search.try_sequels(edit self, open: [Decision], edit plans: List<GatePlan>, own: Int) -> Bool {
-  proved require 0 <= own < open.size and follow_decisions(@known, open, plans)
-  claim follow_decisions(@known, open, plans)
-  claim result or (plans == old plans and is_unbeaten(@known, open[own], plans[own], plans))
+fn Search.try_sequels(
+  edit self,
+  decisions: [Decision],
+  edit plans: List<GatePlan>,
+  own: Int,
+) -> Bool {
+  proved require 0 <= own < decisions.size and start_as_decided(@known, decisions, plans)
+  claim start_as_decided(@known, decisions, plans)
+  claim result or (plans == old plans and is_unbeaten(@known, decisions[own], plans[own], plans))
 
-  Decision { gates, warns } = open[own]
+  Decision { gates, warns } = decisions[own]
   var has_gained = false
-  for other in 0..open.size {
-    invariant follow_decisions(@known, open, plans)
+  for other in 0..decisions.size {
+    invariant start_as_decided(@known, decisions, plans)
     invariant has_gained
-      or (plans == old plans and is_unbeaten(@known, open[own], plans[own], plans[..other]))
+      or (plans == old plans and is_unbeaten(@known, decisions[own], plans[own], plans[..other]))
 
-    plan = @polished(opening_with(gates, @known, plans[other]), warns)
+    plan = @polished(with_gates_now(gates, @known, plans[other]), warns)
     if @price(plan, warns).rank() < @price(plans[own], warns).rank() {
       plans[own] = plan
       has_gained = true
@@ -121,8 +126,9 @@ fn Search.try_sequels(edit self, open: [Decision], edit plans: List<GatePlan>, o
   has_gained
 }
 
-spec fn follow_decisions(known: Briefing, open: [Decision], plans: [GatePlan]) -> Bool {
-  plans.size == open.size and (every i, plan in plans { plan[known.watch()] == open[i].gates })
+spec fn start_as_decided(known: Briefing, decisions: [Decision], plans: [GatePlan]) -> Bool {
+  plans.size == decisions.size
+    and (every i, plan in plans { plan[known.watch()] == decisions[i].gates })
 }
 
 spec fn is_unbeaten(
@@ -134,23 +140,25 @@ spec fn is_unbeaten(
   every sequel in sequels { is_no_worse(known, decision, plan, sequel) }
 }
 
+// Says that this decision does no better with the sequel's later watches than with the plan's.
 pub spec fn is_no_worse(
   known: Briefing,
   decision: Decision,
   plan: GatePlan,
   sequel: GatePlan,
 ) -> Bool {
-  rival = opening_with(decision.gates, known, sequel)
+  rival = with_gates_now(decision.gates, known, sequel)
   best_rank(known, plan, decision.warns) <= best_rank(known, rival, decision.warns)
 }
 
-spec fn best_rank(known: Briefing, gates: GatePlan, warns: Bool) -> (Int, Int) {
-  best_prices(known, gates).when(warns).rank()
+spec fn best_rank(known: Briefing, openings: GatePlan, warns: Bool) -> (Int, Int) {
+  best_prices(known, openings).when(warns).rank()
 }
 
-pub fn opening_with(gates: Gates, known: Briefing, sequel: GatePlan) -> GatePlan {
-  claim every watch, open in result {
-    open == if watch == known.watch() { gates } else { sequel[watch] }
+// The sequel's later watches, after these gates in this one.
+pub fn with_gates_now(gates: Gates, known: Briefing, sequel: GatePlan) -> GatePlan {
+  claim every watch, each in result {
+    each == if watch == known.watch() { gates } else { sequel[watch] }
   }
 
   var plan = copy sequel
@@ -159,10 +167,10 @@ pub fn opening_with(gates: Gates, known: Briefing, sequel: GatePlan) -> GatePlan
 }
 
 fn Search.rough_outline(edit self, room: GatePlan, warns: Bool) -> Outline {
-  opening = room[@known.watch()]
+  gates = room[@known.watch()]
   budget_count = room[@known.watch() + 1..].sum().ceil_div(stride) + 1
-  outlines = List.filled_by(budget_count, i => Outline { budget: opening + i * stride, room })
-  @cheapest(outlines, Decision { gates: opening, warns })
+  outlines = List.filled_by(budget_count, i => Outline { budget: gates + i * stride, room })
+  @cheapest(outlines, Decision { gates, warns })
 }
 
 // The most gates that can be open in each watch without flooding the town in any of these.
@@ -245,9 +253,10 @@ fn Outline.plan(self, known: Briefing, gates: Gates, pace: Gates) -> GatePlan {
 }
 
 // The best price of this gate plan, which is worked out only once.
-fn Search.price(edit self, gates: GatePlan, warns: Bool) -> Price {
-  claim best_prices(@known, gates) returns _ and result == best_prices(@known, gates).when(warns)
+fn Search.price(edit self, openings: GatePlan, warns: Bool) -> Price {
+  claim best_prices(@known, openings) returns _
+    and result == best_prices(@known, openings).when(warns)
 
-  if not @prices.has(gates) { @prices[gates] = best_prices(@known, gates) }
-  @prices[gates].when(warns)
+  if not @prices.has(openings) { @prices[openings] = best_prices(@known, openings) }
+  @prices[openings].when(warns)
 }

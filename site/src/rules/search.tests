@@ -3,9 +3,9 @@ import ./drill { Drill }
 import ./ledger { Ledger, steady_plan }
 import ./samples { burst, forecasts_with }
 
-fn total_cost(known: Briefing, gates: GatePlan, warns: Bool) -> Int {
+fn total_cost(known: Briefing, openings: GatePlan, warns: Bool) -> Int {
   var search = Search { known }
-  search.price(gates, warns).total
+  search.price(openings, warns).total
 }
 
 test "polishing shuts the gates that aren't needed, apart from this watch's" {
@@ -52,7 +52,7 @@ test "in the named storms, a much longer search changes no grade" {
   choices = drill.advice().choices
   expect sound_openings(choices.map(choice => choice.cost.total())) == sound_openings(
     choices.map(
-      choice => annealed(drill.latest_briefing(), choice.plan.gates, choice.decision.warns)
+      choice => annealed(drill.latest_briefing(), choice.plan.openings, choice.decision.warns)
     )
   )
 }

@@ -20,7 +20,7 @@ pub view Desk() {
 
   <main class="desk">
     <div class="sidebar">
-      <Valley ledger={session.known.ledger} gates={session.plan.gates[session.known.watch()]}/>
+      <Valley ledger={session.known.ledger} gates={session.plan.openings[session.known.watch()]}/>
       <section class="panel" aria-label="Risk">
         <Risk now={@now} projection={session.projection} spotlight={edit @spotlight}/>
       </section>
@@ -54,7 +54,7 @@ pub view Desk() {
 
 view Controls() {
   live watch = session.known.watch()
-  live open = session.plan.gates[@watch]
+  live open = session.plan.openings[@watch]
 
   <section class="panel controls" aria-label="Gates">
     <header>

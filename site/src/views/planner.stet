@@ -56,7 +56,7 @@ pub view Planner(
   }
 
   fn press(watch: Watch, event: KeyEvent) {
-    gates = gates_for_key(event.key, plan.gates[watch]) else return
+    gates = gates_for_key(event.key, plan.openings[watch]) else return
     event.prevent_default()
     on.set(Setting { watch, gates })
   }
@@ -85,7 +85,7 @@ pub view Planner(
         if @brushes.any((_, brush) => brush.stroke.gesture == :drag) { event.prevent_default() }
       }
     >
-      for watch, gates in plan.gates key watch {
+      for watch, gates in plan.openings key watch {
         is_fixed = is_locked or watch < current
         <div
           class="watch"
@@ -105,7 +105,7 @@ pub view Planner(
           for gate in 0..gate_count { <i class.open={gate < gates}></i> }
         </div>
       }
-      if current == 0 and not is_locked and plan.gates.sum() == 0 {
+      if current == 0 and not is_locked and plan.openings.sum() == 0 {
         <p class="hint">"Drag across here to plan your releases"</p>
       }
     </div>
