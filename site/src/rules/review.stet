@@ -64,12 +64,12 @@ pub fn Review.sound_count(self) -> Int {
 
 // What the unsound decisions added to the average cost, by the forecasts of their time.
 pub fn Review.regret(self) -> Int {
-  claim result == added_by_poor_calls(@judgments)
+  claim result == added_by_unsound_decisions(@judgments)
 
   @judgments.sum(each => if each.grade() == :sound { 0 } else { each.regret() })
 }
 
-spec fn added_by_poor_calls(judgments: [Judgment]) -> Int {
+spec fn added_by_unsound_decisions(judgments: [Judgment]) -> Int {
   judgments.sum(each => if added_cost(each) > 50_000 { added_cost(each) } else { 0 })
 }
 
@@ -77,7 +77,7 @@ pub fn Review.verdict(self) -> Verdict {
   // One half of the verdict goes by the decisions alone, and the other by the bill alone. The
   // figures are README.md's, written out so that a change to `small_loss` can't move them too.
   claim (result is :earned | :unlucky) == (every each in @judgments { added_cost(each) <= 50_000 })
-  claim (result is :lucky | :costly) == (added_by_poor_calls(@judgments) > 500_000)
+  claim (result is :lucky | :costly) == (added_by_unsound_decisions(@judgments) > 500_000)
   claim (result is :earned | :scraped | :lucky)
     == (@bill.flood + @bill.water + @bill.false_alarm <= 500_000)
 
