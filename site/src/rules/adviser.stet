@@ -1,6 +1,6 @@
 // Advice on the next watch. It's worked out from a briefing, and from nothing else.
 import ./briefing { Briefing }
-import ./cost { Cost }
+import ./cost { Cost, sum_of_parts }
 import ./dam { Gates }
 import ./decision { Decision, place, shortlist_size }
 import ./ledger { Plan }
@@ -48,14 +48,9 @@ pub proof fn advised_warning_is_best(known: Briefing, warning: Watch?) {
   require warning == known.ledger.standing_warning(warning)
   claim if advise(known) returns advice
       and known.project(Plan { ..advice.best.plan, warning }) returns other {
-    (best, cost) = (advice.best, other.cost)
-    gain = cost.flood
-      + cost.water
-      + cost.false_alarm
-      - best.cost.flood
-      - best.cost.water
-      - best.cost.false_alarm
-    gain > 0 or (gain == 0 and (best.plan.warning else -1) <= (warning else -1))
+    // The order of warnings is written out, so that a slip in `warning_rank` can't move it too.
+    gain = sum_of_parts(other.cost) - sum_of_parts(advice.best.cost)
+    gain > 0 or (gain == 0 and (advice.best.plan.warning else -1) <= (warning else -1))
   }
 
   if advise(known) returns advice {

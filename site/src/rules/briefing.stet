@@ -18,7 +18,8 @@ pub fn Briefing.watch(self) -> Watch { @now() / hours_per_watch }
 
 // What this plan does in the watch that has come.
 pub fn Briefing.decision(self, plan: Plan) -> Decision {
-  // Other claims lean on this function, so it says what it reads from the plan.
+  // Other claims lean on this function, so it says what it reads from the plan. A watch's six hours
+  // are written out, so that a slip in `Briefing.watch` can't move the claim too.
   spec watch = @ledger.hours.size / 6
   claim result.gates == plan.openings[watch]
   claim result.warns == (@ledger.can_warn() and plan.warning == watch)

@@ -14,6 +14,9 @@ pub data Cost { flood: Int, water: Int, false_alarm: Int }
 
 pub fn Cost.total(self) -> Int { @flood + @water + @false_alarm }
 
+// A claim adds up a cost with this, so that a part that `Cost.total` left out would be noticed.
+pub spec fn sum_of_parts(cost: Cost) -> Int { cost.flood + cost.water + cost.false_alarm }
+
 // The summer's supply was planned on the starting amount, so water above it earns nothing.
 pub fn given_away(stored: Stored) -> Int { max(starting_amount - stored, 0) }
 

@@ -135,7 +135,8 @@ pub proof fn no_plan_beats_the_side_river(drill: Drill, plan: Plan) {
   the_dam_only_adds(drill.ledger.hours, other.hours)
 }
 
-// Hour by hour, whatever comes from the dam can only add to the side river's flood.
+// Hour by hour, whatever comes from the dam can only add to the side river's flood. That's written
+// as `Ledger.side_floodwater` claims it.
 proof fn the_dam_only_adds(a: [Hour], b: [Hour]) {
   require a.size == b.size and (every at, hour in a { hour.side == b[at].side })
   claim a.sum(hour => max(hour.side - 1_400, 0)) <= over_the_banks(b)

@@ -1,6 +1,7 @@
 // Judges one decision by the briefing that it was made on. How the storm turned out plays no part.
 import ./adviser { Advice, Choice, advise, weigh }
 import ./briefing { Briefing }
+import ./cost { sum_of_parts }
 import ./ledger { GatePlan, Plan }
 import ./pricing { priced_as_shown, with_best_warning }
 
@@ -102,6 +103,5 @@ pub fn Judgment.grade(self) -> Grade {
 pub spec fn added_cost(judgment: Judgment) -> Int { excess(judgment.taken, judgment.advice) }
 
 spec fn excess(choice: Choice, advice: Advice) -> Int {
-  (cost, best) = (choice.cost, advice.best.cost)
-  cost.flood + cost.water + cost.false_alarm - best.flood - best.water - best.false_alarm
+  sum_of_parts(choice.cost) - sum_of_parts(advice.best.cost)
 }

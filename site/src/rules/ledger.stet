@@ -56,6 +56,7 @@ pub fn dry_hours(hours: [Hour]) -> Int {
   hours.find_where(hour => hour.floodwater() > 0) else hours.size
 }
 
+// The banks' limit is README.md's, written out so that a change to `bank_limit` can't move it too.
 pub spec fn dry_spell(hours: [Hour]) -> Int {
   hours.find_where(hour => hour.released + hour.spilled + hour.side > 1_400) else hours.size
 }
@@ -69,6 +70,7 @@ pub fn Ledger.can_warn(self) -> Bool {
 // What's left of a planned warning. One that has been given can't be moved or called off, and none
 // can be planned for the past, or once the town has flooded.
 pub fn Ledger.standing_warning(self, planned: Watch?) -> Watch? {
+  // A watch's six hours are written out, so that a change to `hours_per_watch` can't move them too.
   spec is_in_time =
     planned is some(start) and 6 * start >= @hours.size and dry_spell(@hours) == @hours.size
   claim result == if @warning is none and is_in_time { planned } else { @warning }

@@ -4,7 +4,9 @@
 // pick. So the advice and the grades rest on them, and `priced_as_shown` proves that they agree
 // with the costs on the screen.
 import ./briefing { Briefing, Future, forecast_count }
-import ./cost { Cost, Outcome, bill, false_alarm_bill, flood_bill, over_the_banks, water_bill }
+import ./cost {
+  Cost, Outcome, bill, false_alarm_bill, flood_bill, over_the_banks, sum_of_parts, water_bill,
+}
 import ./dam { Hour, run_hour }
 import ./ledger { GatePlan, Plan, dry_spell, stored_before }
 import ./schedule { Watch, hour_count, hours_per_watch, watch_count }
@@ -109,8 +111,7 @@ spec fn sum_of_bills(ends: [Outcome], warning: Watch?) -> Int { ends.sum(it => b
 // Plans are compared by the very cost that the operator is shown.
 pub proof fn priced_as_shown(known: Briefing, plan: Plan) {
   claim if known.project(plan) returns shown {
-    total_bill(known, plan)
-      == forecast_count * (shown.cost.flood + shown.cost.water + shown.cost.false_alarm)
+    total_bill(known, plan) == forecast_count * sum_of_parts(shown.cost)
   }
 
   if known.project(plan) returns shown {

@@ -1,7 +1,7 @@
 // Sums up a finished drill, and keeps the quality of its decisions apart from their luck.
 import ./adviser { advise }
 import ./briefing { Briefing, forecast_count }
-import ./cost { Cost, cost_of, over_the_banks }
+import ./cost { Cost, cost_of, over_the_banks, sum_of_parts }
 import ./dam { Rivers }
 import ./judgment { Judgment, added_cost }
 import ./ledger { Ledger, Weather, steady_plan }
@@ -38,7 +38,8 @@ pub fn Review.new(take judgments: List<Judgment>, operated: Ledger, by_advice: L
   claim result.bill == cost_of(operated) and result.advised == cost_of(by_advice)
   claim result.hindsight.total() <= min(result.bill.total(), result.advised.total())
 
-  // A drill that flooded the town never counts as ending well, however small the flood.
+  // A drill that flooded the town never counts as ending well, however small the flood. The banks'
+  // limit is README.md's, written out so that a change to `bank_limit` can't move it too.
   claim if any hour in operated.hours { hour.released + hour.spilled + hour.side > 1_400 } {
     result.verdict() is :unlucky | :stung | :costly
   }
@@ -57,6 +58,7 @@ pub fn Review.new(take judgments: List<Judgment>, operated: Ledger, by_advice: L
 }
 
 pub fn Review.sound_count(self) -> Int {
+  // The figure is README.md's, written out so that a change to `tolerance` can't move it too.
   claim result == @judgments.count(each => added_cost(each) <= 50_000)
 
   @judgments.count(each => each.grade() == :sound)
@@ -69,6 +71,7 @@ pub fn Review.regret(self) -> Int {
   @judgments.sum(each => if each.grade() == :sound { 0 } else { each.regret() })
 }
 
+// This has README.md's figure too, and not `tolerance`.
 spec fn added_by_unsound_decisions(judgments: [Judgment]) -> Int {
   judgments.sum(each => if added_cost(each) > 50_000 { added_cost(each) } else { 0 })
 }
@@ -78,8 +81,7 @@ pub fn Review.verdict(self) -> Verdict {
   // figures are README.md's, written out so that a change to `small_loss` can't move them too.
   claim (result is :earned | :unlucky) == (every each in @judgments { added_cost(each) <= 50_000 })
   claim (result is :lucky | :costly) == (added_by_unsound_decisions(@judgments) > 500_000)
-  claim (result is :earned | :scraped | :lucky)
-    == (@bill.flood + @bill.water + @bill.false_alarm <= 500_000)
+  claim (result is :earned | :scraped | :lucky) == (sum_of_parts(@bill) <= 500_000)
 
   // The words that she takes home agree with her grades, whatever the storm did. So a mistake is
   // never praised, and someone whose every decision was sound is never blamed.
