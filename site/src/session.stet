@@ -15,7 +15,9 @@ pub var is_running = false
 
 pub live known = @drill.latest_briefing()
 pub live projection = @known.project(@plan)
-pub live is_partway = not @drill.is_over() and (@drill.plans.size > 0 or @plan != steady_plan(0))
+
+pub live is_partway =
+  not @drill.is_over() and (@drill.watches_committed() > 0 or @plan != steady_plan(0))
 
 fn restored(progress: Progress) -> Drill {
   var replayed = Drill(progress.number)
@@ -42,7 +44,7 @@ pub fn start(number: StormNumber) {
 
 // A watch that has been committed stays as it was.
 pub fn set_gates(watch: Watch, gates: Gates) {
-  if watch < @drill.plans.size or @plan.openings[watch] == gates { return }
+  if watch < @drill.watches_committed() or @plan.openings[watch] == gates { return }
   @plan.openings[watch] = gates
   save()
 }
@@ -88,7 +90,7 @@ pub fn pause() { @is_running = false }
 // before was committed by hand.
 task run_the_clock {
   run while @is_running
-  restart on @drill.plans.size
+  restart on @drill.watches_committed()
 
   await sleep(time_per_watch)
   commit()

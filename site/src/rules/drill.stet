@@ -11,7 +11,8 @@ import ./storm { Storm, forecasts_ignore_the_future, look_alike }
 
 pub type StormNumber = Int where 1 <= it <= 9_999, "Storms are numbered from 1 to 9999."
 
-// There's a briefing for each watch that has begun, and a plan for each that has been committed.
+// There's a briefing for each watch that has begun, and a plan for each that has been committed. So
+// in the claims below, `@plans.size` is the number of watches committed.
 pub type Drill {
   storm: Storm,
   pub readonly number: StormNumber,
@@ -51,11 +52,18 @@ fn brief(storm: Storm, ledger: Ledger) -> Briefing {
   Briefing { ledger, forecasts: storm.forecasts(ledger.hours) }
 }
 
-pub fn Drill.is_over(self) -> Bool { @plans.size == watch_count }
+pub fn Drill.watches_committed(self) -> Int {
+  // Other claims lean on this function, so it says what it counts.
+  claim result * hours_per_watch == @ledger.hours.size
+
+  @plans.size
+}
+
+pub fn Drill.is_over(self) -> Bool { @watches_committed() == watch_count }
 
 // Once the drill is over, this stays at the last watch's.
 pub fn Drill.latest_briefing(self) -> read Briefing {
-  claim result == @briefings[min(@plans.size, watch_count - 1)]
+  claim result == @briefings[min(@watches_committed(), watch_count - 1)]
 
   @briefings[@briefings.size - 1]
 }
@@ -78,7 +86,7 @@ pub proof fn advice_ignores_the_storm(a: Drill, b: Drill) {
 // forecasters now believe the same, get the same advice however their storms will turn out.
 pub proof fn advice_ignores_the_future(a: Drill, b: Drill) {
   require not a.is_over() and a.ledger == b.ledger
-  require look_alike(a.storm, b.storm, a.plans.size)
+  require look_alike(a.storm, b.storm, a.watches_committed())
   claim if a.advice() returns first and b.advice() returns second { first == second }
 
   forecasts_ignore_the_future(a.storm, b.storm, a.ledger.hours)
@@ -88,7 +96,10 @@ pub proof fn advice_ignores_the_future(a: Drill, b: Drill) {
 // with the warning that was really given. It loses a warning that it's too late to give.
 pub fn Drill.with_real_past(self, plan: Plan) -> Plan {
   claim every watch, committed in @plans { result.openings[watch] == committed.openings[watch] }
-  claim every watch in @plans.size..watch_count { result.openings[watch] == plan.openings[watch] }
+  claim every watch in @watches_committed()..watch_count {
+    result.openings[watch] == plan.openings[watch]
+  }
+
   claim result.warning == @ledger.standing_warning(plan.warning)
 
   Plan {
@@ -110,7 +121,7 @@ pub fn Drill.commit(edit self, plan: Plan) {
 
   // Committing its watch gives a warning, unless the town has been warned or flooded already.
   // Nothing else gives one, moves one or calls one off.
-  spec is_due = old @ledger.can_warn() and plan.warning == old @plans.size
+  spec is_due = old @ledger.can_warn() and plan.warning == old @watches_committed()
   claim @ledger.warning == if is_due { plan.warning } else { old @ledger.warning }
 
   // What was known at an earlier watch is never rewritten.
@@ -120,7 +131,7 @@ pub fn Drill.commit(edit self, plan: Plan) {
   kept = @with_real_past(plan)
   @ledger = @ledger.run_until(@ledger.hours.size + hours_per_watch, plan, @storm.truth())
   @plans.push(kept)
-  if @plans.size < watch_count { @briefings.push(brief(@storm, @ledger)) }
+  if @ledger.hours.size < hour_count { @briefings.push(brief(@storm, @ledger)) }
 }
 
 // The flooding that's put down to the side river is never more than any gate plan would have caused
@@ -146,7 +157,7 @@ proof fn the_dam_only_adds(a: [Hour], b: [Hour]) {
 
 // Judges a watch that has been committed, by the briefing and the plan of its own time.
 pub fn Drill.judgment(self, watch: Int) -> Judgment {
-  require 0 <= watch < @plans.size
+  require 0 <= watch < @watches_committed()
   claim result.planned.plan == @plans[watch]
 
   // The decision and its rivals are all priced from that watch's reservoir and forecasts.
@@ -159,7 +170,7 @@ pub fn Drill.judgment(self, watch: Int) -> Judgment {
 // The plan that was advised at a committed watch. The adviser leaves the past blank, so the watches
 // before that one get the gates that were really opened.
 pub fn Drill.advised_plan(self, watch: Watch, advice: Advice) -> Plan {
-  require watch < @plans.size
+  require watch < @watches_committed()
   claim every past in 0..watch { result.openings[past] == @plans[past].openings[past] }
   claim every later in watch..watch_count {
     result.openings[later] == advice.best.plan.openings[later]
@@ -174,7 +185,8 @@ pub fn Drill.advised_plan(self, watch: Watch, advice: Advice) -> Plan {
 // The replay gives the adviser's plan the risk and costs that it would have quoted in that watch.
 // `then` is the drill as it stood at the time.
 pub proof fn replay_shows_what_was_quoted(drill: Drill, then: Drill, watch: Watch) {
-  require watch < drill.plans.size and identical(then.latest_briefing(), drill.briefings[watch])
+  require watch < drill.watches_committed()
+    and identical(then.latest_briefing(), drill.briefings[watch])
   claim if then.advice() returns quote
       and drill.judgment(watch) returns judged
       and drill.briefings[watch].project(drill.advised_plan(watch, judged.advice)) returns shown {
@@ -190,7 +202,7 @@ pub proof fn replay_shows_what_was_quoted(drill: Drill, then: Drill, watch: Watc
 // The same plan, drawn with the same past and the same beliefs, is judged the same in any two
 // drills. So neither later forecasts, later plans nor the way that the storm turned out can count.
 pub proof fn judgment_ignores_the_future(a: Drill, b: Drill, watch: Int) {
-  require 0 <= watch < min(a.plans.size, b.plans.size)
+  require 0 <= watch < min(a.watches_committed(), b.watches_committed())
   require a.plans[watch] == b.plans[watch]
     and a.briefings[watch].ledger == b.briefings[watch].ledger
   require look_alike(a.storm, b.storm, watch)

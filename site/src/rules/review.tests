@@ -46,7 +46,10 @@ test "in Agnes, one slip from the advice floods the town, and isn't called hard 
   expect summary(review_of_advice(28)) == (20, "$0", 120_000, "Sound calls, and they paid off")
   slipped = review_of(28, drill => {
     var plan = drill.advice().best.plan
-    if words.moment(drill.ledger.hours.size) == "Wed 18:00" { plan.openings[drill.plans.size] = 2 }
+    if words.moment(drill.ledger.hours.size) == "Wed 18:00" {
+      plan.openings[drill.watches_committed()] = 2
+    }
+
     plan
   })
 

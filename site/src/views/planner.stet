@@ -2,7 +2,7 @@
 import browser
 import ../rules/dam { Gates, flow_per_gate, gate_count }
 import ../rules/ledger { Plan }
-import ../rules/schedule { Watch, hours_per_watch, watch_count }
+import ../rules/schedule { Watch, watch_count }
 import ../words
 import ./stroke { Stroke }
 import ./warning_row { WarningRow }
@@ -93,7 +93,7 @@ pub view Planner(
           class.current={watch == current}
           role="slider"
           tabindex={if is_fixed { none } else { 0 }}
-          aria-label="Gates from {words.moment(watch * hours_per_watch)}"
+          aria-label="Gates from {words.watch(watch)}"
           aria-orientation="vertical"
           aria-valuemin="0"
           aria-valuemax={gate_count}

@@ -60,7 +60,7 @@ pub view Replay(judgments: List<Judgment>, edit watch: Watch) {
     </div>
     <section class="panel" aria-label="Forecasts">
       <header>
-        <h2>"The forecasts that you had on {words.moment(@now)}"</h2>
+        <h2>"The forecasts that you had on {words.watch(@watch)}"</h2>
         <small class="faint">
           "The white line is what really happened. It isn't held against you."
         </small>
@@ -102,7 +102,7 @@ table symbol(grade: Grade) -> Str {
 
 view Stamp(watch: Watch, judgment: Judgment) {
   <span class="stamp grade-{judgment.grade().name}">
-    <small>{words.moment(watch * hours_per_watch)}</small>
+    <small>{words.watch(watch)}</small>
     <b aria-hidden="true">{symbol(judgment.grade())}</b>
     <span class="sr-only">", {judgment.grade().label}"</span>
   </span>
