@@ -3,6 +3,7 @@ import random { Rng }
 import test_tabs { BrowserTab, css, open_tab }
 import ./driving { finish, planned, warning }
 import ./rules/ledger { GatePlan, steady_gates }
+import ./rules/samples { agnes, digits }
 
 with test_tabs
 
@@ -16,7 +17,7 @@ fn open_save(save: Progress) -> BrowserTab {
 test "a save's drawn plan can't change a watch that was committed" {
   var drawn = steady_gates(2)
   drawn[0] = 6
-  tab = open_save(Progress { number: 28, committed: [steady_gates(3)], plan: drawn })
+  tab = open_save(Progress { number: agnes, committed: [steady_gates(3)], plan: drawn })
   expect tab.texts(css(".clock")) == ["Mon 06:00"] and tab.texts(css(".account b"))[2] == "3,600"
   expect planned(tab) == "32222222222222222222"
 }
@@ -24,7 +25,7 @@ test "a save's drawn plan can't change a watch that was committed" {
 test "nor can a later plan, in the replay" {
   set_time_limit(8m)
   committed = [steady_gates(3)] + List.filled(19, steady_gates(2))
-  tab = open_save(Progress { number: 28, committed })
+  tab = open_save(Progress { number: agnes, committed })
   finish(tab)
   tab.click(css("[role=tab]:nth-child(2)"))
   expect planned(tab) == "32222222222222222222"
@@ -51,11 +52,17 @@ test "a save from before there were warnings opens with none, and one can be pla
 
 test "a save can't move a warning that was given, or give one in the past or after a flood" {
   shut = steady_gates(0)
-  moved = Progress { number: 28, committed: [shut, shut], committed_warnings: [0, 1], warning: 5 }
+  moved = Progress {
+    number: agnes,
+    committed: [shut, shut],
+    committed_warnings: [0, 1],
+    warning: 5,
+  }
+
   expect warning(open_save(moved)) == "Given on Mon 00:00"
   backdated = Progress { ..moved, committed_warnings: [none, 0], warning: 1 }
   expect warning(open_save(backdated)) == "Pick a watch to warn the town"
-  flooded = Progress { number: 28, committed: List.filled(12, shut), warning: 13 }
+  flooded = Progress { number: agnes, committed: List.filled(12, shut), warning: 13 }
   expect warning(open_save(flooded)) == "Too late to warn the town"
 }
 
@@ -69,15 +76,13 @@ fn any_plan(edit rng: Rng) -> GatePlan {
 fn any_save(watches: Int, edit rng: Rng) -> Progress {
   var committed = List<GatePlan>()
   for _ in 0..watches { committed.push(any_plan(edit rng)) }
-  Progress { number: 28, committed, plan: any_plan(edit rng) }
+  Progress { number: agnes, committed, plan: any_plan(edit rng) }
 }
 
 // The gates that the save opened before this watch, and then the rest of this plan.
 fn expected(save: Progress, watch: Int, plan: GatePlan) -> List<Int> {
   List.filled_by(20, at => if at < watch { save.committed[at][at] } else { plan[at] })
 }
-
-fn digits(openings: [Int]) -> Text { openings.map(it => "{it}").join("") }
 
 test "any save shows the gates that were committed, and keeps the rest of its plan" {
   set_time_limit(8m)

@@ -1,30 +1,27 @@
-import ./briefing { Forecasts }
 import ./ledger { Ledger, steady_plan }
-import ./samples { burst, forecasts_with, warning_at }
+import ./samples { agnes, at_start, burst, forecasts_with, warning_at }
 import ./schedule { Watch }
 import ./storm { Storm }
 
-fn at_start(take forecasts: Forecasts) -> Briefing { Briefing { ledger: Ledger(), forecasts } }
-
 test "with no rain in any forecast, the gates stay shut" {
-  expect advise(at_start(forecasts_with(0, burst(0, 0)))).best.plan == steady_plan(0)
+  expect advise(at_start(0, burst(0, 0))).best.plan == steady_plan(0)
 }
 
 test "a certain storm is met with no flood and no water lost" {
-  best = advise(at_start(forecasts_with(20, burst(72, 84, inflow: 3_000)))).best
+  best = advise(at_start(20, burst(72, 84, inflow: 3_000))).best
   expect (best.risk, best.cost.total()) == (0, 0)
 }
 
 test "the gates make way for the side river" {
-  best = advise(at_start(forecasts_with(20, burst(12, 24, inflow: 1_800, side: 1_000)))).best
+  best = advise(at_start(20, burst(12, 24, inflow: 1_800, side: 1_000))).best
   expect best.risk == 0
   expect best.plan.openings[0] >= 5 and best.plan.openings[2] <= 2 and best.plan.openings[3] <= 2
 }
 
 test "one wet forecast isn't worth the summer's water, but ten are" {
   storm = burst(72, 84, inflow: 3_000)
-  expect advise(at_start(forecasts_with(1, storm))).best.risk == 1
-  expect advise(at_start(forecasts_with(10, storm))).best.risk == 0
+  expect advise(at_start(1, storm)).best.risk == 1
+  expect advise(at_start(10, storm)).best.risk == 0
 }
 
 test "the advice is no worse than any steady plan, up to the last watch" {
@@ -42,13 +39,13 @@ test "the advice is no worse than any steady plan, up to the last watch" {
 }
 
 test "a small opening is followed by as much as it takes to catch up" {
-  advice = advise(at_start(forecasts_with(20, burst(6, 12, inflow: 2_400))))
+  advice = advise(at_start(20, burst(6, 12, inflow: 2_400)))
   expect advice.choices[1].plan.openings[..3] == [1, 6, 0]
   expect advice.choices.map(choice => choice.risk) == [20, 0, 0, 0, 0, 0, 0, 20, 0, 0, 0, 0, 0, 0]
 }
 
 test "no single gate would improve the advice to someone who has left it late" {
-  storm = Storm(28)
+  storm = Storm(agnes)
   ledger = Ledger().run_until(48, steady_plan(0), storm.truth())
   known = Briefing { forecasts: storm.forecasts(ledger.hours), ledger }
   choice = advise(known).choices[0]
@@ -85,14 +82,14 @@ test "with three watches left, the advice is the cheapest of all 343 gate plans,
 }
 
 test "of plans that cost the same, the advice is the gentlest that starts now" {
-  advice = advise(at_start(forecasts_with(20, burst(72, 84, inflow: 3_000))))
+  advice = advise(at_start(20, burst(72, 84, inflow: 3_000)))
   expect advice.choices[..7].all(choice => choice.cost.total() == 0)
   expect advice.best.plan.openings == List.filled_by(20, watch => if watch < 12 { 2 } else { 0 })
 }
 
 // The side river floods the town in this hour of some forecasts, whatever the gates do.
 fn warning_for(count: Int, hour: Int) -> Watch? {
-  advise(at_start(forecasts_with(count, burst(hour, hour + 1, side: 1_500)))).best.plan.warning
+  advise(at_start(count, burst(hour, hour + 1, side: 1_500))).best.plan.warning
 }
 
 test "a doubtful flood is warned of just early enough, if that's worth the false alarms" {

@@ -1,30 +1,17 @@
+import ../words
 import ./drill { Drill }
 import ./judgment { judge }
-import ./ledger { Plan }
-import ./samples { burst, forecasts_with, warning_at }
-import ../words
-
-// Runs a storm with the plan that `draw` gives at each watch.
-fn review_of(number: Int, draw: fn(Drill) -> Plan) -> Review {
-  var drill = Drill(number), judgments = List<Judgment>()
-  while not drill.is_over() {
-    plan = draw(drill)
-    judgments.push(judge(drill.latest_briefing(), plan))
-    drill.commit(plan)
-  }
-
-  Review(judgments, drill.ledger, drill.ledger)
+import ./samples {
+  agnes, as_advised, at_start, bram, burst, edda, finn, kept_to, played, warning_at,
 }
 
-fn review_of_advice(number: Int) -> Review { review_of(number, drill => drill.advice().best.plan) }
-
-fn review_of_steady(number: Int, gates: Int) -> Review {
-  review_of(number, _ => steady_plan(gates))
+fn review_of(drill: Drill) -> Review {
+  Review(List.filled_by(20, watch => drill.judgment(watch)), drill.ledger, drill.ledger)
 }
 
 test "following the advice is sound, even when the storm fizzles and the water is lost" {
   set_time_limit(8m)
-  review = review_of_advice(22)
+  review = review_of(as_advised(bram))
   expect (review.sound_count(), review.verdict()) == (20, :unlucky)
   expect review.bill.flood == 0 and review.hindsight.total() == 0
 }
@@ -43,8 +30,9 @@ test "in Agnes, one slip from the advice floods the town, and isn't called hard 
   set_time_limit(8m)
 
   // The adviser warns on Wed 12:00, which is a false alarm if its gates are followed.
-  expect summary(review_of_advice(28)) == (20, "$0", 120_000, "Sound calls, and they paid off")
-  slipped = review_of(28, drill => {
+  expect summary(review_of(as_advised(agnes)))
+    == (20, "$0", 120_000, "Sound calls, and they paid off")
+  slipping = played(agnes, drill => {
     var plan = drill.advice().best.plan
     if words.moment(drill.ledger.hours.size) == "Wed 18:00" {
       plan.openings[drill.watches_committed()] = 2
@@ -53,33 +41,36 @@ test "in Agnes, one slip from the advice floods the town, and isn't called hard 
     plan
   })
 
+  slipped = review_of(slipping)
   expect slipped.bill.flood == 1_000_000 - 10 * 50_000 + 28 * 400
   expect summary(slipped) == (19, "$100k", 511_200, "Room to improve, and it ended badly")
 }
 
 test "one marked-down call isn't praised, however the drill ends" {
   set_time_limit(8m)
-  expect summary(review_of_steady(174, 2))
+  expect summary(review_of(kept_to(174, steady_plan(2))))
     == (19, "$479k", 478_800, "Room to improve, and it ended well")
-  expect summary(review_of_steady(118, 2))
+  expect summary(review_of(kept_to(118, steady_plan(2))))
     == (19, "$446k", 1_044_800, "Room to improve, and it ended badly")
 }
 
 test "leaving the gates shut is lucky in Finn, and costly in Agnes" {
   set_time_limit(8m)
-  expect review_of_steady(35, 0).verdict().headline == "You got away with it"
-  expect review_of_steady(28, 0).verdict().headline == "Costly calls, and it showed"
+  expect review_of(kept_to(finn, steady_plan(0))).verdict().headline == "You got away with it"
+  expect review_of(kept_to(agnes, steady_plan(0))).verdict().headline
+    == "Costly calls, and it showed"
 }
 
 test "a flood that couldn't be helped changes no headline" {
   set_time_limit(8m)
-  expect review_of_advice(8).verdict().headline == "Sound calls, and hard luck"
-  expect review_of_steady(8, 0).verdict().headline == "Costly calls, and it showed"
+  expect review_of(as_advised(edda)).verdict().headline == "Sound calls, and hard luck"
+  expect review_of(kept_to(edda, steady_plan(0))).verdict().headline
+    == "Costly calls, and it showed"
 }
 
 test "the same gamble is lucky or costly, as the storm falls" {
   storm = burst(6, 12, inflow: 2_400)
-  known = Briefing { ledger: Ledger(), forecasts: forecasts_with(19, storm) }
+  known = at_start(19, storm)
   judgments: List<Judgment> = [judge(known, steady_plan(1)), judge(known, steady_plan(0))]
   dry = Ledger().run_until(hour_count, steady_plan(0), burst(0, 0))
   expect Review(judgments, dry, dry).verdict() == :lucky
@@ -96,7 +87,7 @@ fn release(gates: Int, rain: Int) -> (Judgment, Ledger) {
   weather = burst(0, 1, inflow: rain)
   var plan = steady_plan(0)
   plan.openings[0] = gates
-  known = Briefing { ledger: Ledger(), forecasts: forecasts_with(20, weather) }
+  known = at_start(20, weather)
   (judge(known, plan), Ledger().run_until(hour_count, plan, weather))
 }
 
@@ -159,7 +150,7 @@ test "each verdict has its own headline" {
 
 test "in Edda, the adviser warns before the flood, and so does hindsight" {
   set_time_limit(8m)
-  review = review_of_advice(8)
+  review = review_of(as_advised(edda))
   expect review.sound_count() == 20
   expect review.bill.total() == 500_000 + 11_478 * 400
   expect review.hindsight.total() == 1_310_400
@@ -174,7 +165,7 @@ test "the smallest flood with the longest notice still doesn't end well" {
 
 test "storm 118 doesn't end well with ten hours of warning" {
   set_time_limit(8m)
-  review = review_of(118, _ => warning_at(12, gates: 2))
+  review = review_of(kept_to(118, warning_at(12, gates: 2)))
   expect review.bill.total() == 544_800 and review.verdict() is :unlucky | :stung | :costly
 }
 

@@ -1,7 +1,6 @@
 import random
-import ./drill { Drill }
-import ./ledger { Ledger, steady_plan }
-import ./samples { burst, forecasts_with }
+import ./ledger { steady_plan }
+import ./samples { at_start, burst, kept_to, named_storms }
 
 fn total_cost(known: Briefing, openings: GatePlan, warns: Bool) -> Int {
   var search = Search { known }
@@ -9,7 +8,7 @@ fn total_cost(known: Briefing, openings: GatePlan, warns: Bool) -> Int {
 }
 
 test "polishing shuts the gates that aren't needed, apart from this watch's" {
-  known = Briefing { ledger: Ledger(), forecasts: forecasts_with(0, burst(0, 0)) }
+  known = at_start(0, burst(0, 0))
   var search = Search { known }
   expect search.polished(steady_gates(1), false)
     == List.filled_by(20, watch => if watch == 0 { 1 } else { 0 })
@@ -46,9 +45,7 @@ fn sound_openings(costs: [Int]) -> List<Bool> {
 
 test "in the named storms, a much longer search changes no grade" {
   set_time_limit(8m)
-  var drill = Drill(each(28, 22, 23, 36, 8, 35))
-  (gates, watch) = (each(0, 2), each(3, 5, 7))
-  for _ in 0..watch { drill.commit(steady_plan(gates)) }
+  drill = kept_to(each(named_storms), steady_plan(each(0, 2)), watches: each(3, 5, 7))
   choices = drill.advice().choices
   expect sound_openings(choices.map(choice => choice.cost.total())) == sound_openings(
     choices.map(

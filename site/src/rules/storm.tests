@@ -1,4 +1,5 @@
 import ./ledger { Ledger, steady_plan }
+import ./samples { agnes, bram, cora, dev, edda, finn }
 
 fn issued_at(storm: Storm, hour: Int) -> Forecasts {
   storm.forecasts(Ledger().run_until(hour, steady_plan(0), storm.truth()).hours)
@@ -109,12 +110,12 @@ fn fingerprint(number: Int) -> (Int, Int, Int) {
 // A save and the logbook know a storm only by its number, so a number has to keep its storm. These
 // were recorded from the code.
 test fingerprint {
-  28    => (81_089, 18_843, 26_546_326)
-  22    => (40_026, 12_309, 20_534_646)
-  23    => (70_358, 18_382, 26_245_654)
-  36    => (57_724, 14_012, 25_682_588)
-  8     => (102_881, 23_591, 34_176_995)
-  35    => (31_101, 11_341, 16_696_312)
+  agnes => (81_089, 18_843, 26_546_326)
+  bram  => (40_026, 12_309, 20_534_646)
+  cora  => (70_358, 18_382, 26_245_654)
+  dev   => (57_724, 14_012, 25_682_588)
+  edda  => (102_881, 23_591, 34_176_995)
+  finn  => (31_101, 11_341, 16_696_312)
   9_999 => (23_607, 8_702, 15_025_391)
 }
 
@@ -124,7 +125,7 @@ fn divert(edit walk: Walk, from: Int) {
 }
 
 test "no watch's forecasts give away the truth, or a later guess" {
-  (number, watch) = (each(7, 22, 28), each(0..watch_count))
+  (number, watch) = (each(7, bram, agnes), each(0..watch_count))
   storm = Storm(number)
   seen = Ledger().run_until(watch * hours_per_watch, steady_plan(0), storm.truth()).hours
   var other = Storm(number)

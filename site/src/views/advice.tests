@@ -3,6 +3,7 @@ import ../driving { beat_the_adviser, commit, planned, warning }
 import ../rules/adviser { advise }
 import ../rules/drill { Drill }
 import ../rules/ledger { steady_plan }
+import ../rules/samples { agnes }
 
 with test_tabs
 
@@ -38,7 +39,7 @@ test "in every watch, the advice on the screen is that of the latest briefing" {
   set_time_limit(8m)
   tab = open_tab("/")
   tab.click("Ask the adviser")
-  var drill = Drill(28)
+  var drill = Drill(agnes)
   while not drill.is_over() {
     best = advise(drill.latest_briefing()).best
     saving = drill.latest_briefing().project(steady_plan(0)).cost.total() - best.cost.total()

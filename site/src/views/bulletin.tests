@@ -1,14 +1,8 @@
 import test_tabs { css, open_tab }
 import ../driving { commit, drawn }
-import ../rules/ledger { Ledger }
-import ../rules/samples { burst, forecasts_with }
+import ../rules/samples { at_start, burst }
 
-fn with_storms(count: Int) -> Briefing {
-  Briefing {
-    ledger: Ledger(),
-    forecasts: forecasts_with(count, burst(70, 80, inflow: 1_060, side: 500)),
-  }
-}
+fn with_storms(count: Int) -> Briefing { at_start(count, burst(70, 80, inflow: 1_060, side: 500)) }
 
 test "the range runs from the driest forecast's inflow to the wettest's" {
   expect range(with_storms(3)) == "0 to 11,000"

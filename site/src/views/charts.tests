@@ -1,13 +1,14 @@
 import test_tabs { BrowserTab, css, open_tab }
 import ../driving { commit, drawn, finish, percent, tab_until }
 import ../rules/drill { Drill }
+import ../rules/samples { agnes }
 
 with test_tabs
 
 test "each chart draws all twenty forecasts through the shut dam" {
   tab = open_tab("/")
   expect tab.count(css(".future")) == 80 and tab.count(css(".measured")) == 0
-  for i, forecast in Drill(28).latest_briefing().forecasts {
+  for i, forecast in Drill(agnes).latest_briefing().forecasts {
     var stored: List<Int> = [114_000], town = List<Int>()
     for at, rivers in forecast {
       town.push(rivers.side + max(stored[at] + rivers.inflow - 120_000, 0))

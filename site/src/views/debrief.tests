@@ -1,17 +1,9 @@
 import test_tabs { BrowserTab, css, open_tab }
 import ../driving { commit, finish, percent, tab_until, tooltip }
-import ../rules/dam { Hour }
-import ../rules/drill { Drill }
 import ../rules/ledger { steady_plan }
-import ../rules/samples { burst, warning_at }
+import ../rules/samples { agnes, as_advised, bram, burst, edda, finn, kept_to, warning_at }
 
 with test_tabs
-
-fn true_hours() -> List<Hour> {
-  var drill = Drill(28)
-  for _ in 0..20 { drill.commit(steady_plan(0)) }
-  drill.ledger.hours
-}
 
 fn blames_the_side_river(tab: BrowserTab) -> Bool { tab.has_text(css("body"), "side river alone") }
 
@@ -26,7 +18,7 @@ fn start(number: Int) -> BrowserTab {
 test "leaving the gates shut is billed for all that goes over the banks" {
   set_time_limit(8m)
   var stored = 114_000, over = 0
-  for hour in true_hours() {
+  for hour in kept_to(agnes, steady_plan(0)).ledger.hours {
     over += max(max(stored + hour.inflow - 120_000, 0) + hour.side - 1_400, 0)
     stored = min(stored + hour.inflow, 120_000)
   }
@@ -64,8 +56,8 @@ test "a needless release at the end is billed as summer water" {
   // The adviser's warning on Wed 12:00 was a false alarm.
   expect tab.texts(css(".summary .total"))[0] == words.dollars(200 * lost + 60 * 2_000)
   expect tab.has_text(css(".summary .yours .track"), "$0 of flooding")
-  expect tab.texts(css(".summary .total"))[2]
-    == words.dollars(1_000_000 + 400 * true_hours().sum(hour => hour.floodwater()))
+  untouched = kept_to(agnes, steady_plan(0)).ledger.hours.sum(hour => hour.floodwater())
+  expect tab.texts(css(".summary .total"))[2] == words.dollars(1_000_000 + 400 * untouched)
 
   // The first of the two releases only took the water above the summer's needs.
   expect tab.has_text(
@@ -76,9 +68,7 @@ test "a needless release at the end is billed as summer water" {
 
 test "in a storm that fizzles, the adviser loses water that hindsight keeps" {
   set_time_limit(8m)
-  var advised = Drill(22)
-  while not advised.is_over() { advised.commit(advised.advice().best.plan) }
-
+  advised = as_advised(bram)
   tab = open_tab("/")
   tab.click("Choose a storm")
   tab.click(css(".storm:nth-child(2)"))
@@ -92,7 +82,7 @@ test "in a storm that fizzles, the adviser loses water that hindsight keeps" {
 
 test "only the review says that the side river would have flooded the town anyway" {
   set_time_limit(8m)
-  tab = start(8)
+  tab = start(edda)
   for _ in 0..20 {
     expect not blames_the_side_river(tab)
     commit(tab, 1)
@@ -138,18 +128,16 @@ test "a slip that floods the town is neither praised nor put down to the side ri
 }
 
 fn report_on(number: Int, warning: Watch?, gates: Int = 0) -> Text? {
-  var drill = Drill(number)
-  while not drill.is_over() { drill.commit(warning_at(warning, gates: gates)) }
-  warning_report(drill.ledger)
+  warning_report(kept_to(number, warning_at(warning, gates: gates)).ledger)
 }
 
 test "the verdict tells how much warning the town had" {
-  expect report_on(28, none) == "The town flooded with no warning."
-  expect report_on(28, 10) == "The town had 10 hours of warning."
-  expect report_on(28, 0) == "The town had 70 hours of warning."
+  expect report_on(agnes, none) == "The town flooded with no warning."
+  expect report_on(agnes, 10) == "The town had 10 hours of warning."
+  expect report_on(agnes, 0) == "The town had 70 hours of warning."
   expect report_on(118, 12, gates: 2) == "The town had 10 hours of warning."
   expect report_on(118, 11) == "The town flooded with no warning."
-  expect report_on(35, none) is none
+  expect report_on(finn, none) is none
   expect warning_report(Ledger().run_until(120, warning_at(0), burst(1, 2, side: 1_401)))
     == "The town had 1 hour of warning."
 }
@@ -166,7 +154,7 @@ test "a warning lowers her bill, and not that of the gates left shut" {
 
 test "a false alarm is billed apart, and goes in the logbook" {
   set_time_limit(8m)
-  tab = start(35)
+  tab = start(finn)
   tab.click("Warn on Wed 00:00")
   finish(tab)
   expect tab.texts(css(".verdict .notice")) == ["The warning was a false alarm, and cost $144k."]

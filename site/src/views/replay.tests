@@ -1,10 +1,9 @@
 import test_tabs { BrowserTab, css, open_blank_tab, open_tab }
 import ../driving { beat_the_adviser, commit, drawn, finish, planned, tab_until, warning }
 import ../rules/briefing { Briefing }
-import ../rules/drill { Drill }
 import ../rules/judgment { judge }
 import ../rules/ledger { Ledger, steady_plan }
-import ../rules/samples { burst, forecasts_with, warning_at }
+import ../rules/samples { at_start, burst, finn, forecasts_with, kept_to, warning_at }
 
 with test_tabs
 
@@ -295,8 +294,7 @@ test "a ruling says what the decision added, and in which direction" {
 
 // The side river floods the town in hour 70 of this many forecasts.
 fn reasoning_on_warning(count: Int, warning: Watch?) -> Text {
-  forecasts = forecasts_with(count, burst(70, 71, side: 1_500))
-  reasoning(judge(Briefing { ledger: Ledger(), forecasts }, warning_at(warning)))
+  reasoning(judge(at_start(count, burst(70, 71, side: 1_500)), warning_at(warning)))
 }
 
 test "a ruling says what the adviser would have done about the warning" {
@@ -385,9 +383,8 @@ test "a trade is told in flooding, water and false alarms" {
 }
 
 test "a trade of all three costs has one comma and one and" {
-  var finn = Drill(35)
-  for _ in 0..9 { finn.commit(warning_at(8)) }
-  expect reasoning(finn.judgment(8)).ends_with(
+  drill = kept_to(finn, warning_at(8), watches: 9)
+  expect reasoning(drill.judgment(8)).ends_with(
     "meant $685k more flood damage, $97k less lost water and $22k less in false alarms, on average."
   )
 }
