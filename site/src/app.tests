@@ -1,6 +1,6 @@
 import random
 import test_tabs { BrowserTab, css, open_tab, wait }
-import ./driving { commit, finish, planned, reach, tab_until, tooltip }
+import ./driving { commit, finish, gate_rows, planned, reach, stamp, tab_until, tooltip }
 
 with test_tabs
 
@@ -128,12 +128,12 @@ test "on both screens, a tooltip stays true while a finger changes the plan that
   tab = open_tab("/")
   tab.resize(1_280, 1_200)
   bar = css(".peak:nth-child(12)")
-  check_tooltip_through_a_touch(tab, bar, css(".watches"), 200.0)
+  check_tooltip_through_a_touch(tab, bar, gate_rows, 200.0)
   finish(tab)
-  check_tooltip_through_a_touch(tab, bar, css("[role=tab]:nth-child(3)"), 0.0)
+  check_tooltip_through_a_touch(tab, bar, stamp(2), 0.0)
   check_tooltip_through_a_touch(tab, bar, css(".whose"), 0.0)
   cost = css(".comparisons > figure div:first-child > .track")
-  check_tooltip_through_a_touch(tab, cost, css("[role=tab]:nth-child(9)"), 0.0)
+  check_tooltip_through_a_touch(tab, cost, stamp(8), 0.0)
 }
 
 test "both screens fit a phone" {

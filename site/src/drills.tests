@@ -1,6 +1,7 @@
 // Whole drills, from the first screen to the review, with every figure written out.
 import test_tabs { css, open_tab }
-import ./driving { commit, draw, finish, planned, warning }
+import ./driving { choose_storm, commit, draw, finish, planned, warning }
+import ./rules/samples { dev }
 
 with test_tabs
 
@@ -8,7 +9,6 @@ with test_tabs
 test "following the adviser through Agnes pays off, for the price of a false alarm" {
   set_time_limit(8m)
   tab = open_tab("/")
-  tab.resize(1_280, 800)
   expect tab.texts(css(".risk strong")) == ["18 of 20"]
   tab.click("Ask the adviser")
   expect tab.texts(css(".advice p")) == [
@@ -30,9 +30,7 @@ test "following the adviser through Agnes pays off, for the price of a false ala
 test "keeping to Monday's plan through Dev is costly, and the replay opens where it cost most" {
   set_time_limit(8m)
   tab = open_tab("/")
-  tab.resize(1_280, 800)
-  tab.click("Choose a storm")
-  tab.click(css(".storm:nth-child(4)"))
+  choose_storm(tab, dev)
   draw(tab, "22222222222200000000")
   tab.click("Warn on Wed 00:00")
   expect tab.texts(css(".risk strong, .expected dd")) == ["16 of 20", "$4.68M", "$30k", "$29k"]

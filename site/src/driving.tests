@@ -1,5 +1,39 @@
-// Steps and questions that the page tests share.
-import test_tabs { BrowserTab, becomes_true, css, wait }
+// Steps and questions that the page tests share. rules/samples.tests has those that need no page.
+import test_tabs { BrowserTab, becomes_true, css, open_blank_tab, wait }
+import ./rules/drill { StormNumber }
+import ./rules/samples { cora, named_storms }
+import ./rules/schedule { Watch }
+
+pub fn open_window(
+  width: Int,
+  height: Int,
+  has_touch: Bool = false,
+  browser: Str = "tab",
+) -> BrowserTab {
+  tab = open_blank_tab(browser: browser)
+  if has_touch { tab.add_touch_screen() }
+  tab.resize(width, height)
+  tab.visit("/")
+  tab
+}
+
+fn place_in_list(storm: StormNumber) -> Int { named_storms.find(storm) else panic("it has a name") }
+
+pub fn choose_storm(tab: BrowserTab, storm: StormNumber) {
+  tab.click("Choose a storm")
+  tab.click(css(".storm:nth-child({place_in_list(storm) + 1})"))
+}
+
+pub fn choose_number(tab: BrowserTab, number: StormNumber) {
+  tab.click("Choose a storm")
+  tab.type(css("dialog input"), "{number}")
+  tab.click("Start")
+}
+
+// What the logbook says of a named storm, while the dialog is open.
+pub fn logged(tab: BrowserTab, storm: StormNumber) -> Text {
+  tab.texts(css(".storm small"))[place_in_list(storm)]
+}
 
 pub fn commit(tab: BrowserTab, times: Int) {
   for _ in 0..times { tab.click("Commit 6 hours") }
@@ -9,6 +43,26 @@ pub fn commit(tab: BrowserTab, times: Int) {
 pub fn finish(tab: BrowserTab) {
   while tab.is_visible("Commit 6 hours") { commit(tab, 1) }
   expect becomes_true(30s, () => tab.count(css(".verdict")) == 1)
+}
+
+// A decision's stamp, in the review.
+pub fn stamp(watch: Watch) -> Text { css("[role=tab]:nth-child({watch + 1})") }
+
+pub fn go_to(tab: BrowserTab, watch: Watch) { tab.click(stamp(watch)) }
+
+pub const gate_rows = css(".watches")
+pub const warning_row = css(".warning-row")
+
+// The middle of a watch's cell, in the planner's row for that many gates, or in the warning's row.
+pub fn cell(tab: BrowserTab, target: Str, watch: Watch, gates: Int = 0) -> (F64, F64) {
+  box = tab.bounding_box(target)
+  down = if target == gate_rows { (6.5 - F64(gates)) / 7.0 } else { 0.5 }
+  (box.width * (F64(watch) + 0.5) / 20.0, box.height * down)
+}
+
+pub fn point(tab: BrowserTab, target: Str, watch: Watch, gates: Int = 0) {
+  (x, y) = cell(tab, target, watch, gates: gates)
+  tab.point_at(target, x, y)
 }
 
 // Reads a line back from a chart, with a value for each hour.
@@ -43,8 +97,7 @@ pub fn use_advice(tab: BrowserTab) {
 
 // This starts Storm Cora, and on Wednesday draws a plan that's $3,500 cheaper than the adviser's.
 pub fn beat_the_adviser(tab: BrowserTab) {
-  tab.click("Choose a storm")
-  tab.click(css(".storm:nth-child(3)"))
+  choose_storm(tab, cora)
   commit(tab, 10)
   use_advice(tab)
   for _ in 0..5 { tab.press_in("Gates from Thu 18:00", "up") }

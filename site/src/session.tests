@@ -1,7 +1,7 @@
 import json
 import random { Rng }
 import test_tabs { BrowserTab, css, open_tab }
-import ./driving { finish, planned, warning }
+import ./driving { finish, go_to, planned, warning }
 import ./rules/ledger { GatePlan, steady_gates }
 import ./rules/samples { agnes, digits }
 
@@ -27,7 +27,7 @@ test "nor can a later plan, in the replay" {
   committed = [steady_gates(3)] + List.filled(19, steady_gates(2))
   tab = open_save(Progress { number: agnes, committed })
   finish(tab)
-  tab.click(css("[role=tab]:nth-child(2)"))
+  go_to(tab, 1)
   expect planned(tab) == "32222222222222222222"
 }
 
@@ -106,7 +106,7 @@ test "the replay of each watch shows the gates that were committed, whatever the
   tab = open_save(save)
   finish(tab)
   for watch, plan in save.committed {
-    tab.click(css("[role=tab]:nth-child({watch + 1})"))
+    go_to(tab, watch)
     expect planned(tab) == digits(expected(save, watch, plan))
   }
 }

@@ -1,9 +1,9 @@
 import test_tabs { css, open_tab }
-import ../driving { beat_the_adviser, commit, planned, warning }
+import ../driving { beat_the_adviser, choose_storm, commit, planned, warning }
 import ../rules/adviser { advise }
 import ../rules/drill { Drill }
 import ../rules/ledger { steady_plan }
-import ../rules/samples { agnes }
+import ../rules/samples { agnes, finn }
 
 with test_tabs
 
@@ -89,8 +89,7 @@ test "the adviser says to warn now, and then knows whether she did" {
 
 test "when the danger has passed, the adviser's plan clears her warning" {
   tab = open_tab("/")
-  tab.click("Choose a storm")
-  tab.click(css(".storm:nth-child(6)"))
+  choose_storm(tab, finn)
   commit(tab, 15)
   tab.click("Warn on Fri 00:00")
   tab.click("Ask the adviser")

@@ -1,19 +1,13 @@
 import test_tabs { BrowserTab, css, open_tab }
-import ../driving { commit, finish, percent, tab_until, tooltip }
+import ../driving {
+  choose_number, choose_storm, commit, finish, logged, percent, tab_until, tooltip,
+}
 import ../rules/ledger { steady_plan }
 import ../rules/samples { agnes, as_advised, bram, burst, edda, finn, kept_to, warning_at }
 
 with test_tabs
 
 fn blames_the_side_river(tab: BrowserTab) -> Bool { tab.has_text(css("body"), "side river alone") }
-
-fn start(number: Int) -> BrowserTab {
-  tab = open_tab("/")
-  tab.click("Choose a storm")
-  tab.type(css("dialog input"), "{number}")
-  tab.click("Start")
-  tab
-}
 
 test "leaving the gates shut is billed for all that goes over the banks" {
   set_time_limit(8m)
@@ -70,8 +64,7 @@ test "in a storm that fizzles, the adviser loses water that hindsight keeps" {
   set_time_limit(8m)
   advised = as_advised(bram)
   tab = open_tab("/")
-  tab.click("Choose a storm")
-  tab.click(css(".storm:nth-child(2)"))
+  choose_storm(tab, bram)
   finish(tab)
   totals = tab.texts(css(".summary .total"))
   expect totals[1] == words.dollars(200 * (114_000 - advised.ledger.stored))
@@ -82,7 +75,8 @@ test "in a storm that fizzles, the adviser loses water that hindsight keeps" {
 
 test "only the review says that the side river would have flooded the town anyway" {
   set_time_limit(8m)
-  tab = start(edda)
+  tab = open_tab("/")
+  choose_number(tab, edda)
   for _ in 0..20 {
     expect not blames_the_side_river(tab)
     commit(tab, 1)
@@ -101,7 +95,8 @@ test "only the review says that the side river would have flooded the town anywa
 test "one megaliter from the side river is told of, and a peak at the banks isn't" {
   set_time_limit(8m)
   (number, is_told) = each((5_328, false), (2_374, true))
-  tab = start(number)
+  tab = open_tab("/")
+  choose_number(tab, number)
   finish(tab)
   expect tab.has_text(css(".verdict"), "ML flooded the town")
   expect blames_the_side_river(tab) == is_told
@@ -154,7 +149,8 @@ test "a warning lowers her bill, and not that of the gates left shut" {
 
 test "a false alarm is billed apart, and goes in the logbook" {
   set_time_limit(8m)
-  tab = start(finn)
+  tab = open_tab("/")
+  choose_number(tab, finn)
   tab.click("Warn on Wed 00:00")
   finish(tab)
   expect tab.texts(css(".verdict .notice")) == ["The warning was a false alarm, and cost $144k."]
@@ -163,5 +159,5 @@ test "a false alarm is billed apart, and goes in the logbook" {
   expect (percent(tab, ".summary .yours .false-alarm") else 0) > 0
   expect percent(tab, ".summary .yours .flood") == 0
   tab.click("Choose a storm")
-  expect tab.texts(css(".storm small"))[5] == "First run $144k"
+  expect logged(tab, finn) == "First run $144k"
 }

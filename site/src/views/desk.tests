@@ -1,6 +1,9 @@
 import random
-import test_tabs { BrowserTab, becomes_true, css, open_blank_tab, open_tab, wait }
-import ../driving { commit, draw, drawn, percent, planned, scroll_to, scrolled, tab_until }
+import test_tabs { BrowserTab, becomes_true, css, open_tab, wait }
+import ../driving {
+  choose_storm, commit, draw, drawn, open_window, percent, planned, scroll_to, scrolled, tab_until,
+}
+import ../rules/samples { bram }
 import ../words
 
 with test_tabs
@@ -165,12 +168,9 @@ test "at any width, the controls show the risk just when they ride over the page
 test "in any window, whatever Tab reaches is in view, and nothing rides over it" {
   set_time_limit(8m)
   (width, height) = each((320, 568), (568, 320), (800, 600), (960, 700), (961, 700))
-  tab = open_blank_tab()
 
   // A touch screen has the tallest controls.
-  if min(width, height) < 400 { tab.add_touch_screen() }
-  tab.resize(width, height)
-  tab.visit("/")
+  tab = open_window(width, height, has_touch: min(width, height) < 400)
   tab.focus("How it works")
   for key in ["tab", "shift+tab"] {
     loop {
@@ -247,8 +247,7 @@ test "the clock stops by itself when the risk rises" {
 test "the clock runs on while the risk holds or falls, and stops for a rise of one" {
   // With its gates shut, this storm's risk goes 20, 20, 20, 19, 18, 18, 19.
   tab = open_tab("/")
-  tab.click("Choose a storm")
-  tab.click(css(".storm:nth-child(2)"))
+  choose_storm(tab, bram)
   tab.click("Let it run")
   expect becomes_true(30s, () => tab.is_visible("Let it run"))
   expect tab.texts(css(".clock")) == ["Tue 12:00"] and tab.has_text(css(".toast"), "from 18 to 19.")

@@ -1,49 +1,36 @@
 import random
-import test_tabs { BrowserTab, css, open_blank_tab, open_tab }
-import ../driving { commit, drawn, planned }
+import test_tabs { open_tab }
+import ../driving { cell, commit, drawn, gate_rows, open_window, planned, point }
 
 with test_tabs
 
-// The middle of one cell of the plan.
-fn cell(tab: BrowserTab, watch: Int, gates: Int) -> (F64, F64) {
-  box = tab.bounding_box(css(".watches"))
-  (box.width * (F64(watch) + 0.5) / 20.0, box.height * (6.5 - F64(gates)) / 7.0)
-}
-
-fn point(tab: BrowserTab, watch: Int, gates: Int) {
-  (x, y) = cell(tab, watch, gates)
-  tab.point_at(css(".watches"), x, y)
-}
-
 test "a stroke sets every watch that it crosses, until it's let go" {
   tab = open_tab("/")
-  point(tab, 1, 2)
+  point(tab, gate_rows, 1, gates: 2)
   tab.pointer_down()
-  point(tab, 5, 2)
-  point(tab, 5, 6)
+  point(tab, gate_rows, 5, gates: 2)
+  point(tab, gate_rows, 5, gates: 6)
   tab.pointer_up()
-  point(tab, 9, 3)
+  point(tab, gate_rows, 9, gates: 3)
   expect planned(tab) == "02222600000000000000"
 }
 
 test "a stroke can't change a watch that has been committed" {
   tab = open_tab("/")
   commit(tab, 2)
-  point(tab, 3, 4)
+  point(tab, gate_rows, 3, gates: 4)
   tab.pointer_down()
-  point(tab, 0, 4)
+  point(tab, gate_rows, 0, gates: 4)
   tab.pointer_up()
   expect planned(tab) == "00440000000000000000"
 }
 
 test "a touch that's interrupted isn't joined to the next" {
-  tab = open_blank_tab()
-  tab.add_touch_screen()
-  tab.visit("/")
+  tab = open_window(1_280, 800, has_touch: true)
   for watch in [2, 6] {
-    (x, y) = cell(tab, watch, 3)
-    tab.finger_down(css(".watches"), x - 6.0, y)
-    tab.finger_move(css(".watches"), x + 6.0, y)
+    (x, y) = cell(tab, gate_rows, watch, gates: 3)
+    tab.finger_down(gate_rows, x - 6.0, y)
+    tab.finger_move(gate_rows, x + 6.0, y)
     tab.cancel_touch()
   }
 
@@ -63,8 +50,8 @@ test "the keys set a watch, and the projections follow" {
 test "a second finger doesn't paint over the plan between the two" {
   tab = open_tab("/")
   for i, watch in [2, 16] {
-    (x, y) = cell(tab, watch, 3)
-    tab.finger_down(css(".watches"), x, y, finger: i + 1)
+    (x, y) = cell(tab, gate_rows, watch, gates: 3)
+    tab.finger_down(gate_rows, x, y, finger: i + 1)
   }
 
   for finger in [1, 2] { tab.finger_up(finger: finger) }
@@ -78,14 +65,14 @@ test "however many fingers are down, each sets just the watches that it crosses"
   for _ in 0..30 {
     // Each finger keeps to its own row, so its number is also the gates that it sets.
     (finger, to) = (1 + rng.below(3), rng.below(20))
-    (x, y) = cell(tab, to, finger)
+    (x, y) = cell(tab, gate_rows, to, gates: finger)
     (before, from) = (planned(tab), touching.get(finger) else to)
     if not touching.has(finger) {
-      tab.finger_down(css(".watches"), x, y, finger: finger)
+      tab.finger_down(gate_rows, x, y, finger: finger)
       touching[finger] = to
       expect planned(tab) == before
     } else if from != to and rng.below(3) > 0 {
-      tab.finger_move(css(".watches"), x, y, finger: finger)
+      tab.finger_move(gate_rows, x, y, finger: finger)
       for watch, digit in planned(tab).bytes {
         (is_kept, is_set) = (digit == before[watch], digit.to_digit(10) == finger)
         if watch == from and drawing.has(finger) {

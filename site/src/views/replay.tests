@@ -1,9 +1,12 @@
-import test_tabs { BrowserTab, css, open_blank_tab, open_tab }
-import ../driving { beat_the_adviser, commit, drawn, finish, planned, tab_until, warning }
+import test_tabs { BrowserTab, css, open_tab }
+import ../driving {
+  beat_the_adviser, choose_storm, commit, drawn, finish, gate_rows, go_to, logged, open_window,
+  planned, tab_until, warning, warning_row,
+}
 import ../rules/briefing { Briefing }
 import ../rules/judgment { judge }
 import ../rules/ledger { Ledger, steady_plan }
-import ../rules/samples { at_start, burst, finn, forecasts_with, kept_to, warning_at }
+import ../rules/samples { agnes, at_start, bram, burst, finn, forecasts_with, kept_to, warning_at }
 
 with test_tabs
 
@@ -31,7 +34,7 @@ test "each decision is shown with the plan, forecasts and advice of its own time
   expect tab.texts(css(".ruling header > *")) == ["Wed 12:00: you opened 0 gates", "Held too much"]
 
   expect tab.texts(css(".stamp b"))[0] == "✓" and tab.texts(css(".stamp b"))[8] == "▲"
-  tab.click(css("[role=tab]:nth-child(9)"))
+  go_to(tab, 8)
   expect on_show(tab) == wednesday
   expect tab.texts(css(".ruling header > *")) == ["Wed 00:00: you opened 1 gate", "Held too much"]
   expect tab.texts(css(".ruling .yours dt")) == ["1 gate", "No warning then"]
@@ -40,7 +43,7 @@ test "each decision is shown with the plan, forecasts and advice of its own time
   expect drawn(tab, ".chart-inflow .measured").size == 121
   expect tab.count(css(".watch[aria-readonly=true]")) == 20
 
-  tab.click(css("[role=tab]:first-child"))
+  go_to(tab, 0)
   tab.point_at(css(".charts"), tab.bounding_box(css(".charts")).width * 0.65, 60.0)
   real = drawn(tab, ".chart-inflow .measured")[78]
   expect tab.texts(css(".readout"))[0].ends_with("really {real.with_commas()}")
@@ -63,7 +66,7 @@ test "all twenty decisions are replayed as they were seen, even after a reload" 
   tab.reload()
   finish(tab)
   for watch, quote in quotes {
-    tab.click(css("[role=tab]:nth-child({watch + 1})"))
+    go_to(tab, watch)
     expect on_show(tab) == seen[watch]
     expect tab.texts(css(".ruling h2"))
       == ["{words.moment(watch * 6)}: you opened {words.gates(1 + watch % 6)}"]
@@ -86,9 +89,9 @@ test "the damage that's already done is told as of the watch that's shown" {
   expect tab.texts(css(".clock")) == ["Thu 18:00"] and tab.texts(css(".expected dd")) == figures
 
   finish(tab)
-  tab.click(css("[role=tab]:nth-child(16)"))
+  go_to(tab, 15)
   expect tab.texts(css(".expected dd")) == figures
-  tab.click(css("[role=tab]:first-child"))
+  go_to(tab, 0)
   expect not tab.has_text(css("body"), "already done")
 }
 
@@ -98,12 +101,12 @@ test "the operator's bar is the cheaper of her own plan and the adviser's sequel
   finish(tab)
 
   // On Monday she planned no release at all, but there was time to make up for any opening.
-  tab.click(css("[role=tab]:first-child"))
+  go_to(tab, 0)
   expect Set.of(tab.texts(css(".ruling .total"))[..7]).size == 1
 
   beat_the_adviser(tab)
   finish(tab)
-  tab.click(css("[role=tab]:nth-child(11)"))
+  go_to(tab, 10)
   [flood, water, alarms] = tab.texts(css(".expected dd")) else panic("there are three averages")
   expect tab.texts(css(".ruling .yours .track"))
     == List.filled(2, "{flood} of flooding, {water} of summer water and {alarms} of false alarms")
@@ -111,7 +114,6 @@ test "the operator's bar is the cheaper of her own plan and the adviser's sequel
 
 const switch = "Show the adviser's plan"
 
-fn go_to(tab: BrowserTab, watch: Watch) { tab.click(css("[role=tab]:nth-child({watch + 1})")) }
 fn figures(tab: BrowserTab) -> List<Text> { tab.texts(css(".risk strong, .expected dd")) }
 
 // All of the review that the switch must leave alone.
@@ -176,7 +178,7 @@ test "looking at the adviser's plan changes nothing, and each review opens with 
 
   tab.click(switch)
   advised = on_show(tab)
-  for row in [css(".watches"), css(".warning-row")] {
+  for row in [gate_rows, warning_row] {
     width = tab.bounding_box(row).width
     tab.point_at(row, width * 0.52, 10.0)
     tab.pointer_down()
@@ -196,8 +198,9 @@ test "looking at the adviser's plan changes nothing, and each review opens with 
 
   tab.click(switch)
   tab.click("Choose a storm")
-  expect tab.texts(css(".storm small"))[0] == "First run $15.75M"
-  tab.click(css(".storm:nth-child(2)"))
+  expect logged(tab, agnes) == "First run $15.75M"
+  tab.click("Cancel")
+  choose_storm(tab, bram)
   expect (planned(tab), warning(tab)) == ("0".repeat(20), "Pick a watch to warn the town")
   finish(tab)
   expect not tab.is_checked(switch)
@@ -238,10 +241,7 @@ test "the adviser's plan keeps a warning that she had given, and the damage that
 
 test "the switch works by pointer, keyboard and touch, and stays put just above the planner" {
   set_time_limit(8m)
-  tab = open_blank_tab()
-  tab.add_touch_screen()
-  tab.visit("/")
-  tab.resize(1_280, 800)
+  tab = open_window(1_280, 800, has_touch: true)
   finish(tab)
   go_to(tab, 0)
   planner = tab.bounding_box(css(".planner"))
@@ -312,11 +312,10 @@ test "a ruling says what the adviser would have done about the warning" {
 test "a needless warning is priced beside the same gates without it" {
   set_time_limit(8m)
   tab = open_tab("/")
-  tab.click("Choose a storm")
-  tab.click(css(".storm:nth-child(6)"))
+  choose_storm(tab, finn)
   tab.click("Warn on Thu 18:00")
   finish(tab)
-  tab.click(css("[role=tab]:nth-child(16)"))
+  go_to(tab, 15)
   expect tab.texts(css(".ruling header > *"))
     == ["Thu 18:00: you opened 0 gates and warned", "Shouldn't have warned"]
   expect tab.texts(css(".either-way dt, .either-way .total"))
@@ -328,7 +327,7 @@ test "a needless warning is priced beside the same gates without it" {
   expect warning(tab) == "No warning planned" and figures(tab) == ["0 of 20", "$0", "$0", "$0"]
 
   // After that there was no choice to make.
-  tab.click(css("[role=tab]:nth-child(17)"))
+  go_to(tab, 16)
   expect tab.texts(css(".ruling .grade")) == ["Sound"] and tab.count(css(".either-way")) == 0
 }
 
@@ -338,7 +337,7 @@ test "the right gates with no warning are told apart from holding too much" {
   commit(tab, 10)
   tab.click("Open 6 gates")
   finish(tab)
-  tab.click(css("[role=tab]:nth-child(11)"))
+  go_to(tab, 10)
   expect tab.texts(css(".ruling header > *"))
     == ["Wed 12:00: you opened 6 gates", "Should have warned"]
   expect tab.texts(css(".ruling p"))[0]
@@ -346,7 +345,7 @@ test "the right gates with no warning are told apart from holding too much" {
   expect tab.texts(css(".stamp b"))[10] == "!" and tab.count(css(".either-way")) == 1
 
   // The town had flooded by Thursday.
-  tab.click(css("[role=tab]:nth-child(14)"))
+  go_to(tab, 13)
   expect tab.count(css(".either-way")) == 0 and not tab.has_text(css(".ruling p"), "warn")
 }
 
@@ -358,8 +357,8 @@ test "the bars for her gates line up with those above them" {
     tab.resize(width, 800)
 
     // The longer labels are below on Monday, and above on Wednesday.
-    for decision in [1, 11] {
-      tab.click(css("[role=tab]:nth-child({decision})"))
+    for watch in [0, 10] {
+      go_to(tab, watch)
       above = tab.bounding_box(css(".comparisons > figure .yours .track"))
       below = tab.bounding_box(css(".either-way .yours .track"))
       expect (below.x, below.width) == (above.x, above.width) and above.width > 100.0

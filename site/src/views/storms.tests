@@ -1,5 +1,6 @@
 import test_tabs { BrowserTab, css, open_tab, wait }
-import ../driving { commit, finish, planned }
+import ../driving { choose_number, choose_storm, commit, finish, logged, planned }
+import ../rules/samples { agnes, bram }
 
 with test_tabs
 
@@ -14,8 +15,7 @@ test "a new storm starts afresh, and canceling keeps the old one" {
   tab.click("Cancel")
   expect tab.texts(css(".clock")) == ["Mon 06:00"]
 
-  tab.click("Choose a storm")
-  tab.click(css(".storm:nth-child(2)"))
+  choose_storm(tab, bram)
   expect tab.texts(css(".storm-name, .clock")) == ["Storm Bram", "Mon 00:00"]
   expect planned(tab) == "0".repeat(20)
 }
@@ -48,8 +48,7 @@ test "a reload brings back the drill and its plan, and another tab has its own" 
 
 test "choosing a storm is saved at once, and so is a commit" {
   tab = open_tab("/")
-  tab.click("Choose a storm")
-  tab.click(css(".storm:nth-child(2)"))
+  choose_storm(tab, bram)
   tab.reload()
   expect tab.texts(css(".storm-name, .clock")) == ["Storm Bram", "Mon 00:00"]
   commit(tab, 1)
@@ -147,14 +146,13 @@ test "the logbook keeps a storm's first cost and its least" {
     tab.click(opening)
     finish(tab)
     bills.push(tab.texts(css(".summary .total"))[0])
-    tab.click("Choose a storm")
-    tab.click(css(".storm:first-child"))
+    choose_storm(tab, agnes)
   }
 
   other = open_tab("/")
   other.click("Choose a storm")
-  expect other.texts(css(".storm small"))[..2]
-    == ["First run {bills[0]}, best {bills[1]}", "Not run yet"]
+  expect logged(other, agnes) == "First run {bills[0]}, best {bills[1]}"
+  expect logged(other, bram) == "Not run yet"
 }
 
 test "the logbook counts lost water, and a worse run doesn't replace the best" {
@@ -169,12 +167,11 @@ test "the logbook counts lost water, and a worse run doesn't replace the best" {
     finish(tab)
     expect not tab.has_text(css(".summary .yours .track"), " $0 of summer water")
     bills.push(tab.texts(css(".summary .total"))[0])
-    tab.click("Choose a storm")
-    tab.click(css(".storm:first-child"))
+    choose_storm(tab, agnes)
   }
 
   tab.click("Choose a storm")
-  expect bills[0] != bills[1] and tab.texts(css(".storm small"))[0] == "First run {bills[0]}"
+  expect bills[0] != bills[1] and logged(tab, agnes) == "First run {bills[0]}"
 }
 
 test "a new storm can be started while the review is still being written" {
@@ -190,9 +187,7 @@ test "a new storm can be started while the review is still being written" {
 test "a storm that was run by its number joins the list, and a named storm's number has its name" {
   set_time_limit(8m)
   tab = open_tab("/")
-  tab.click("Choose a storm")
-  tab.type(css("dialog input"), "118")
-  tab.click("Start")
+  choose_number(tab, 118)
   finish(tab)
   tab.click("Choose a storm")
   expect tab.texts(css(".storm b"))

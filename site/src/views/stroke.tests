@@ -1,32 +1,21 @@
 import random { Rng }
-import test_tabs { BrowserTab, css, open_blank_tab, open_tab }
-import ../driving { planned, scroll_to, scrolled, use_advice, warning }
+import test_tabs { BrowserTab, css, open_tab }
+import ../driving {
+  cell, gate_rows, open_window, planned, point, scroll_to, scrolled, use_advice, warning,
+  warning_row,
+}
 
 with test_tabs
 
-const gates = css(".watches")
-const warnings = css(".warning-row")
-
 fn open_phone(name: Str = "phone") -> BrowserTab {
-  tab = open_blank_tab(browser: name)
-  tab.add_touch_screen()
-  tab.resize(390, 800)
-  tab.visit("/")
-  tab
-}
-
-// The middle of a watch's cell, in the planner's row for that many gates, or in the warning's row.
-fn cell(tab: BrowserTab, target: Str, watch: Int, row: Int = 0) -> (F64, F64) {
-  box = tab.bounding_box(target)
-  down = if target == gates { (6.5 - F64(row)) / 7.0 } else { 0.5 }
-  (box.width * (F64(watch) + 0.5) / 20.0, box.height * down)
+  open_window(390, 800, has_touch: true, browser: name)
 }
 
 test "a swipe up from the planner or the warning's row scrolls, and changes nothing" {
   set_time_limit(8m)
   tab = open_phone()
   use_advice(tab)
-  for (target, watch) in [(gates, 14), (warnings, 16)] {
+  for (target, watch) in [(gate_rows, 14), (warning_row, 16)] {
     scroll_to(tab, target, 450.0)
     ((x, y), before) = (cell(tab, target, watch), scrolled(tab))
     tab.finger_down(target, x, y)
@@ -42,24 +31,23 @@ test "a swipe up from the planner or the warning's row scrolls, and changes noth
 
 test "a finger draws sideways and taps, and a mouse draws straight up too" {
   tab = open_phone()
-  scroll_to(tab, gates, 300.0)
-  ((x, y), before) = (cell(tab, gates, 0, row: 4), scrolled(tab))
-  tab.finger_down(gates, x, y)
-  tab.finger_move(gates, cell(tab, gates, 8).0, y)
+  scroll_to(tab, gate_rows, 300.0)
+  ((x, y), before) = (cell(tab, gate_rows, 0, gates: 4), scrolled(tab))
+  tab.finger_down(gate_rows, x, y)
+  tab.finger_move(gate_rows, cell(tab, gate_rows, 8).0, y)
   tab.finger_up()
   expect planned(tab) == "44444444400000000000" and tab.texts(css(".risk strong")) == ["8 of 20"]
   expect scrolled(tab) == before
 
-  second_gate = cell(tab, gates, 9, row: 2)
-  tab.finger_down(gates, second_gate.0, second_gate.1)
+  second_gate = cell(tab, gate_rows, 9, gates: 2)
+  tab.finger_down(gate_rows, second_gate.0, second_gate.1)
   expect planned(tab) == "44444444400000000000"
   tab.finger_up()
   expect planned(tab) == "44444444420000000000" and tab.texts(css(".risk strong")) == ["7 of 20"]
 
-  foot = cell(tab, gates, 14)
-  tab.point_at(gates, foot.0, foot.1)
+  point(tab, gate_rows, 14)
   tab.pointer_down()
-  tab.point_at(gates, foot.0, -30.0)
+  tab.point_at(gate_rows, cell(tab, gate_rows, 14).0, -30.0)
   tab.pointer_up()
   expect planned(tab) == "44444444420000600000"
 }
@@ -100,13 +88,13 @@ fn draw_by_mouse(tab: BrowserTab, target: Str, path: [(F64, F64)]) {
 
 test "how a finger sets off decides whether it scrolls or draws, and it never does both" {
   set_time_limit(8m)
-  (target, start) = (each(gates, warnings), each(Start.all))
+  (target, start) = (each(gate_rows, warning_row), each(Start.all))
   (tab, by_mouse) = (open_phone(), open_phone(name: "mouse"))
   scroll_to(by_mouse, target, 350.0)
   var rng = random.new(Int(start))
   for _ in 0..8 {
     scroll_to(tab, target, 350.0)
-    (x, y) = cell(tab, target, 4 + rng.below(12), row: rng.below(7))
+    (x, y) = cell(tab, target, 4 + rng.below(12), gates: rng.below(7))
     (dx, dy) = first_leg(start, edit rng)
 
     // It then goes far up or down, and anywhere across.
@@ -130,9 +118,9 @@ test "how a finger sets off decides whether it scrolls or draws, and it never do
 }
 
 test "a shaky tap counts once it lifts, unless it's interrupted or has set off up or down" {
-  (tab, target) = (open_phone(), each(gates, warnings))
+  (tab, target) = (open_phone(), each(gate_rows, warning_row))
   scroll_to(tab, target, 350.0)
-  ((x, y), blank) = (cell(tab, target, 5, row: 3), drawing(tab))
+  ((x, y), blank) = (cell(tab, target, 5, gates: 3), drawing(tab))
   tab.finger_down(target, x, y)
   tab.cancel_touch()
   expect drawing(tab) == blank
@@ -147,7 +135,7 @@ test "a shaky tap counts once it lifts, unless it's interrupted or has set off u
   expect drawing(tab) == blank
   tab.finger_up()
   expect drawing(tab)
-    == if target == gates {
+    == if target == gate_rows {
       ("00000300000000000000", blank.1)
     } else {
       (blank.0, "Planned for Tue 06:00")
@@ -155,9 +143,9 @@ test "a shaky tap counts once it lifts, unless it's interrupted or has set off u
 }
 
 test "a swipe up still scrolls if it begins with a shake across a cell's edge" {
-  (tab, target) = (open_phone(), each(gates, warnings))
+  (tab, target) = (open_phone(), each(gate_rows, warning_row))
   scroll_to(tab, target, 350.0)
-  ((x, y), blank, top) = (cell(tab, target, 5, row: 3), drawing(tab), scrolled(tab))
+  ((x, y), blank, top) = (cell(tab, target, 5, gates: 3), drawing(tab), scrolled(tab))
   tab.finger_down(target, x + 5.0, y)
   tab.finger_move(target, x + 11.0, y)
   tab.finger_move(target, x + 11.0, y - 200.0)
@@ -167,40 +155,36 @@ test "a swipe up still scrolls if it begins with a shake across a cell's edge" {
 
 test "a finger that drags the siren itself off its cell doesn't go on to scroll" {
   tab = open_phone()
-  scroll_to(tab, warnings, 350.0)
+  scroll_to(tab, warning_row, 350.0)
   tab.tap("Warn on Tue 06:00")
-  ((x, y), top) = (cell(tab, warnings, 5), scrolled(tab))
-  tab.finger_down(warnings, x, y)
-  tab.finger_move(warnings, x + 11.0, y)
-  tab.finger_move(warnings, x + 11.0, y - 200.0)
+  ((x, y), top) = (cell(tab, warning_row, 5), scrolled(tab))
+  tab.finger_down(warning_row, x, y)
+  tab.finger_move(warning_row, x + 11.0, y)
+  tab.finger_move(warning_row, x + 11.0, y - 200.0)
   tab.finger_up()
   expect warning(tab) == "Planned for Tue 12:00" and scrolled(tab) == top
 }
 
 test "a finger that lands while another is scrolling isn't a tap" {
   tab = open_phone()
-  scroll_to(tab, gates, 350.0)
-  ((x, y), top) = (cell(tab, gates, 5, row: 3), scrolled(tab))
+  scroll_to(tab, gate_rows, 350.0)
+  ((x, y), top) = (cell(tab, gate_rows, 5, gates: 3), scrolled(tab))
   tab.finger_down(css(".chart-side"), 20.0, 60.0)
   tab.finger_move(css(".chart-side"), 20.0, 0.0)
-  tab.finger_down(gates, x, y, finger: 2)
+  tab.finger_down(gate_rows, x, y, finger: 2)
   for finger in [2, 1] { tab.finger_up(finger: finger) }
   expect planned(tab) == "00000000000000000000" and scrolled(tab) > top
 
-  tab.finger_down(gates, x, y)
+  tab.finger_down(gate_rows, x, y)
   tab.finger_up()
   expect planned(tab) == "00000300000000000000"
 }
 
 test "a right click starts no stroke, on the planner or in the warning's row" {
   tab = open_tab("/")
-  tab.resize(1_280, 800)
-  for (clicked, target) in [(gates, gates), ("Warn on Tue 00:00", warnings)] {
+  for (clicked, target) in [(gate_rows, gate_rows), ("Warn on Tue 00:00", warning_row)] {
     tab.right_click(clicked)
-    for watch in [4, 10, 16] {
-      (x, y) = cell(tab, target, watch, row: 3)
-      tab.point_at(target, x, y)
-    }
+    for watch in [4, 10, 16] { point(tab, target, watch, gates: 3) }
   }
 
   expect drawing(tab) == ("00000000000000000000", "Pick a watch to warn the town")

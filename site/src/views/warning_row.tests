@@ -1,5 +1,7 @@
-import test_tabs { BrowserTab, css, open_blank_tab, open_tab }
-import ../driving { commit, finish, planned, tab_until, warning }
+import test_tabs { css, open_tab }
+import ../driving {
+  cell, commit, finish, go_to, open_window, planned, point, tab_until, warning, warning_row,
+}
 
 with test_tabs
 
@@ -49,31 +51,26 @@ test "the keyboard places, moves and removes it, among the uncommitted watches" 
   expect warning(tab) == "Pick a watch to warn the town"
 }
 
-fn across(tab: BrowserTab, watch: Int) -> F64 {
-  tab.bounding_box(css(".warning-row")).width * (F64(watch) + 0.5) / 20.0
-}
-
 test "the pointer drags it, but not into the past" {
   tab = open_tab("/")
   commit(tab, 2)
   for (from, to, time) in [(4, 9, "Wed 06:00"), (9, 0, "Mon 12:00")] {
-    tab.point_at(css(".warning-row"), across(tab, from), 10.0)
+    point(tab, warning_row, from)
     tab.pointer_down()
-    tab.point_at(css(".warning-row"), across(tab, to), 10.0)
+    point(tab, warning_row, to)
     tab.pointer_up()
-    tab.point_at(css(".warning-row"), across(tab, 15), 10.0)
+    point(tab, warning_row, 15)
     expect warning(tab) == "Planned for {time}"
   }
 }
 
 test "a finger places it, drags it and removes it" {
-  tab = open_blank_tab()
-  tab.add_touch_screen()
-  tab.visit("/")
+  tab = open_window(1_280, 800, has_touch: true)
   tab.tap("Warn on Tue 00:00")
   expect warning(tab) == "Planned for Tue 00:00"
-  tab.finger_down(css(".warning-row"), across(tab, 4), 10.0)
-  tab.finger_move(css(".warning-row"), across(tab, 8), 10.0)
+  (x, y) = cell(tab, warning_row, 4)
+  tab.finger_down(warning_row, x, y)
+  tab.finger_move(warning_row, cell(tab, warning_row, 8).0, y)
   tab.finger_up()
   expect warning(tab) == "Planned for Wed 00:00"
   tab.tap("Warn on Wed 00:00")
@@ -121,7 +118,7 @@ test "the replay shows the warning as it stood in each watch, even after a reloa
     "Planned for Mon 18:00",
     "Given on Mon 18:00",
   ] {
-    tab.click(css("[role=tab]:nth-child({watch + 1})"))
+    go_to(tab, watch)
     expect warning(tab) == note and tab.count(css(".cell:disabled")) == 20
   }
 }
@@ -129,21 +126,23 @@ test "the replay shows the warning as it stood in each watch, even after a reloa
 test "a press on a committed watch places nothing" {
   tab = open_tab("/")
   commit(tab, 2)
-  tab.point_at(css(".warning-row"), across(tab, 0), 10.0)
+  (x, y) = cell(tab, warning_row, 0)
+  tab.point_at(warning_row, x, y)
   tab.pointer_down()
-  tab.point_at(css(".warning-row"), across(tab, 0) + 2.0, 10.0)
+  tab.point_at(warning_row, x + 2.0, y)
   tab.pointer_up()
   expect warning(tab) == "Pick a watch to warn the town"
 }
 
 test "a press ends when it's let go, even if its watch was committed meanwhile" {
   tab = open_tab("/")
-  tab.point_at(css(".warning-row"), across(tab, 0), 10.0)
+  (x, y) = cell(tab, warning_row, 0)
+  tab.point_at(warning_row, x, y)
   tab.pointer_down()
   tab.press("c")
-  tab.point_at(css(".warning-row"), across(tab, 0) + 2.0, 10.0)
+  tab.point_at(warning_row, x + 2.0, y)
   tab.pointer_up()
-  for watch in [5, 6] { tab.point_at(css(".warning-row"), across(tab, watch), 10.0) }
+  for watch in [5, 6] { point(tab, warning_row, watch) }
   expect tab.texts(css(".clock")) == ["Mon 06:00"]
   expect warning(tab) == "Pick a watch to warn the town"
 }
@@ -169,11 +168,11 @@ test "up and down leave the warning where it is" {
 test "a drag that comes back to where it began leaves the warning, and a click then removes it" {
   tab = open_tab("/")
   tab.click("Warn on Tue 00:00")
-  tab.point_at(css(".warning-row"), across(tab, 4), 10.0)
+  point(tab, warning_row, 4)
   tab.pointer_down()
-  tab.point_at(css(".warning-row"), across(tab, 8), 10.0)
+  point(tab, warning_row, 8)
   expect warning(tab) == "Planned for Wed 00:00"
-  tab.point_at(css(".warning-row"), across(tab, 4), 10.0)
+  point(tab, warning_row, 4)
   tab.pointer_up()
   expect warning(tab) == "Planned for Tue 00:00"
   tab.click("Warn on Tue 00:00")
