@@ -11,6 +11,17 @@ fn open_phone(name: Str = "phone") -> BrowserTab {
   open_window(390, 800, has_touch: true, browser: name)
 }
 
+// Slides a finger that's down, in short legs. On a busy machine Chromium's scroll can miss a move
+// or two, so they're kept too small to matter. A point is measured from the target, which scrolls
+// too.
+fn swipe(tab: BrowserTab, target: Str, from: (F64, F64), across: F64, up: F64) {
+  top = scrolled(tab)
+  for leg in 1..=5 {
+    part = F64(leg) / 5.0
+    tab.finger_move(target, from.0 + across * part, from.1 - up * part + scrolled(tab) - top)
+  }
+}
+
 test "a swipe up from the planner or the warning's row scrolls, and changes nothing" {
   set_time_limit(8m)
   tab = open_phone()
@@ -19,7 +30,7 @@ test "a swipe up from the planner or the warning's row scrolls, and changes noth
     scroll_to(tab, target, 450.0)
     ((x, y), before) = (cell(tab, target, watch), scrolled(tab))
     tab.finger_down(target, x, y)
-    tab.finger_move(target, x + 15.0, y - 250.0)
+    swipe(tab, target, (x, y), 15.0, 250.0)
     tab.finger_up()
     expect (planned(tab), warning(tab)) == ("44444444420000000000", "Planned for Wed 18:00")
     expect scrolled(tab) > before + 200.0
@@ -148,7 +159,7 @@ test "a swipe up still scrolls if it begins with a shake across a cell's edge" {
   ((x, y), blank, top) = (cell(tab, target, 5, gates: 3), drawing(tab), scrolled(tab))
   tab.finger_down(target, x + 5.0, y)
   tab.finger_move(target, x + 11.0, y)
-  tab.finger_move(target, x + 11.0, y - 200.0)
+  swipe(tab, target, (x + 11.0, y), 0.0, 200.0)
   tab.finger_up()
   expect drawing(tab) == blank and scrolled(tab) > top + 150.0
 }
