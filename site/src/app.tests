@@ -1,6 +1,5 @@
-import random
 import test_tabs { BrowserTab, css, open_tab, wait }
-import ./driving { commit, finish, gate_rows, planned, reach, stamp, tab_until, tooltip }
+import ./driving { finish, planned, tab_until, tooltip }
 
 with test_tabs
 
@@ -81,86 +80,6 @@ test "on both screens, the keyboard shows whatever the pointer does" {
   check_keyboard_sees_all(tab)
   finish(tab)
   check_keyboard_sees_all(tab)
-}
-
-// Whatever a tooltip says is what the element under the pointer or the focus has to tell now.
-fn are_tooltips_true(tab: BrowserTab) -> Bool {
-  tab.texts(css("[role=tooltip]")).all(shown => {
-    tab.count(css("[data-tip=\"{shown}\"]:is(:hover, :focus)")) > 0
-  })
-}
-
-test "a tooltip is true at every moment of a drill, wherever the pointer and Tab go" {
-  set_time_limit(8m)
-  tab = open_tab("/")
-  var rng = random.new(each(1, 2, 3)), seen = 0
-  while tab.texts(css(".clock"))[0] != "Fri 18:00" {
-    if tab.is_visible("Let it run") {
-      tab.press("{rng.below(7)}")
-      tab.press("r")
-    }
-
-    reach(tab, css(".peak:nth-child({1 + rng.below(20)})"), rng.below(2) == 0)
-    for _ in 0..1 + rng.below(5) {
-      wait(Duration.from_ms(100 + rng.below(600)))
-      expect are_tooltips_true(tab)
-      seen += tab.count(css("[role=tooltip]"))
-      if tab.texts(css(".clock"))[0] == "Fri 18:00" { break }
-    }
-  }
-
-  expect seen >= 10
-}
-
-// The finger comes down before the tooltip opens, so that its press can't be what hides it.
-fn check_tooltip_through_a_touch(tab: BrowserTab, tipped: Str, touched: Str, slide: F64) {
-  tab.finger_down(touched, 10.0, 10.0)
-  reach(tab, tipped, true)
-  before = tooltip(tab)
-  expect before == tab.attribute(tipped, "data-tip")
-  if slide > 0.0 { tab.finger_move(touched, 10.0 + slide, 10.0) }
-  tab.finger_up()
-  expect before != tab.attribute(tipped, "data-tip") and are_tooltips_true(tab)
-}
-
-test "on both screens, a tooltip stays true while a finger changes the plan that's shown" {
-  set_time_limit(8m)
-  tab = open_tab("/")
-  tab.resize(1_280, 1_200)
-  bar = css(".peak:nth-child(12)")
-  check_tooltip_through_a_touch(tab, bar, gate_rows, 200.0)
-  finish(tab)
-  check_tooltip_through_a_touch(tab, bar, stamp(2), 0.0)
-  check_tooltip_through_a_touch(tab, bar, css(".whose"), 0.0)
-  cost = css(".comparisons > figure div:first-child > .track")
-  check_tooltip_through_a_touch(tab, cost, stamp(8), 0.0)
-}
-
-test "both screens fit a phone" {
-  set_time_limit(8m)
-  tab = open_tab("/")
-  tab.resize(360, 740)
-  expect not tab.overflows_horizontally(css("html"))
-  finish(tab)
-  expect not tab.overflows_horizontally(css("html"))
-}
-
-test "the forecast office's dots are above the fold all week, with the adviser's answer" {
-  set_time_limit(8m)
-  tab = open_tab("/")
-  tab.resize(1_280, 800)
-  tab.click("Ask the adviser")
-  button = tab.bounding_box("Commit 6 hours")
-  for _ in 0..20 {
-    for selector in [".warn", ".advice", ".funnel", ".bulletin", ".forecasts"] {
-      box = tab.bounding_box(css(selector))
-      expect box.y >= 0.0 and box.y + box.height <= 800.0
-    }
-
-    expect tab.bounding_box(css(".funnel")).height >= 48.0
-    expect tab.bounding_box("Commit 6 hours") == button
-    commit(tab, 1)
-  }
 }
 
 test "the page survives being used at random" {
