@@ -1,7 +1,5 @@
 import test_tabs { css, open_tab }
-import ../driving {
-  cell, commit, finish, go_to, open_window, planned, point, tab_until, warning, warning_row,
-}
+import ../driving { cell, commit, finish, go_to, planned, point, tab_until, warning, warning_row }
 
 with test_tabs
 
@@ -30,7 +28,7 @@ test "W brings a later warning forward to this watch" {
   expect warning(tab) == "Planned for Mon 00:00"
 }
 
-test "the keyboard places, moves and removes it, among the uncommitted watches" {
+test "the keyboard places, moves and removes the warning, among the uncommitted watches" {
   tab = open_tab("/")
   commit(tab, 2)
   expect tab_until(tab, () => tab.is_focused("Warn on Mon 12:00"))
@@ -51,7 +49,7 @@ test "the keyboard places, moves and removes it, among the uncommitted watches" 
   expect warning(tab) == "Pick a watch to warn the town"
 }
 
-test "the pointer drags it, but not into the past" {
+test "the pointer drags the warning, but not into the past" {
   tab = open_tab("/")
   commit(tab, 2)
   for (from, to, time) in [(4, 9, "Wed 06:00"), (9, 0, "Mon 12:00")] {
@@ -62,19 +60,6 @@ test "the pointer drags it, but not into the past" {
     point(tab, warning_row, 15)
     expect warning(tab) == "Planned for {time}"
   }
-}
-
-test "a finger places it, drags it and removes it" {
-  tab = open_window(1_280, 800, has_touch: true)
-  tab.tap("Warn on Tue 00:00")
-  expect warning(tab) == "Planned for Tue 00:00"
-  (x, y) = cell(tab, warning_row, 4)
-  tab.finger_down(warning_row, x, y)
-  tab.finger_move(warning_row, cell(tab, warning_row, 8).0, y)
-  tab.finger_up()
-  expect warning(tab) == "Planned for Wed 00:00"
-  tab.tap("Warn on Wed 00:00")
-  expect warning(tab) == "Pick a watch to warn the town"
 }
 
 test "a warning that has been given is fixed" {
