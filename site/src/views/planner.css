@@ -1,3 +1,4 @@
+/* stroke.stet relies on this touch-action. */
 .watches { position: relative; display: flex; height: 7rem; cursor: crosshair; touch-action: pan-y; user-select: none; }
 .locked .watches { height: 5.5rem; cursor: default; touch-action: auto; }
 

@@ -1,16 +1,10 @@
 // The gate plan, drawn as a column of gates for each watch on the charts' axis of time.
-import browser
 import ../rules/dam { Gates, flow_per_gate, gate_count }
 import ../rules/ledger { Plan }
 import ../rules/schedule { Watch, watch_count }
 import ../words
-import ./stroke { Stroke }
+import ./stroke { Cell, Leg, Strokes }
 import ./warning_row { WarningRow }
-
-pub data Setting { watch: Watch, gates: Gates }
-
-// `cell` is where the stroke landed, and then where it last painted.
-data Brush { stroke: Stroke, cell: Setting }
 
 // The watches before `current` have been committed. A locked plan is only for looking at.
 pub view Planner(
@@ -19,46 +13,19 @@ pub view Planner(
   can_warn: Bool,
   is_locked: Bool = false,
   is_advised: Bool = false,
-  on.set: Setting,
+  on.set: Cell,
   on.warn: Watch?,
 ) {
-  // This has a brush for each pointer, by its id, while it's held down.
-  var brushes = Map<Int, Brush>()
+  var strokes = Strokes()
 
-  // A finger that lands while the page is still coasting is there to stop it, and isn't a tap.
-  // The browser shows that by a touchstart that can't be canceled.
-  var was_coasting = false
-
-  fn land(event: PointerEvent) {
-    @brushes[event.id] = Brush { stroke: Stroke(event), cell: setting_under(event) }
-    @was_coasting = false
-    paint(event)
-  }
-
-  fn paint(event: PointerEvent) {
-    Brush { stroke: before, cell: from } = @brushes.get(event.id) else return
-    (stroke, to) = (before.moved(event), setting_under(event))
-    @brushes[event.id] = Brush { stroke, cell: if stroke.gesture == :drag { to } else { from } }
-    if stroke.gesture != :drag { return }
-
-    // A finger paints the cell that it landed on only now that it has set off.
-    if before.gesture == :tap { on.set(from) }
-
-    // A quick stroke can jump several watches, so this fills in those between.
-    for watch in min(from.watch, to.watch)..=max(from.watch, to.watch) {
-      if watch != from.watch or watch == to.watch { on.set(Setting { watch, gates: to.gates }) }
-    }
-  }
-
-  fn lift(event: PointerEvent) {
-    brush = @brushes.swap_remove(event.id) else return
-    if brush.stroke.gesture == :tap and not @was_coasting { on.set(brush.cell) }
+  fn paint(leg: Leg?) {
+    for cell in painted_by(leg else return) { on.set(cell) }
   }
 
   fn press(watch: Watch, event: KeyEvent) {
     gates = gates_for_key(event.key, plan.openings[watch]) else return
     event.prevent_default()
-    on.set(Setting { watch, gates })
+    on.set(Cell { watch, gates })
   }
 
   <figure class="planner" class.locked={is_locked} class.advised={is_advised}>
@@ -76,14 +43,12 @@ pub view Planner(
     </figcaption>
     <div
       class="watches"
-      on.pointerdown={if event.button == 0 and not is_locked { land(event) }}
-      on.pointermove={paint(event)}
-      on.pointerup={lift(event)}
-      on.pointercancel={_ = @brushes.swap_remove(event.id)}
-      on.touchstart={@was_coasting = browser.event_of(event.handle)?.cancelable == false}
-      on.touchmove={
-        if @brushes.any((_, brush) => brush.stroke.gesture == :drag) { event.prevent_default() }
-      }
+      on.pointerdown={if not is_locked { paint(@strokes.land(event, cell_under(event))) }}
+      on.pointermove={paint(@strokes.follow(event, cell_under(event)))}
+      on.pointerup={if @strokes.lift(event) is some(tapped) { on.set(tapped) }}
+      on.pointercancel={@strokes.end(event)}
+      on.touchstart={@strokes.notice_coasting(event)}
+      on.touchmove={@strokes.hold_page_still(event)}
     >
       for watch, gates in plan.openings key watch {
         is_fixed = is_locked or watch < current
@@ -120,13 +85,24 @@ pub view Planner(
 }
 
 // A column has a row for each gate, and one at its foot that shuts them all.
-fn setting_under(event: PointerEvent) -> Setting {
+fn cell_under(event: PointerEvent) -> Cell {
   across = event.x / event.width * F64(watch_count)
   up = (1.0 - event.y / event.height) * F64(gate_count + 1)
-  Setting {
+  Cell {
     watch: across.floor().to_int_clamped(0, watch_count - 1),
     gates: up.floor().to_int_clamped(0, gate_count),
   }
+}
+
+// A quick stroke can jump several watches, so this fills in those between.
+fn painted_by(leg: Leg) -> List<Cell> {
+  Leg { from, to, is_setting_off } = leg
+  var cells: List<Cell> = if is_setting_off { [from] } else { [] }
+  for watch in min(from.watch, to.watch)..=max(from.watch, to.watch) {
+    if watch != from.watch or watch == to.watch { cells.push(Cell { watch, gates: to.gates }) }
+  }
+
+  cells
 }
 
 fn gates_for_key(key: Str, gates: Gates) -> Gates? {

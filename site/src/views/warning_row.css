@@ -1,4 +1,5 @@
 .warning-row { position: relative; display: flex; height: 1.5rem; margin-top: 2px; font-size: 0.72rem; user-select: none; }
+/* stroke.stet relies on this touch-action. */
 .open { touch-action: pan-y; }
 
 .name { position: absolute; right: calc(100% + 0.3rem); align-self: center; color: var(--siren); }

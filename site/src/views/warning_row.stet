@@ -2,7 +2,7 @@
 import icons { Icon }
 import ../rules/schedule { Watch, watch_count }
 import ../words
-import ./stroke { Stroke }
+import ./stroke { Cell, Strokes }
 
 // `can_warn` is false once the town has been warned or flooded.
 pub view WarningRow(
@@ -12,29 +12,22 @@ pub view WarningRow(
   is_locked: Bool,
   on.warn: Watch?,
 ) {
-  // This is the pointer that's held down, and whether it has scrolled or left its first cell.
-  var held: Stroke? = none
-  var has_strayed = false
+  var strokes = Strokes(is_single: true)
   live is_open = can_warn and not is_locked
 
+  // A pointer reports to the cell that it landed on, even if that one is disabled. Until it strays
+  // from there it may yet be a click, so the warning waits.
   fn drag(from: Watch, event: PointerEvent) {
-    stroke = (@held else return).moved(event)
-    @held = stroke
-    if stroke.gesture == :scroll { @has_strayed = true }
-
-    // A disabled cell still hears the pointer.
-    if stroke.gesture != :drag or from < current { return }
     across = F64(from) + event.x / event.width
-    to = across.floor().to_int_clamped(current, watch_count - 1)
-    if to != from { @has_strayed = true }
-    if @has_strayed { on.warn(to) }
+    to: Watch = across.floor().to_int_clamped(current, watch_count - 1)
+    is_dragging = @strokes.follow(event, Cell { watch: to }) is not none
+    if is_dragging and @strokes.has_strayed and from >= current { on.warn(to) }
   }
 
   fn click(watch: Watch, event: PointerEvent) {
-    // A drag ends in a click on its first cell, and so does a very short scroll. A key's click has
-    // no count.
-    if @has_strayed and event.click_count > 0 { return }
-    on.warn(if warning == watch { none } else { watch })
+    if @strokes.is_tap(event) {
+      on.warn(if warning == watch { none } else { watch })
+    }
   }
 
   fn press(watch: Watch, event: KeyEvent) {
@@ -55,11 +48,11 @@ pub view WarningRow(
         aria-pressed={warning == watch}
         disabled={not @is_open or watch < current}
         tabindex={if watch == (warning else current) { 0 } else { -1 }}
-        on.pointerdown={if event.button == 0 { (@held, @has_strayed) = (Stroke(event), false) }}
-        on.pointermove={if @held?.id == event.id { drag(watch, event) }}
-        on.pointerup={@held = none}
-        on.pointercancel={@held = none}
-        on.touchmove={if @is_open and @held?.gesture is some(:drag) { event.prevent_default() }}
+        on.pointerdown={_ = @strokes.land(event, Cell { watch })}
+        on.pointermove={drag(watch, event)}
+        on.pointerup={@strokes.end(event)}
+        on.pointercancel={@strokes.end(event)}
+        on.touchmove={if @is_open { @strokes.hold_page_still(event) }}
         on.click={click(watch, event)}
         on.keydown={press(watch, event)}
       >
