@@ -1,6 +1,6 @@
 // Whole drills, from the first screen to the review, with every figure written out.
 import test_tabs { css, open_tab }
-import ./driving { choose_storm, commit, draw, finish, planned, warning }
+import ./driving { choose_storm, commit, draw, figures, finish, planned, switch, warning }
 import ./rules/samples { dev }
 
 with test_tabs
@@ -33,7 +33,7 @@ test "keeping to Monday's plan through Dev is costly, and the replay opens where
   choose_storm(tab, dev)
   draw(tab, "22222222222200000000")
   tab.click("Warn on Wed 00:00")
-  expect tab.texts(css(".risk strong, .expected dd")) == ["16 of 20", "$4.68M", "$30k", "$29k"]
+  expect figures(tab) == ["16 of 20", "$4.68M", "$30k", "$29k"]
 
   finish(tab)
   expect tab.texts(css(".verdict > *")) == [
@@ -48,6 +48,6 @@ test "keeping to Monday's plan through Dev is costly, and the replay opens where
   expect tab.texts(css(".ruling h2")) == ["Thu 06:00: you opened 0 gates"]
   expect tab.texts(css(".ruling .total"))
     == ["$3.29M", "$3.07M", "$2.76M", "$2.44M", "$2.02M", "$1.60M", "$1.44M"]
-  tab.click("Show the adviser's plan")
+  tab.click(switch)
   expect (planned(tab), warning(tab)) == ("22222222222206600000", "Given on Wed 00:00")
 }

@@ -50,6 +50,8 @@ pub fn stamp(watch: Watch) -> Text { css("[role=tab]:nth-child({watch + 1})") }
 
 pub fn go_to(tab: BrowserTab, watch: Watch) { tab.click(stamp(watch)) }
 
+pub const switch = "Show the adviser's plan"
+
 pub const gate_rows = css(".watches")
 pub const warning_row = css(".warning-row")
 
@@ -80,6 +82,9 @@ pub fn draw(tab: BrowserTab, plan: Str) {
     for _ in '0'..digit { tab.press_in(css(".watch:nth-child({watch + 1})"), "up") }
   }
 }
+
+// The stated risk, and then the average costs.
+pub fn figures(tab: BrowserTab) -> List<Text> { tab.texts(css(".risk strong, .expected dd")) }
 
 // What the planner says of the warning.
 pub fn warning(tab: BrowserTab) -> Text { tab.texts(css(".warning-row .note")).join("") }

@@ -1,7 +1,7 @@
 // What's kept in the browser: each tab's drill, and the logbook.
 import random { Rng }
 import test_tabs { BrowserTab, css, open_tab, wait }
-import ./driving { choose_storm, commit, finish, go_to, logged, planned, warning }
+import ./driving { choose_storm, commit, figures, finish, go_to, logged, planned, warning }
 import ./rules/dam { Gates }
 import ./rules/samples { agnes, bram, digits }
 
@@ -122,7 +122,7 @@ test "a save that's written out opens, and the next one has the same form" {
   tab.reload()
   expect tab.texts(css(".storm-name, .clock")) == ["Storm Cora", "Mon 06:00"]
   expect tab.texts(css(".account b"))[4] == "108,600" and warning(tab) == "Given on Mon 00:00"
-  expect tab.texts(css(".risk strong, .expected dd")) == ["17 of 20", "$7.51M", "$0", "$36k"]
+  expect figures(tab) == ["17 of 20", "$7.51M", "$0", "$36k"]
 
   commit(tab, 1)
   expect tab.stored(:session, "drill") == cora_with(`"committed":[P,P],"committed_warnings":[0,0]`)

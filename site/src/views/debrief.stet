@@ -4,7 +4,7 @@ import ../rules/drill { Drill }
 import ../rules/judgment { Judgment }
 import ../rules/ledger { Ledger }
 import ../rules/review { Review }
-import ../rules/schedule { Watch, watch_count }
+import ../rules/schedule { watch_count }
 import ../session
 import ../words
 import ./account { Account }
@@ -33,7 +33,7 @@ pub view Debrief() {
   <main class="debrief">
     if @finished is some(finished) {
       <Summary review={finished} ledger={session.drill.ledger}/>
-      <Decisions review={finished}/>
+      <Replay review={finished}/>
     } else {
       <label class="waiting">
         "The storm has passed. Weighing your decisions…"
@@ -78,12 +78,6 @@ view Summary(review: Review, ledger: Ledger) {
       <Account ledger={ledger}/>
     </section>
   </div>
-}
-
-view Decisions(review: Review) {
-  var watch: Watch = review.worst_watch()
-
-  <Replay judgments={review.judgments} watch={edit @watch}/>
 }
 
 fn outcome(ledger: Ledger) -> Text {

@@ -4,6 +4,7 @@ import ../driving {
 }
 import ../rules/ledger { steady_plan }
 import ../rules/samples { agnes, as_advised, bram, burst, edda, finn, kept_to, warning_at }
+import ../rules/schedule { Watch }
 
 with test_tabs
 

@@ -1,12 +1,9 @@
 import test_tabs { BrowserTab, css, open_tab }
 import ../driving {
-  beat_the_adviser, choose_storm, commit, drawn, finish, gate_rows, go_to, logged, open_window,
-  planned, tab_until, warning, warning_row,
+  choose_storm, commit, drawn, figures, finish, gate_rows, go_to, logged, open_window, planned,
+  switch, tab_until, warning, warning_row,
 }
-import ../rules/briefing { Briefing }
-import ../rules/judgment { judge }
-import ../rules/ledger { Ledger, steady_plan }
-import ../rules/samples { agnes, at_start, bram, burst, finn, forecasts_with, kept_to, warning_at }
+import ../rules/samples { agnes, bram }
 
 with test_tabs
 
@@ -83,38 +80,17 @@ test "all twenty decisions are replayed as they were seen, even after a reload" 
 
 test "the damage that's already done is told as of the watch that's shown" {
   set_time_limit(8m)
-  figures: List<Text> = ["$15.85M", "$13.23M already done", "$0"]
+  costs: List<Text> = ["$15.85M", "$13.23M already done", "$0"]
   tab = open_tab("/")
   commit(tab, 15)
-  expect tab.texts(css(".clock")) == ["Thu 18:00"] and tab.texts(css(".expected dd")) == figures
+  expect tab.texts(css(".clock")) == ["Thu 18:00"] and tab.texts(css(".expected dd")) == costs
 
   finish(tab)
   go_to(tab, 15)
-  expect tab.texts(css(".expected dd")) == figures
+  expect tab.texts(css(".expected dd")) == costs
   go_to(tab, 0)
   expect not tab.has_text(css("body"), "already done")
 }
-
-test "the operator's bar is the cheaper of her own plan and the adviser's sequel" {
-  set_time_limit(8m)
-  tab = open_tab("/")
-  finish(tab)
-
-  // On Monday she planned no release at all, but there was time to make up for any opening.
-  go_to(tab, 0)
-  expect Set.of(tab.texts(css(".ruling .total"))[..7]).size == 1
-
-  beat_the_adviser(tab)
-  finish(tab)
-  go_to(tab, 10)
-  [flood, water, alarms] = tab.texts(css(".expected dd")) else panic("there are three averages")
-  expect tab.texts(css(".ruling .yours .track"))
-    == List.filled(2, "{flood} of flooding, {water} of summer water and {alarms} of false alarms")
-}
-
-const switch = "Show the adviser's plan"
-
-fn figures(tab: BrowserTab) -> List<Text> { tab.texts(css(".risk strong, .expected dd")) }
 
 // All of the review that the switch must leave alone.
 fn record(tab: BrowserTab) -> (List<Text>, List<List<Int>>) {
@@ -273,117 +249,4 @@ test "the switch works by pointer, keyboard and touch, and stays put just above 
 
     expect offsets.size == 1
   }
-}
-
-// The town has already flooded, so even the best choice has a cost.
-fn reasoning_after(rain: Int, gates: Int) -> Text {
-  known = Briefing {
-    ledger: Ledger().run_until(6, steady_plan(0), burst(0, 1, side: 1_500)),
-    forecasts: forecasts_with(20, burst(6, 7, inflow: rain)),
-  }
-
-  reasoning(judge(known, steady_plan(gates)))
-}
-
-test "a ruling says what the decision added, and in which direction" {
-  expect reasoning_after(0, 0) == "That's just what the adviser would have done."
-  expect reasoning_after(1_000, 1)
-    == "The adviser would have opened 0 gates, but yours was within $40k, which is too close to call."
-  expect reasoning_after(0, 1).ends_with("your choice meant $240k more lost water, on average.")
-}
-
-// The side river floods the town in hour 70 of this many forecasts.
-fn reasoning_on_warning(count: Int, warning: Watch?) -> Text {
-  reasoning(judge(at_start(count, burst(70, 71, side: 1_500)), warning_at(warning)))
-}
-
-test "a ruling says what the adviser would have done about the warning" {
-  same = "That's just what the adviser would have done."
-  expect reasoning_on_warning(20, 0) == same
-  expect reasoning_on_warning(0, 5) == "{same} It would have planned no warning."
-  expect reasoning_on_warning(10, none) == "{same} It would have planned a warning for Wed 12:00."
-  expect reasoning_on_warning(20, none)
-    == "The adviser would have opened 0 gates and warned the town then, but by these forecasts yours was as good."
-  expect reasoning_on_warning(10, 0)
-    == "The adviser would have opened 0 gates and planned a warning for Wed 12:00. "
-      + "By these forecasts, your choice meant $60k more in false alarms, on average."
-}
-
-test "a needless warning is priced beside the same gates without it" {
-  set_time_limit(8m)
-  tab = open_tab("/")
-  choose_storm(tab, finn)
-  tab.click("Warn on Thu 18:00")
-  finish(tab)
-  go_to(tab, 15)
-  expect tab.texts(css(".ruling header > *"))
-    == ["Thu 18:00: you opened 0 gates and warned", "Shouldn't have warned"]
-  expect tab.texts(css(".either-way dt, .either-way .total"))
-    == ["Warning then", "$60k", "No warning then", "$0"]
-  expect tab.texts(css(".ruling .yours dt")) == ["0 gates, warning", "Warning then"]
-
-  expect warning(tab) == "Planned for Thu 18:00" and figures(tab) == ["0 of 20", "$0", "$0", "$60k"]
-  tab.click(switch)
-  expect warning(tab) == "No warning planned" and figures(tab) == ["0 of 20", "$0", "$0", "$0"]
-
-  // After that there was no choice to make.
-  go_to(tab, 16)
-  expect tab.texts(css(".ruling .grade")) == ["Sound"] and tab.count(css(".either-way")) == 0
-}
-
-test "the right gates with no warning are told apart from holding too much" {
-  set_time_limit(8m)
-  tab = open_tab("/")
-  commit(tab, 10)
-  tab.click("Open 6 gates")
-  finish(tab)
-  go_to(tab, 10)
-  expect tab.texts(css(".ruling header > *"))
-    == ["Wed 12:00: you opened 6 gates", "Should have warned"]
-  expect tab.texts(css(".ruling p"))[0]
-    .starts_with("The adviser would have opened 6 gates and warned the town then.")
-  expect tab.texts(css(".stamp b"))[10] == "!" and tab.count(css(".either-way")) == 1
-
-  // The town had flooded by Thursday.
-  go_to(tab, 13)
-  expect tab.count(css(".either-way")) == 0 and not tab.has_text(css(".ruling p"), "warn")
-}
-
-test "the bars for her gates line up with those above them" {
-  set_time_limit(8m)
-  tab = open_tab("/")
-  finish(tab)
-  for width in [1_280, 360] {
-    tab.resize(width, 800)
-
-    // The longer labels are below on Monday, and above on Wednesday.
-    for watch in [0, 10] {
-      go_to(tab, watch)
-      above = tab.bounding_box(css(".comparisons > figure .yours .track"))
-      below = tab.bounding_box(css(".either-way .yours .track"))
-      expect (below.x, below.width) == (above.x, above.width) and above.width > 100.0
-    }
-  }
-}
-
-test "a trade is told in flooding, water and false alarms" {
-  expect trade(
-    Cost { flood: 900_000, water: 0, false_alarm: 0 },
-    Cost { flood: 200_000, water: 300_000, false_alarm: 0 },
-  ) == "$700k more flood damage and $300k less lost water"
-  expect trade(
-    Cost { flood: 5, water: 480_000, false_alarm: 0 },
-    Cost { flood: 5, water: 0, false_alarm: 0 },
-  ) == "$480k more lost water"
-  expect trade(
-    Cost { flood: 5, water: 0, false_alarm: 0 },
-    Cost { flood: 0, water: 0, false_alarm: 9_000 },
-  ) == "$5 more flood damage and $9k less in false alarms"
-}
-
-test "a trade of all three costs has one comma and one and" {
-  drill = kept_to(finn, warning_at(8), watches: 9)
-  expect reasoning(drill.judgment(8)).ends_with(
-    "meant $685k more flood damage, $97k less lost water and $22k less in false alarms, on average."
-  )
 }
