@@ -6,9 +6,12 @@ import ../rules/schedule { hour_count }
 import ../words
 import ./gauge { Gauge, Scale, path }
 
+// The gate plan goes between the weather and what comes of it.
+const weather: List<Gauge> = [:inflow, :side]
+const results: List<Gauge> = [:reservoir, :town]
+
 // The projection starts at the hour `now`. In the review, `measured` goes on beyond that. The
-// children are the gate plan, which goes between the weather and what comes of it, below any
-// `toolbar`.
+// children are the gate plan, and a `toolbar` holds any controls that go just above it.
 pub view Charts(
   now: Int,
   measured: Ledger,
@@ -54,11 +57,19 @@ pub view Charts(
     >
       for hour in 0..hour_count by 24 { <span>{words.day(hour)}</span> }
     </div>
-    for each in Gauge.all {
-      if each == :reservoir {
-        <div class="toolbar" on.pointermove={point_at_no_hour(event)}>toolbar()</div>
-        children()
-      }
+    for each in weather {
+      <Chart
+        gauge={each}
+        now={now}
+        measured={measured}
+        projection={projection}
+        spotlight={spotlight}
+        pointed_at={@pointed_at}
+      />
+    }
+    <div class="toolbar" on.pointermove={point_at_no_hour(event)}>toolbar()</div>
+    children()
+    for each in results {
       <Chart
         gauge={each}
         now={now}
