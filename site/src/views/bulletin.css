@@ -6,6 +6,7 @@ small { font-size: 0.75rem; }
 .funnel path { stroke: var(--water); stroke-width: 3; stroke-linecap: round; opacity: 0.5; vector-effect: non-scaling-stroke; }
 .funnel path:last-child { stroke: white; opacity: 1; }
 
+/* This helps the sidebar to fit a window of 800 pixels. desk.css says why it starts at 62rem. */
 @media (min-width: 60rem) and (max-height: 62rem) {
   .funnel { flex-basis: 3rem; }
 }

@@ -42,6 +42,8 @@ svg:has(.spotlit) .spotlit { stroke-width: 2.6; opacity: 1; }
 /* The worst forecasts fade out at the top of the town's chart. */
 .chart-town svg { mask-image: linear-gradient(#0003, black 14%); }
 
+/* All four charts, the planner and the account have to fit the window. At full size they need one of
+   about 800 pixels, so from 54rem (864) down they may shrink, to fit 620. planner.css does its part. */
 @media (min-width: 60rem) and (max-height: 54rem) {
   .charts { gap: 0.25rem; }
   .chart { min-height: 5.25rem; }

@@ -29,6 +29,7 @@
   .watch { padding: 1px; }
 }
 
+/* This helps the charts to fit a short window. charts.css says why it starts at 54rem. */
 @media (min-width: 60rem) and (max-height: 54rem) {
   .watches { height: 5.75rem; }
 }

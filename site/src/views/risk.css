@@ -20,6 +20,7 @@
   .expected .done { margin-left: 0.4rem; }
 }
 
+/* This helps the sidebar to fit a window of 800 pixels. desk.css says why it starts at 62rem. */
 @media (min-width: 60rem) and (max-height: 62rem) {
   .risk strong { line-height: 1.1; }
   .peaks { height: 2.1rem; }
