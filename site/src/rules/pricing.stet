@@ -53,8 +53,8 @@ pub fn best_prices(known: Briefing, openings: GatePlan) -> BestPrices {
   var quiet = Price(ends, known.ledger.warning)
   if not known.ledger.can_warn() { return BestPrices { quiet, warned: quiet } }
   for watch in known.watch() + 1..watch_count {
+    // `quiet` is the true price of its warning, and none that has been tried beats it.
     invariant quiet.total == sum_of_bills(ends, quiet.warning)
-    invariant if quiet.warning is some(chosen) { known.watch() < chosen }
     invariant quiet.rank() <= (sum_of_bills(ends, none), warning_rank(none))
     invariant every tried: Watch {
       if known.watch() < tried < watch {

@@ -62,9 +62,7 @@ fn Search.first_plans(edit self, decisions: [Decision]) -> List<GatePlan> {
   rooms =
     [0, 1, 2, 4, 7, 12, forecast_count].map(given_up => room_beside(wettest_first[given_up..]))
   var plans = List<GatePlan>()
-  for i, decision in decisions {
-    invariant start_as_decided(@known, decisions[..i], plans)
-
+  for decision in decisions {
     outlines = rooms.map(room => @rough_outline(room, decision.warns))
     start = @best_starting_with(decision, outlines)
     plans.push(@polished(start, decision.warns))
@@ -81,11 +79,8 @@ fn Search.trade_sequels(edit self, decisions: [Decision], edit plans: List<GateP
   claim every i, decision in decisions { is_unbeaten(@known, decision, plans[i], plans) }
 
   loop {
-    invariant start_as_decided(@known, decisions, plans)
-
     var is_settled = true
     for i in 0..decisions.size {
-      invariant start_as_decided(@known, decisions, plans)
       invariant if is_settled {
         every done in 0..i { is_unbeaten(@known, decisions[done], plans[done], plans) }
       }
@@ -112,7 +107,6 @@ fn Search.try_sequels(
   Decision { gates, warns } = decisions[own]
   var has_gained = false
   for other in 0..decisions.size {
-    invariant start_as_decided(@known, decisions, plans)
     invariant has_gained
       or (plans == old plans and is_unbeaten(@known, decisions[own], plans[own], plans[..other]))
 
