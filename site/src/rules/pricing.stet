@@ -28,7 +28,8 @@ pub fn warning_rank(warning: Watch?) -> Int {
   if warning is some(watch) { watch } else { -1 }
 }
 
-// The best that a gate plan can do without a warning in this watch, and with one.
+// The best that a gate plan can do without a warning in this watch, and with one. Once it's too
+// late to warn, the two are the same.
 pub data BestPrices { quiet: Price, warned: Price }
 
 pub fn BestPrices.when(self, warns: Bool) -> Price {
